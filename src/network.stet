@@ -1,0 +1,123 @@
+// The pipes, valves and buildings of a campus, and where water can get to in them.
+part network_proofs
+
+// A way out of a pipe. One with no valve is a plain joint.
+pub data Exit { to: Text, valve: Text? }
+
+pub data Building { name: Text, feeds: List<Text>, is_protected: Bool }
+
+pub type Network {
+  exits: Map<Text, List<Exit>> = Map(),
+  pub readonly valves: Set<Text> = Set(),
+  pub readonly sources: Set<Text> = Set(),  // the pipes that are always under pressure
+  pub readonly buildings: List<Building> = [],
+}
+  // Water can pass either way.
+  claim every pipe, exits in @exits {
+    every exit in exits {
+      @exits.get(exit.to) is some(back) and back.has(Exit { to: pipe, valve: exit.valve })
+    }
+  }
+
+// Whether water gets from one of `starts` to `pipe` through at most `steps` open exits.
+pub spec fn Network.flows(
+  self,
+  starts: Set<Text>,
+  closed: Set<Text>,
+  pipe: Text,
+  steps: Int,
+) -> Bool {
+  if steps <= 0 { return starts.has(pipe) }
+  @flows(starts, closed, pipe, steps - 1) or any exit in @exits_of(pipe) {
+    exit.is_open(closed) and @flows(starts, closed, exit.to, steps - 1)
+  }
+}
+
+pub spec data Steps { count: Int }
+
+pub spec fn Network.reaches(self, starts: Set<Text>, closed: Set<Text>, pipe: Text) -> Bool {
+  any steps: Steps { @flows(starts, closed, pipe, steps.count) }
+}
+
+pub spec fn Network.has_water(self, pipe: Text, closed: Set<Text>) -> Bool {
+  @reaches(@sources, closed, pipe)
+}
+
+pub spec fn Network.is_dry(self, building: Building, closed: Set<Text>) -> Bool {
+  every feed in building.feeds { not @has_water(feed, closed) }
+}
+
+pub fn Network.new() -> Network { Network {} }
+
+pub fn Network.add_pipe(edit self, pipe: Str) {
+  if not @has_pipe(pipe) { @exits[pipe] = [] }
+}
+
+pub fn Network.add_source(edit self, pipe: Str) {
+  @add_pipe(pipe)
+  @sources.add(pipe)
+}
+
+pub fn Network.add_building(edit self, take building: Building) { @buildings.push(building) }
+
+// Joins two pipes through a valve, or directly if that's none.
+pub fn Network.connect(edit self, a: Text, b: Text, valve: Text?) {
+  @exits.get_or_insert(a, []).push(Exit { to: b, valve })
+  @exits.get_or_insert(b, []).push(Exit { to: a, valve })
+  if valve is some(name) { @valves.add(name) }
+}
+
+pub fn Network.has_pipe(self, pipe: Str) -> Bool { @exits.has(pipe) }
+
+pub fn Network.pipe_count(self) -> Size { @exits.size }
+
+fn Network.exits_of(self, pipe: Str) -> [Exit] {
+  if @exits.get(pipe) is some(exits) { exits[..] } else { [] }
+}
+
+fn Exit.is_open(self, closed: Set<Text>) -> Bool { not (@valve is some(name) and closed.has(name)) }
+
+// Returns the pipes that water in `starts` can get to while these valves are closed.
+pub fn Network.spread(self, starts: Set<Text>, closed: Set<Text>) -> Set<Text> {
+  claim every pipe: Text { result.has(pipe) == @reaches(starts, closed, pipe) }
+
+  var reached = copy starts, waiting = starts.keys()
+  prove every pipe in starts { @reaches(starts, closed, pipe) } by {
+    @reaches_after(starts, closed, pipe, 0)
+  }
+
+  while waiting.pop() is some(pipe) {
+    invariant reached.has_all(starts) and every other in waiting { reached.has(other) }
+    invariant every other in reached { @reaches(starts, closed, other) }
+    invariant every other in reached { waiting.has(other) or @stays_in(reached, closed, other) }
+
+    for at, exit in @exits_of(pipe) {
+      invariant reached.has_all(starts) and every other in waiting { reached.has(other) }
+      invariant reached.has(pipe) and every other in reached { @reaches(starts, closed, other) }
+      invariant every other in reached {
+        other == pipe or waiting.has(other) or @stays_in(reached, closed, other)
+      }
+
+      invariant every done in @exits_of(pipe)[..at] {
+        if done.is_open(closed) { reached.has(done.to) }
+      }
+
+      if exit.is_open(closed) and not reached.has(exit.to) {
+        proof @reaches_next(starts, closed, pipe, exit)
+        reached.add(exit.to)
+        waiting.push(exit.to)
+      }
+    }
+  }
+
+  proof @sealed_holds_all(starts, closed, reached)
+  reached
+}
+
+// Returns the buildings that no source can supply while these valves are closed.
+pub fn Network.dry_buildings(self, closed: Set<Text>) -> List<Building> {
+  claim result == @buildings.filter(building => @is_dry(building, closed))
+
+  supplied = @spread(@sources, closed)
+  @buildings.filter(building => not building.feeds.any(feed => supplied.has(feed)))
+}
