@@ -47,6 +47,10 @@ pub spec fn Network.is_dry(self, building: Building, closed: Set<Text>) -> Bool 
   every feed in building.feeds { not @has_water(feed, closed) }
 }
 
+pub spec fn Network.are_cut_off(self, pipes: Set<Text>, closed: Set<Text>) -> Bool {
+  every pipe in pipes { not @has_water(pipe, closed) }
+}
+
 pub fn Network.new() -> Network { Network {} }
 
 pub fn Network.add_pipe(edit self, pipe: Str) {
@@ -80,6 +84,7 @@ fn Exit.is_open(self, closed: Set<Text>) -> Bool { not (@valve is some(name) and
 // Returns the pipes that water in `starts` can get to while these valves are closed.
 pub fn Network.spread(self, starts: Set<Text>, closed: Set<Text>) -> Set<Text> {
   claim every pipe: Text { result.has(pipe) == @reaches(starts, closed, pipe) }
+  claim result.has_all(starts) and @is_sealed(result, closed)
 
   var reached = copy starts, waiting = starts.keys()
   prove every pipe in starts { @reaches(starts, closed, pipe) } by {
@@ -120,4 +125,65 @@ pub fn Network.dry_buildings(self, closed: Set<Text>) -> List<Building> {
 
   supplied = @spread(@sources, closed)
   @buildings.filter(building => not building.feeds.any(feed => supplied.has(feed)))
+}
+
+// Whether closing these valves keeps every source's water out of `pipes`. It searches from the
+// pipes, so it's quick when they are cut off.
+pub fn Network.isolates(self, closed: Set<Text>, pipes: Set<Text>) -> Bool {
+  claim result == @are_cut_off(pipes, closed)
+
+  zone = @spread(pipes, closed)
+  proof @zone_decides(pipes, closed, zone)
+  not @sources.has_any(zone)
+}
+
+// Returns the nearest of the `working` valves in each direction from `pipes`. That includes one
+// that leads to a dead end, since the water behind it would drain into the work.
+pub fn Network.boundary(self, pipes: Set<Text>, working: Set<Text>) -> Set<Text> {
+  claim working.has_all(result)
+
+  // If any set of working valves would isolate the pipes, these do.
+  claim if @are_cut_off(pipes, working) { @are_cut_off(pipes, result) }
+
+  zone = @spread(pipes, working)
+  proof @zone_decides(pipes, working, zone)
+  valves = @valves_around(zone)
+  proof if not @sources.has_any(zone) { @sealed_keeps_out(valves, zone) }
+  valves
+}
+
+// Returns the valves that have one end in `zone`, and the other outside it.
+pub fn Network.valves_around(self, zone: Set<Text>) -> Set<Text> {
+  claim every valve in result { @borders(zone, valve) }
+  claim every pipe in zone { @leaves_only_by(result, zone, pipe) }
+
+  var valves = Set<Text>()
+  for pipe in zone {
+    invariant every valve in valves { @borders(zone, valve) }
+    invariant every done in zone { _rest.has(done) or @leaves_only_by(valves, zone, done) }
+
+    spec earlier = valves
+    for at, exit in @exits_of(pipe) {
+      invariant valves.has_all(earlier) and every valve in valves { @borders(zone, valve) }
+      invariant every done in @exits_of(pipe)[..at] {
+        if done.valve is some(valve) and not zone.has(done.to) { valves.has(valve) }
+      }
+
+      if exit.valve is some(valve) and not zone.has(exit.to) { valves.add(valve) }
+    }
+  }
+
+  valves
+}
+
+pub spec fn Network.borders(self, zone: Set<Text>, valve: Text) -> Bool {
+  any pipe in zone {
+    any exit in @exits_of(pipe) { exit.valve == valve and not zone.has(exit.to) }
+  }
+}
+
+spec fn Network.leaves_only_by(self, valves: Set<Text>, zone: Set<Text>, pipe: Text) -> Bool {
+  every exit in @exits_of(pipe) {
+    if exit.valve is some(valve) and not zone.has(exit.to) { valves.has(valve) }
+  }
 }

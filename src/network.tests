@@ -29,3 +29,19 @@ test "a building is dry only when all of its feeds are" {
   expect dry("V2 V3") == "hall"
   expect dry("V1 V3") == "hall clinic"
 }
+
+test "the boundary is the nearest working valve in each direction" {
+  expect ring().boundary(names("a"), names("V1 V2 V3")) == names("V1 V2")
+  expect ring().boundary(names("spur"), names("V1 V2 V3")) == names("V2 V3")
+  expect ring().boundary(names("a"), names("V1 V3")) == names("V1 V3")
+}
+
+test "a valve between two of the job's pipes isn't needed" {
+  expect ring().boundary(names("a b"), names("V1 V2 V3")) == names("V1 V3")
+}
+
+test "a pipe is isolated only if every way to a source is closed" {
+  expect ring().isolates(names("V1 V3"), names("a spur"))
+  expect not ring().isolates(names("V1"), names("a"))
+  expect not ring().isolates(names("V1 V2 V3"), names("main"))
+}

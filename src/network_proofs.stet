@@ -70,3 +70,63 @@ proof fn Network.sealed_holds_all(self, starts: Set<Text>, closed: Set<Text>, re
     @never_flows_out(starts, closed, region, steps.count)
   }
 }
+
+// No water gets into a sealed region that has no source.
+proof fn Network.sealed_keeps_out(self, closed: Set<Text>, region: Set<Text>) {
+  require @is_sealed(region, closed), not @sources.has_any(region)
+  claim @are_cut_off(region, closed)
+
+  prove every steps: Steps {
+    every pipe in region { not @flows(@sources, closed, pipe, steps.count) }
+  } by {
+    @never_flows_in(closed, region, steps.count)
+  }
+}
+
+proof fn Network.never_flows_in(self, closed: Set<Text>, region: Set<Text>, steps: Int) {
+  require @is_sealed(region, closed), not @sources.has_any(region)
+  claim every pipe in region { not @flows(@sources, closed, pipe, steps) }
+
+  if steps > 0 { @never_flows_in(closed, region, steps - 1) }
+}
+
+// Whatever is joined to pipes that are cut off is cut off too.
+proof fn Network.dryness_spreads(self, pipes: Set<Text>, closed: Set<Text>, steps: Int) {
+  require @are_cut_off(pipes, closed)
+  claim every pipe: Text {
+    if @flows(pipes, closed, pipe, steps) { not @has_water(pipe, closed) }
+  }
+
+  if steps > 0 {
+    @dryness_spreads(pipes, closed, steps - 1)
+    prove every pipe: Text {
+      every exit in @exits_of(pipe) {
+        if @has_water(pipe, closed) and exit.is_open(closed) { @has_water(exit.to, closed) }
+      }
+    } by {
+      @reaches_next(@sources, closed, pipe, exit)
+    }
+  }
+}
+
+// Pipes are cut off just when all that's joined to them has no source.
+proof fn Network.zone_decides(self, pipes: Set<Text>, closed: Set<Text>, zone: Set<Text>) {
+  require @is_sealed(zone, closed), zone.has_all(pipes)
+  require every pipe in zone { @reaches(pipes, closed, pipe) }
+  claim @are_cut_off(pipes, closed) == not @sources.has_any(zone)
+
+  if not @sources.has_any(zone) { @sealed_keeps_out(closed, zone) }
+  if @are_cut_off(pipes, closed) {
+    prove every steps: Steps {
+      every pipe: Text {
+        if @flows(pipes, closed, pipe, steps.count) { not @has_water(pipe, closed) }
+      }
+    } by {
+      @dryness_spreads(pipes, closed, steps.count)
+    }
+
+    prove every pipe in @sources { @has_water(pipe, closed) } by {
+      @reaches_after(@sources, closed, pipe, 0)
+    }
+  }
+}
