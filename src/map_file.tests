@@ -1,0 +1,51 @@
+const campus: [u8] = embed "../campus.map"
+
+fn problem(text: [u8]) -> Text {
+  _ = parse(text) catch e { return e.message }
+  "none"
+}
+
+test "reads the sample map" {
+  parsed = parse(campus)
+  expect parsed.pipe_count() == 7 and parsed.valves.size == 6 and parsed.sources.keys() == ["city"]
+  expect parsed.buildings.filter(it => it.is_protected).map(it => it.name) == ["clinic"]
+  expect parsed.buildings[3].feeds == ["west", "north"]
+  expect parsed.dry_buildings(Set.of(["V6"])).map(it => it.name) == ["pavilion"]
+}
+
+test "lines may come in any order, from any editor" {
+  expect problem("\u{feff}valve\tV s a\r\n\r\npipe a # note\r\nsource s") == "none"
+}
+
+test "a mistake is reported with its line" {
+  start = "source s\npipe a\nvalve V s a\n"
+  for (line, message) in [
+    ("tap T a", "expected source, pipe, valve, joint, building or protected"),
+    ("pipe", "expected `pipe NAME...`"),
+    ("source a", "pipe a is declared twice"),
+    ("pipe b", "pipe b isn't connected to any source"),
+    ("valve V a s", "valve V is declared twice"),
+    ("valve W a b", "pipe b isn't declared"),
+    ("valve W a a", "pipe a is named twice"),
+    ("valve W s a broken", "expected `valve NAME PIPE PIPE` or `joint PIPE PIPE`"),
+    ("joint a", "expected `valve NAME PIPE PIPE` or `joint PIPE PIPE`"),
+    ("protected clinic", "expected `protected NAME PIPE...`"),
+    ("building hall b", "pipe b isn't declared"),
+    ("building \u{1b}[2J a", "a name has a character that can't be printed"),
+  ] {
+    expect problem(start + line) == "line 4: {message}"
+  }
+
+  expect problem(start + "building b a\nprotected b a") == "line 5: building b is declared twice"
+  expect problem("") == "it has no source"
+  expect problem([0xff]) == "it isn't UTF-8 text"
+}
+
+test "a damaged map is refused, or else supplies every building" (position: u16, new_byte: u8?) {
+  var damaged = copy campus
+  index = Int(position) % damaged.size
+  if new_byte is some(byte) { damaged[index] = byte } else { damaged.truncate(index) }
+
+  parsed = parse(damaged) catch _ { return }
+  expect parsed.dry_buildings(Set()).is_empty()
+}
