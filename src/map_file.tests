@@ -1,4 +1,4 @@
-const campus: [u8] = embed "../campus.map"
+import ./samples { campus_map }
 
 fn problem(text: [u8]) -> Text {
   _ = parse(text) catch e { return e.message }
@@ -6,7 +6,7 @@ fn problem(text: [u8]) -> Text {
 }
 
 test "reads the sample map" {
-  parsed = parse(campus)
+  parsed = parse(campus_map)
   expect parsed.pipe_count() == 7 and parsed.valves.size == 6 and parsed.sources.keys() == ["city"]
   expect parsed.buildings.filter(it => it.is_protected).map(it => it.name) == ["clinic"]
   expect parsed.buildings[3].feeds == ["west", "north"]
@@ -42,7 +42,7 @@ test "a mistake is reported with its line" {
 }
 
 test "a damaged map is refused, or else supplies every building" (position: u16, new_byte: u8?) {
-  var damaged = copy campus
+  var damaged = copy campus_map
   index = Int(position) % damaged.size
   if new_byte is some(byte) { damaged[index] = byte } else { damaged.truncate(index) }
 

@@ -1,3 +1,5 @@
+import ./samples { set_of }
+
 // A ring that's fed from both ends, with a spur that has no valve of its own:
 //
 //   main -V1- a -V2- b -V3- main, and b - spur
@@ -13,15 +15,13 @@ fn ring() -> Network {
   network
 }
 
-fn names(words: Str) -> Set<Text> { Set.of(words.words().map(word => Text(word))) }
-
 fn dry(closed: Str) -> Text {
-  ring().dry_buildings(names(closed)).map(it => it.name).join(" ")
+  ring().dry_buildings(set_of(closed)).map(it => it.name).join(" ")
 }
 
 test "water goes round a closed valve, and through a joint" {
-  expect ring().spread(names("main"), names("V3")) == names("main a b spur")
-  expect ring().spread(names("spur"), names("V2 V3")) == names("b spur")
+  expect ring().spread(set_of("main"), set_of("V3")) == set_of("main a b spur")
+  expect ring().spread(set_of("spur"), set_of("V2 V3")) == set_of("b spur")
 }
 
 test "a building is dry only when all of its feeds are" {
@@ -31,17 +31,17 @@ test "a building is dry only when all of its feeds are" {
 }
 
 test "the boundary is the nearest working valve in each direction" {
-  expect ring().boundary(names("a"), names("V1 V2 V3")) == names("V1 V2")
-  expect ring().boundary(names("spur"), names("V1 V2 V3")) == names("V2 V3")
-  expect ring().boundary(names("a"), names("V1 V3")) == names("V1 V3")
+  expect ring().boundary(set_of("a"), set_of("V1 V2 V3")) == set_of("V1 V2")
+  expect ring().boundary(set_of("spur"), set_of("V1 V2 V3")) == set_of("V2 V3")
+  expect ring().boundary(set_of("a"), set_of("V1 V3")) == set_of("V1 V3")
 }
 
 test "a valve between two of the job's pipes isn't needed" {
-  expect ring().boundary(names("a b"), names("V1 V2 V3")) == names("V1 V3")
+  expect ring().boundary(set_of("a b"), set_of("V1 V2 V3")) == set_of("V1 V3")
 }
 
 test "a pipe is isolated only if every way to a source is closed" {
-  expect ring().isolates(names("V1 V3"), names("a spur"))
-  expect not ring().isolates(names("V1"), names("a"))
-  expect not ring().isolates(names("V1 V2 V3"), names("main"))
+  expect ring().isolates(set_of("V1 V3"), set_of("a spur"))
+  expect not ring().isolates(set_of("V1"), set_of("a"))
+  expect not ring().isolates(set_of("V1 V2 V3"), set_of("main"))
 }

@@ -1,0 +1,43 @@
+import ./samples { campus, set_of }
+
+// Each job is named after its pipes.
+fn Ledger.start(edit self, pipes: Str) -> Set<Text> {
+  @plan(campus(), pipes.replace(" ", "+"), "crew", set_of(pipes))
+}
+
+test "neighboring jobs share the valve between them" {
+  var ledger = Ledger.new()
+  expect ledger.start("north") == set_of("V1 V2")
+  expect ledger.start("east") == set_of("V2 V3 V6")
+  expect ledger.closed_valves() == set_of("V1 V2 V3 V6")
+}
+
+test "of two jobs that together cut off the clinic, only the first is approved" {
+  (first, second) = each(("east", "west"), ("west", "east"), ("north", "west"))
+  var ledger = Ledger.new()
+  _ = ledger.start(first)
+  before = copy ledger
+  expect ledger.start(second) fails :cuts_off("clinic", _)
+  expect ledger == before
+}
+
+test "a refusal names only the jobs that are in the way" {
+  var ledger = Ledger.new()
+  _ = ledger.start("field")
+  expect ledger.start("south") fails :cuts_off("clinic", [])
+  _ = ledger.start("east")
+  expect ledger.start("west") fails :cuts_off("clinic", ["east"])
+}
+
+test "a source can't be isolated, and nor can a pipe that isn't on the map" {
+  var ledger = Ledger.new()
+  expect ledger.start("city") fails :no_enclosure
+  expect ledger.start("north moon") fails :unknown_pipe("moon")
+}
+
+test "a job can be planned again, but its name can't be taken over" {
+  var ledger = Ledger.new()
+  expect ledger.start("north") == ledger.start("north") and ledger.jobs.size == 1
+  expect ledger.plan(campus(), "north", "others", set_of("north")) fails :other_crew(_, "crew")
+  expect ledger.plan(campus(), "north", "crew", set_of("east")) fails :other_pipes(_, _)
+}
