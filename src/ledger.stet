@@ -2,36 +2,86 @@
 import ./names { Name }
 import ./network { Network }
 
+pub type Stage =
+  | working(isolation: Set<Text>)  // The crew was told to close these valves.
+  | reopening(to_open: Set<Text>)  // The work is over, and the crew was told to open these.
+
 pub data Job {
   crew: Name,
   pipes: Set<Text>,
   claims: Set<Text>,  // every valve that the job has taken on
+  stage: Stage,
+}
+
+pub fn Job.isolates_with(self, valve: Str) -> Bool {
+  @stage is :working(isolation) and isolation.has(valve)
+}
+
+pub fn Job.relies_on(self, valve: Str) -> Bool { @stage is :working(_) and @claims.has(valve) }
+
+pub fn Job.is_opening(self, valve: Str) -> Bool {
+  @stage is :reopening(to_open) and to_open.has(valve)
+}
+
+// Returns the valves that count as closed for this job. One that's being opened does until the
+// sign-off, since nobody knows when the crew will get to it.
+pub fn Job.held(self) -> Set<Text> {
+  match @stage {
+    :working(_) => @claims
+    :reopening(to_open) => to_open
+  }
 }
 
 pub type Ledger { pub readonly jobs: Map<Text, Job> = Map() }
+  claim every _, job in @jobs {
+    match job.stage {
+      :working(isolation) => job.claims.has_all(isolation)
+      :reopening(to_open) => job.claims.has_all(to_open)
+    }
+  },
+    "a job lists a valve that it hasn't claimed"
+  // No crew is out to open a valve that another was told to work behind.
+  claim every _, job in @jobs {
+    if job.stage is :reopening(to_open) {
+      every valve in to_open {
+        every _, other in @jobs { not other.isolates_with(valve) }
+      }
+    }
+  },
+    "a job is opening a valve that isolates another"
+  // Only a sign-off ends a job, or any of its claims.
+  claim every method except [sign_off] {
+    every name, job in old @jobs {
+      @jobs.get(name) is some(now) and now.claims.has_all(job.claims)
+    }
+  }
 
 pub type Refusal =
   | unknown_pipe(Text)
+  | unknown_job(Text)
   | other_crew(job: Text, crew: Text)
   | other_pipes(job: Text, pipes: Set<Text>)
   | no_enclosure
+  | being_opened(valve: Text, job: Text)
   | cuts_off(building: Text, other_jobs: List<Text>)
+  | not_finished(job: Text)
 
 pub fn Ledger.new() -> Ledger { Ledger {} }
 
 // Returns the valves that may be closed for any job.
 pub fn Ledger.closed_valves(self) -> Set<Text> {
   claim every valve: Text {
-    result.has(valve) == any _, job in @jobs { job.claims.has(valve) }
+    result.has(valve) == any _, job in @jobs { job.held().has(valve) }
   }
 
   var closed = Set<Text>()
-  for _, job in @jobs { closed.add_all(job.claims) }
+  for _, job in @jobs { closed.add_all(job.held()) }
   closed
 }
 
 // Approves a job, and claims the valves around its pipes. Returns those valves. Planning a job
-// again is safe, and is how a crew gets its list after a crash.
+// again is safe, and is how a crew gets its list after a crash, or goes back to work after
+// finishing.
 pub fn Ledger.plan(
   edit self,
   network: Network,
@@ -41,7 +91,10 @@ pub fn Ledger.plan(
 ) -> Set<Text> {
   claim if fails { identical(self, old self) }
   claim if succeeds { network.are_cut_off(pipes, result) }
-  claim if succeeds { @jobs.get(name) is some(job) and job.claims.has_all(result) }
+  claim if succeeds {
+    @jobs.get(name) is some(job) and job.stage == :working(result)
+  }
+
   claim if succeeds {
     every building in network.buildings {
       if building.is_protected { not network.is_dry(building, @closed_valves()) }
@@ -61,13 +114,78 @@ pub fn Ledger.plan(
 
   if not network.isolates(network.valves, pipes) { fail Refusal.no_enclosure }
   isolation = network.boundary(pipes, network.valves)
+  @check_not_opening(name, isolation)
   claims.add_all(isolation)
 
   var next = copy self
-  next.jobs[name] = Job { crew, pipes, claims }
+  next.jobs[name] = Job { crew, pipes, claims, stage: :working(isolation) }
   next.check_protected(network, name)
   self = next
   isolation
+}
+
+// Ends a job's work, and returns the valves that its crew should open. They stay reserved until the
+// sign-off, so that no other crew starts to rely on one. It's safe to call this again.
+pub fn Ledger.finish(edit self, name: Str, crew: Str) -> Set<Text> {
+  claim if succeeds {
+    every valve in result { not @is_relied_on(valve) }
+  }
+
+  claim if succeeds {
+    @jobs.get(name) is some(job) and every valve in result { job.is_opening(valve) }
+  }
+
+  // No valve is forgotten.
+  claim if succeeds {
+    (old @jobs).get(name) is some(job)
+      and every valve in job.held() { result.has(valve) or @is_relied_on(valve) }
+  }
+
+  var job = @job_of(name, crew)
+  if job.stage is :working(_) {
+    to_open = job.claims.filter(valve => {
+      not @jobs.any((other, neighbor) => other != name and neighbor.relies_on(valve))
+    })
+
+    job.stage = :reopening(to_open)
+    @jobs[name] = job
+  }
+
+  job.held().filter(valve => not @is_relied_on(valve))
+}
+
+// Ends a job, once its crew has opened the valves on its list.
+pub fn Ledger.sign_off(edit self, name: Str, crew: Str) {
+  claim succeeds
+    == ((old @jobs).get(name) is some(job) and job.crew == crew and job.stage is :reopening(_))
+  claim if succeeds { not @jobs.has(name) } else { identical(self, old self) }
+  claim every other, job in old @jobs {
+    other == name or (@jobs.get(other) is some(now) and now.claims.has_all(job.claims))
+  }
+
+  if @job_of(name, crew).stage is :working(_) { fail Refusal.not_finished(name) }
+  @jobs.retain((other, _) => other != name)
+}
+
+pub fn Ledger.is_relied_on(self, valve: Str) -> Bool { @jobs.any((_, job) => job.relies_on(valve)) }
+
+fn Ledger.job_of(self, name: Str, crew: Str) -> Job {
+  job = @jobs.get(name) else fail Refusal.unknown_job(name)
+  if job.crew != crew { fail Refusal.other_crew(name, job.crew) }
+  job
+}
+
+// Fails if a job other than `name` is opening one of these valves.
+fn Ledger.check_not_opening(self, name: Str, valves: Set<Text>) {
+  claim succeeds == every other, job in @jobs {
+    other == name or every valve in valves { not job.is_opening(valve) }
+  }
+
+  for other, job in @jobs {
+    if other != name and valves.keys().first_where(it => job.is_opening(it)) is some(valve) {
+      fail Refusal.being_opened(valve, other)
+    }
+  }
 }
 
 // Fails if the jobs together leave a protected building dry, and names those other than `name` that
@@ -81,7 +199,7 @@ pub fn Ledger.check_protected(self, network: Network, name: Str) {
   dry = network.dry_buildings(closed)
   building = dry.first_where(it => it.is_protected) else return
   around = network.valves_around(network.spread(Set.of(building.feeds), closed))
-  others = @names_where((other, job) => other != name and job.claims.has_any(around))
+  others = @names_where((other, job) => other != name and job.held().has_any(around))
   fail Refusal.cuts_off(building.name, others)
 }
 

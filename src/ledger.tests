@@ -41,3 +41,53 @@ test "a job can be planned again, but its name can't be taken over" {
   expect ledger.plan(campus(), "north", "others", set_of("north")) fails :other_crew(_, "crew")
   expect ledger.plan(campus(), "north", "crew", set_of("east")) fails :other_pipes(_, _)
 }
+
+fn two_neighbors() -> Ledger {
+  var ledger = Ledger.new()
+  _ = ledger.start("north")
+  _ = ledger.start("east")
+  ledger
+}
+
+test "the last job to finish opens a shared valve, whoever has signed off" {
+  var ledger = two_neighbors()
+  expect ledger.finish("north", "crew") == set_of("V1")
+  if each(false, true) { ledger.sign_off("north", "crew") }
+  expect ledger.finish("east", "crew") == set_of("V2 V3 V6")
+}
+
+test "finishing again doesn't list a valve that was left to another job" {
+  var ledger = two_neighbors()
+  _ = ledger.finish("north", "crew")
+  _ = ledger.finish("east", "crew")
+  expect ledger.finish("north", "crew") == set_of("V1")
+}
+
+test "until the sign-off, a valve that's being opened can't be claimed, and counts as closed" {
+  var ledger = Ledger.new()
+  _ = ledger.start("north")
+  _ = ledger.finish("north", "crew")
+  expect ledger.start("east") fails :being_opened("V2", "north")
+  expect ledger.start("west") fails :cuts_off("clinic", ["north"])
+
+  ledger.sign_off("north", "crew")
+  expect ledger.start("west") == set_of("V4 V5")
+}
+
+test "a crew can go back to work before it signs off" {
+  var ledger = two_neighbors()
+  _ = ledger.finish("north", "crew")
+  expect ledger.start("north") == set_of("V1 V2")
+  expect ledger.finish("east", "crew") == set_of("V3 V6")
+}
+
+test "only a job's own crew can end it, and only after finishing" {
+  var ledger = two_neighbors()
+  expect ledger.finish("north", "others") fails :other_crew("north", "crew")
+  expect ledger.finish("west", "crew") fails :unknown_job("west")
+  expect ledger.sign_off("north", "crew") fails :not_finished("north")
+  expect ledger == two_neighbors()
+
+  _ = ledger.finish("north", "crew")
+  expect ledger.sign_off("north", "others") fails :other_crew("north", "crew")
+}
