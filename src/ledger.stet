@@ -1,4 +1,5 @@
 // The open jobs and their claims on valves, with the rules for changing them.
+import json { Json }
 import ./names { Name }
 import ./network { Network }
 
@@ -41,6 +42,7 @@ pub type Ledger { pub readonly jobs: Map<Text, Job> = Map() }
   },
     "a job lists a valve that it hasn't claimed"
   // No crew is out to open a valve that another was told to work behind.
+  // allow(slow-guard): There are only as many jobs as the crews have open at once.
   claim every _, job in @jobs {
     if job.stage is :reopening(to_open) {
       every valve in to_open {
@@ -55,6 +57,8 @@ pub type Ledger { pub readonly jobs: Map<Text, Job> = Map() }
       @jobs.get(name) is some(now) and now.claims.has_all(job.claims)
     }
   }
+
+pub Ledger is Json { is_saved = true }
 
 pub type Refusal =
   | unknown_pipe(Text)
