@@ -33,7 +33,8 @@ pub fn Job.held(self) -> Set<Text> {
   }
 }
 
-pub type Ledger { pub readonly jobs: Map<Text, Job> = Map() }
+// The fields have no defaults, so that a file that lacks one is refused.
+pub type Ledger { pub readonly jobs: Map<Text, Job> }
   claim every _, job in @jobs {
     match job.stage {
       :working(isolation) => job.claims.has_all(isolation)
@@ -70,7 +71,7 @@ pub type Refusal =
   | cuts_off(building: Text, other_jobs: List<Text>)
   | not_finished(job: Text)
 
-pub fn Ledger.new() -> Ledger { Ledger {} }
+pub fn Ledger.new() -> Ledger { Ledger { jobs: Map() } }
 
 // Returns the valves that may be closed for any job.
 pub fn Ledger.closed_valves(self) -> Set<Text> {
@@ -158,8 +159,8 @@ pub fn Ledger.finish(edit self, name: Str, crew: Str) -> Set<Text> {
   job.held().filter(valve => not @is_relied_on(valve))
 }
 
-// Ends a job, once its crew has opened the valves on its list.
-pub fn Ledger.sign_off(edit self, name: Str, crew: Str) {
+// Ends a job, once its crew has opened the valves on its list. Returns the claims that it had.
+pub fn Ledger.sign_off(edit self, name: Str, crew: Str) -> ignorable Set<Text> {
   claim succeeds
     == ((old @jobs).get(name) is some(job) and job.crew == crew and job.stage is :reopening(_))
   claim if succeeds { not @jobs.has(name) } else { identical(self, old self) }
@@ -167,8 +168,10 @@ pub fn Ledger.sign_off(edit self, name: Str, crew: Str) {
     other == name or (@jobs.get(other) is some(now) and now.claims.has_all(job.claims))
   }
 
-  if @job_of(name, crew).stage is :working(_) { fail Refusal.not_finished(name) }
+  ended = @job_of(name, crew)
+  if ended.stage is :working(_) { fail Refusal.not_finished(name) }
   @jobs.retain((other, _) => other != name)
+  ended.claims
 }
 
 pub fn Ledger.is_relied_on(self, valve: Str) -> Bool { @jobs.any((_, job) => job.relies_on(valve)) }
@@ -192,8 +195,8 @@ fn Ledger.check_not_opening(self, name: Str, valves: Set<Text>) {
   }
 }
 
-// Fails if the jobs together leave a protected building dry, and names those other than `name` that
-// have a part in it.
+// Fails if the jobs together leave a protected building dry, and names the others that have a part
+// in it, unless job `name` does it alone.
 pub fn Ledger.check_protected(self, network: Network, name: Str) {
   claim fails == any building in network.buildings {
     building.is_protected and network.is_dry(building, @closed_valves())
@@ -202,7 +205,12 @@ pub fn Ledger.check_protected(self, network: Network, name: Str) {
   closed = @closed_valves()
   dry = network.dry_buildings(closed)
   building = dry.first_where(it => it.is_protected) else return
-  around = network.valves_around(network.spread(Set.of(building.feeds), closed))
+  feeds = Set.of(building.feeds)
+  if @jobs.get(name) is some(own) and network.isolates(own.held(), feeds) {
+    fail Refusal.cuts_off(building.name, [])
+  }
+
+  around = network.valves_around(network.spread(feeds, closed))
   others = @names_where((other, job) => other != name and job.held().has_any(around))
   fail Refusal.cuts_off(building.name, others)
 }

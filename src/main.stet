@@ -3,10 +3,13 @@ import cli
 import io
 import settings
 import system
+import ./commands
+import ./ledger { Refusal }
 import ./locks { Busy }
 import ./map_file { BadMap }
+import ./names { Name }
 import ./report
-import ./site { Site, SiteError }
+import ./site { ReplyLost, Site, SiteError }
 
 // Plans water shutoffs that overlap, and says which valves are safe to open afterward.
 data Options {
@@ -16,10 +19,20 @@ data Options {
 }
 
 type Command =
-  | init(map: cli.File)  // set up the shared folder with a pipe map
-  | status               // show the jobs, the closed valves and the dry buildings
+  | init(map: cli.File)                // set up the shared folder with a pipe map
+  | plan(job: Name, pipes: Pipes, By)  // claim the valves around some pipes, and list them
+  | finish(job: Name, By)              // end the work, and list the valves to open and to leave
+  | signoff(job: Name, By)             // report that the valves are open, and end the job's claims
+  | status                             // show the jobs, the closed valves and the dry buildings
+
+type Pipes = List<Name> where it.size > 0
+
+data By {
+  crew: Name,  // the crew whose job it is
+}
 
 Options is cli.Cli { site as "--site FOLDER", command as "COMMAND" }
+By is cli.Cli { crew as "--crew NAME" }
 
 const refused: u8 = 1
 const bad_input: u8 = 2
@@ -28,6 +41,15 @@ const trouble: u8 = 3
 fn run(site: Site, command: Command) {
   match command {
     :init(map) => io.write_stdout(report.map_summary(site.create(read_map(map))))
+    :plan(job, pipes, by) => {
+      site.change(
+        (network, edit ledger) => commands.plan(network, edit ledger, job, by.crew, pipes)
+      )
+    }
+    :finish(job, by) => site.change((_, edit ledger) => commands.finish(edit ledger, job, by.crew))
+    :signoff(job, by) => {
+      site.change((network, edit ledger) => commands.sign_off(network, edit ledger, job, by.crew))
+    }
     :status => {
       (network, ledger) = site.read()
       io.write_stdout(report.status(network, ledger))
@@ -53,11 +75,13 @@ fn main() -> u8 {
 
   run(Site { folder, wait: options.wait }, options.command) catch e {
     return match e {
+      Refusal(reason) => stop(refused, "refused: {report.refusal(reason)}")
       BadMap(bad) => stop(bad_input, "the map can't be used: {bad.message}")
       SiteError(:not_set_up) => stop(bad_input, "that folder hasn't been set up with `init`")
       SiteError(:already_set_up) => stop(refused, "refused: that folder is already set up")
       SiteError(:damaged(file, problem)) => stop(trouble, "the site's {file} is damaged: {problem}")
       Busy(busy) => stop(trouble, "another command is holding {busy.what}, so try again")
+      ReplyLost(lost) => stop(trouble, "that was recorded, but its output was lost: {lost.cause}")
       io.Error(error) => stop(trouble, "{error}")
     }
   }

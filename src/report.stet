@@ -1,5 +1,5 @@
 // What the crews are told.
-import ./ledger { Ledger }
+import ./ledger { Ledger, Refusal }
 import ./network { Network }
 
 pub fn map_summary(network: Network) -> Text {
@@ -26,11 +26,58 @@ pub fn status(network: Network, ledger: Ledger) -> Text {
   text + dry_line(network, ledger)
 }
 
+pub fn approval(network: Network, ledger: Ledger, name: Str, isolation: Set<Text>) -> Text {
+  var text = "Job {name} is approved.\nClose {count_of_valves(isolation)} before you start:\n"
+  text.add(valve_lines(isolation, valve => {
+    // The other crew may not have got to a shared valve yet.
+    sharing = ledger.names_where((other, job) => other != name and job.relies_on(valve))
+    if sharing.is_empty() { return "close" }
+    "check that it's closed: shared with {with_crews(ledger, sharing)}"
+  }))
+
+  text + dry_line(network, ledger)
+}
+
+pub fn opening_list(ledger: Ledger, name: Str, to_open: Set<Text>) -> Text {
+  var text = "Job {name} is finished.\nOpen {count_of_valves(to_open)}:\n"
+  text.add(valve_lines(to_open, _ => "open: no other job needs it"))
+
+  to_leave = ledger.jobs[name].claims.difference(to_open)
+  if not to_leave.is_empty() {
+    text.add("Leave {count_of_valves(to_leave)}:\n")
+    text.add(valve_lines(to_leave, valve => "leave: {reason_to_leave(ledger, valve)}"))
+  }
+
+  text + "Sign off when you've done that.\n"
+}
+
+pub fn sign_off(network: Network, ledger: Ledger, name: Str) -> Text {
+  "Job {name} is signed off.\n" + dry_line(network, ledger)
+}
+
+pub fn refusal(reason: Refusal) -> Text {
+  match reason {
+    :unknown_pipe(pipe) => "the map has no pipe {pipe}"
+    :unknown_job(job) => "there's no open job {job}"
+    :other_crew(job, crew) => "job {job} belongs to crew {crew}"
+    :other_pipes(job, pipes) => "job {job} is already open, on {listed(pipes.keys())}"
+    :no_enclosure => "no set of working valves keeps every source away from that work"
+    :being_opened(valve, job) => "job {job} is opening {valve}, so wait for its sign-off"
+    :cuts_off(building, []) => "that would cut off protected building {building}"
+    :cuts_off(building, jobs) => {
+      "together with {listed(jobs)}, that would cut off protected building {building}"
+    }
+    :not_finished(job) => "job {job} has to be finished first, to get its list of valves to open"
+  }
+}
+
 fn reason_to_leave(ledger: Ledger, valve: Str) -> Text {
   relying = ledger.names_where((_, job) => job.relies_on(valve))
   if not relying.is_empty() { return "needed by {with_crews(ledger, relying)}" }
 
-  "being opened by {with_crews(ledger, ledger.names_where((_, job) => job.is_opening(valve)))}"
+  opening = ledger.names_where((_, job) => job.is_opening(valve))
+  if opening.is_empty() { return "another job has opened it since" }
+  "being opened by {with_crews(ledger, opening)}"
 }
 
 fn dry_line(network: Network, ledger: Ledger) -> Text {

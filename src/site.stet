@@ -12,6 +12,12 @@ pub data Site { folder: Path, wait: Duration }
 
 pub type SiteError = not_set_up | already_set_up | damaged(file: Text, problem: Text)
 
+// What a crew is told about a change, and the valves that this depends on.
+pub data Reply { text: Text, valves: Set<Text> }
+
+// The change was saved, but its crew may not have seen all of the reply.
+pub data ReplyLost { cause: io.Error }
+
 // Makes a site with this map and no jobs.
 pub fn Site.create(self, map: [u8]) -> Network {
   network = map_file.parse(map)
@@ -29,6 +35,39 @@ pub fn Site.create(self, map: [u8]) -> Network {
 pub fn Site.read(self) -> (Network, Ledger) {
   _locks = locks.lock_map(or_not_set_up(() => io.open("{@folder}/locks")), :shared, @wait)
   (@load_network(), @load_ledger())
+}
+
+// Changes the ledger, and then prints the reply. `decide` may be called more than once.
+pub fn Site.change<E>(self, decide: readonly fn(Network, edit Ledger) -> Reply fails E) {
+  // A crew is told nothing until it's on the disk.
+  claim before io.write_stdout(_) { Site.save_ledger returned _ }
+  claim if succeeds { Site.save_ledger returned _ and io.write_stdout returned _ }
+
+  held = locks.lock_map(@open_locks(), :shared, @wait)
+  network = @load_network()
+
+  // The valves are locked before the ledger, but only the ledger says which they are. So this goes
+  // round again until it holds them all, which usually takes two rounds.
+  var valves = Set<Text>()
+  loop {
+    held.lock_ledger(valves)
+    var ledger = @load_ledger()
+    reply = decide(network, edit ledger)
+    if valves.has_all(reply.valves) {
+      // It's saved even if nothing changed, since an earlier try may have died before its sync.
+      @save_ledger(ledger)
+      held.unlock_ledger()
+      io.write_stdout(reply.text) catch cause { fail ReplyLost { cause } }
+      return
+    }
+
+    valves.add_all(reply.valves)
+  }
+}
+
+// A missing file isn't made again, since other commands may still hold locks on the old one.
+fn Site.open_locks(self) -> io.File {
+  or_not_set_up(() => io.open_to_write("{@folder}/locks", create: false))
 }
 
 fn or_not_set_up<T: Owned>(open: fn() -> T fails io.Error) -> T {

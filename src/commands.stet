@@ -1,0 +1,21 @@
+// The commands that change the ledger. Each applies one rule, and words its answer.
+import ./ledger { Ledger }
+import ./names { Name }
+import ./network { Network }
+import ./report
+import ./site { Reply }
+
+pub fn plan(network: Network, edit ledger: Ledger, job: Name, crew: Name, pipes: [Name]) -> Reply {
+  isolation = ledger.plan(network, job, crew, Set.of(pipes.map(pipe => Text(pipe))))
+  Reply { text: report.approval(network, ledger, job, isolation), valves: ledger.jobs[job].claims }
+}
+
+pub fn finish(edit ledger: Ledger, job: Name, crew: Name) -> Reply {
+  to_open = ledger.finish(job, crew)
+  Reply { text: report.opening_list(ledger, job, to_open), valves: ledger.jobs[job].claims }
+}
+
+pub fn sign_off(network: Network, edit ledger: Ledger, job: Name, crew: Name) -> Reply {
+  valves = ledger.sign_off(job, crew)
+  Reply { text: report.sign_off(network, ledger, job), valves }
+}
