@@ -1,7 +1,9 @@
 // These tests run the real main on a simulated machine.
+import sim
+import tasks
 import server/scenarios {
   CommandResult, check_all_or_nothing, check_concurrent, read_file, remove_file, run_command,
-  write_file,
+  start_command, write_file,
 }
 import ./samples { campus_map }
 
@@ -145,5 +147,65 @@ test "a ledger that's damaged or lost isn't taken as empty" with scenarios {
 
     result = run_command(plan_meter)
     expect result.exit_code == 3 and result.stdout == "" and result.stderr.contains("ledger.json")
+  })
+}
+
+// These are run while job leak is working on north, and job tap has finished on field.
+table Change          | arguments: Str {
+  share_a_valve       | "plan joint north --crew cy"
+  need_an_opening     | "plan meter east --crew bob"
+  endanger_the_clinic | "plan drain west --crew dee"
+  plan_again          | "plan leak north --crew ann"
+  finish              | "finish leak --crew ann"
+  finish_again        | "finish tap --crew eve"
+  sign_off            | "signoff tap --crew eve"
+}
+
+const busy_day: [Str] = [plan_leak, "plan tap field --crew eve", "finish tap --crew eve"]
+
+test "two commands at once act as if one ran after the other" with scenarios {
+  set_time_limit(120s)
+  (first, second) = (each(Change.all), each(Change.all))
+  with_site(busy_day, () => check_concurrent(first.arguments, second.arguments, reads: ["status"]))
+}
+
+test "two jobs with no valve in common can't both cut off the clinic" with scenarios {
+  with_site([], () => {
+    check_concurrent(plan_meter, "plan drain west --crew dee", reads: ["status"])
+  })
+}
+
+test "of many crews that ask at once, those approved leave the clinic its water" with scenarios {
+  with_site([], () => {
+    pipes: [Str] = ["north", "east", "west", "field"]
+    results = simulate(only: [], () => {
+      sim.set_max_delay(100ms)
+      tasks.map_index(4, at => run_command("plan job{at} {pipes[at]} --crew crew{at}"))
+    })
+
+    codes = results.map(result => result.exit_code)
+    expect codes == [0, 0, 1, 0] or codes == [1, 1, 0, 0]
+    status = output("status")
+    for at, code in codes {
+      expect status.contains("job{at} (crew crew{at})  working") == (code == 0)
+    }
+  })
+}
+
+test "whatever fails, a change is recorded fully or not at all" with scenarios {
+  set_time_limit(120s)
+  change = each(Change.share_a_valve, Change.finish, Change.sign_off)
+  with_site(busy_day, () => check_all_or_nothing(change.arguments, reads: ["status"]))
+}
+
+test "a crew whose list was lost keeps its claims, and can ask again" with scenarios {
+  with_site([], () => {
+    process = start_command(plan_leak)
+    process.close_output()
+    expect process.wait_for_exit(1m) == 3
+    expect process.stderr().starts_with("valves: that was recorded, but its output was lost")
+
+    expect output("status").contains("V1  needed by leak")
+    expect output(plan_leak).contains("Close 2 valves")
   })
 }
