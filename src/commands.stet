@@ -19,3 +19,17 @@ pub fn sign_off(network: Network, edit ledger: Ledger, job: Name, crew: Name) ->
   valves = ledger.sign_off(job, crew)
   Reply { text: report.sign_off(network, ledger, job), valves }
 }
+
+pub fn mark_broken(network: Network, edit ledger: Ledger, valve: Name) -> Reply {
+  ledger.mark_broken(network, valve)
+  condition_reply(network, ledger, valve)
+}
+
+pub fn mark_repaired(network: Network, edit ledger: Ledger, valve: Name) -> Reply {
+  ledger.mark_repaired(network, valve)
+  condition_reply(network, ledger, valve)
+}
+
+fn condition_reply(network: Network, ledger: Ledger, valve: Text) -> Reply {
+  Reply { text: report.valve_condition(network, ledger, valve), valves: Set.of([valve]) }
+}

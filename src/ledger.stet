@@ -33,8 +33,20 @@ pub fn Job.held(self) -> Set<Text> {
   }
 }
 
+// Whether a crew is at work on pipes that its own valves no longer cut off.
+pub fn Job.is_exposed(self, network: Network) -> Bool {
+  claim result == (@stage is :working(isolation) and not network.are_cut_off(@pipes, isolation))
+
+  @stage is :working(isolation) and not network.isolates(isolation, @pipes)
+}
+
 // The fields have no defaults, so that a file that lacks one is refused.
-pub type Ledger { pub readonly jobs: Map<Text, Job> }
+pub type Ledger {
+  pub readonly jobs: Map<Text, Job>,
+  // A broken valve may be stuck anywhere between open and closed. So it never counts toward an
+  // isolation, but while it's claimed it still counts as cutting off buildings.
+  pub readonly broken: Set<Text>,
+}
   claim every _, job in @jobs {
     match job.stage {
       :working(isolation) => job.claims.has_all(isolation)
@@ -42,6 +54,10 @@ pub type Ledger { pub readonly jobs: Map<Text, Job> }
     }
   },
     "a job lists a valve that it hasn't claimed"
+  claim every _, job in @jobs {
+    if job.stage is :working(isolation) { not isolation.has_any(@broken) }
+  },
+    "a job is isolated by a broken valve"
   // No crew is out to open a valve that another was told to work behind.
   // allow(slow-guard): There are only as many jobs as the crews have open at once.
   claim every _, job in @jobs {
@@ -63,6 +79,7 @@ pub Ledger is Json { is_saved = true }
 
 pub type Refusal =
   | unknown_pipe(Text)
+  | unknown_valve(Text)
   | unknown_job(Text)
   | other_crew(job: Text, crew: Text)
   | other_pipes(job: Text, pipes: Set<Text>)
@@ -71,7 +88,7 @@ pub type Refusal =
   | cuts_off(building: Text, other_jobs: List<Text>)
   | not_finished(job: Text)
 
-pub fn Ledger.new() -> Ledger { Ledger { jobs: Map() } }
+pub fn Ledger.new() -> Ledger { Ledger { jobs: Map(), broken: Set() } }
 
 // Returns the valves that may be closed for any job.
 pub fn Ledger.closed_valves(self) -> Set<Text> {
@@ -95,7 +112,10 @@ pub fn Ledger.plan(
   pipes: Set<Text>,
 ) -> Set<Text> {
   claim if fails { identical(self, old self) }
-  claim if succeeds { network.are_cut_off(pipes, result) }
+  claim if succeeds {
+    network.are_cut_off(pipes, result) and not result.has_any(@broken)
+  }
+
   claim if succeeds {
     @jobs.get(name) is some(job) and job.stage == :working(result)
   }
@@ -117,8 +137,9 @@ pub fn Ledger.plan(
     claims = earlier.claims
   }
 
-  if not network.isolates(network.valves, pipes) { fail Refusal.no_enclosure }
-  isolation = network.boundary(pipes, network.valves)
+  working = network.valves.difference(@broken)
+  if not network.isolates(working, pipes) { fail Refusal.no_enclosure }
+  isolation = network.boundary(pipes, working)
   @check_not_opening(name, isolation)
   claims.add_all(isolation)
 
@@ -172,6 +193,24 @@ pub fn Ledger.sign_off(edit self, name: Str, crew: Str) -> ignorable Set<Text> {
   if ended.stage is :working(_) { fail Refusal.not_finished(name) }
   @jobs.retain((other, _) => other != name)
   ended.claims
+}
+
+// The valve stops isolating any job, even after a repair, until that job's crew is told to close it
+// again.
+pub fn Ledger.mark_broken(edit self, network: Network, valve: Str) {
+  claim if succeeds { @broken.has(valve) }
+
+  if not network.valves.has(valve) { fail Refusal.unknown_valve(valve) }
+  for _, edit job in @jobs {
+    if edit job.stage is :working(isolation) { isolation.retain(it => it != valve) }
+  }
+
+  @broken.add(valve)
+}
+
+pub fn Ledger.mark_repaired(edit self, network: Network, valve: Str) {
+  if not network.valves.has(valve) and not @broken.has(valve) { fail Refusal.unknown_valve(valve) }
+  @broken.retain(it => it != valve)
 }
 
 pub fn Ledger.is_relied_on(self, valve: Str) -> Bool { @jobs.any((_, job) => job.relies_on(valve)) }

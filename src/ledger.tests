@@ -91,3 +91,31 @@ test "only a job's own crew can end it, and only after finishing" {
   _ = ledger.finish("north", "crew")
   expect ledger.sign_off("north", "others") fails :other_crew("north", "crew")
 }
+
+test "a job goes round a broken valve, until it's repaired" {
+  var ledger = Ledger.new()
+  ledger.mark_broken(campus(), "V6")
+  expect ledger.start("field") == set_of("V2 V3")
+  ledger.mark_broken(campus(), "V1")
+  expect ledger.start("north") fails :no_enclosure
+  ledger.mark_repaired(campus(), "V1")
+  expect ledger.start("north") == set_of("V1 V2")
+}
+
+test "a job whose valve breaks is exposed until it's planned again, even after a repair" {
+  var ledger = Ledger.new()
+  _ = ledger.start("north")
+  ledger.mark_broken(campus(), "V2")
+  ledger.mark_repaired(campus(), "V2")
+  expect ledger.jobs["north"].is_exposed(campus())
+  _ = ledger.start("north")
+  expect not ledger.jobs["north"].is_exposed(campus())
+}
+
+test "a claimed valve that's broken isn't trusted to supply the clinic" {
+  var ledger = Ledger.new()
+  _ = ledger.start("east")
+  ledger.mark_broken(campus(), "V2")
+  ledger.mark_broken(campus(), "V3")
+  expect ledger.start("west") fails :cuts_off("clinic", ["east"])
+}

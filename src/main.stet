@@ -23,6 +23,8 @@ type Command =
   | plan(job: Name, pipes: Pipes, By)  // claim the valves around some pipes, and list them
   | finish(job: Name, By)              // end the work, and list the valves to open and to leave
   | signoff(job: Name, By)             // report that the valves are open, and end the job's claims
+  | broken(valve: Name)                // report a valve that won't close
+  | repaired(valve: Name)              // report that a valve works again
   | status                             // show the jobs, the closed valves and the dry buildings
 
 type Pipes = List<Name> where it.size > 0
@@ -49,6 +51,12 @@ fn run(site: Site, command: Command) {
     :finish(job, by) => site.change((_, edit ledger) => commands.finish(edit ledger, job, by.crew))
     :signoff(job, by) => {
       site.change((network, edit ledger) => commands.sign_off(network, edit ledger, job, by.crew))
+    }
+    :broken(valve) => {
+      site.change((network, edit ledger) => commands.mark_broken(network, edit ledger, valve))
+    }
+    :repaired(valve) => {
+      site.change((network, edit ledger) => commands.mark_repaired(network, edit ledger, valve))
     }
     :status => {
       (network, ledger) = site.read()

@@ -121,6 +121,8 @@ test "each refusal says why, and changes nothing" with scenarios {
       ("plan j north --crew c", "job leak is opening V1, so wait for its sign-off"),
       ("plan meter west --crew bob", "job meter is already open, on east"),
       ("finish meter --crew ann", "job meter belongs to crew bob"),
+      ("broken V9", "the map has no valve V9"),
+      ("repaired V9", "the map has no valve V9"),
       ("finish j --crew ann", "there's no open job j"),
       (
         "signoff tap --crew cy",
@@ -159,6 +161,7 @@ table Change          | arguments: Str {
   finish              | "finish leak --crew ann"
   finish_again        | "finish tap --crew eve"
   sign_off            | "signoff tap --crew eve"
+  break_a_valve       | "broken V2"
 }
 
 const busy_day: [Str] = [plan_leak, "plan tap field --crew eve", "finish tap --crew eve"]
@@ -207,5 +210,30 @@ test "a crew whose list was lost keeps its claims, and can ask again" with scena
 
     expect output("status").contains("V1  needed by leak")
     expect output(plan_leak).contains("Close 2 valves")
+  })
+}
+
+test "a crew that finds a valve broken is warned, and gets a wider isolation" with scenarios {
+  with_site([plan_leak], () => {
+    warning = "WARNING: leak (crew ann) is NOT ISOLATED. Stop work, and plan it again."
+    expect output("broken V2") == """
+      Valve V2 is recorded as broken.
+      Keep it closed if you can: it's needed by leak (crew ann).
+      {warning}
+      """
+    expect output("status").contains("Broken valves: V2\n") and output("status").ends_with(warning)
+    expect output(plan_leak) == """
+      Job leak is approved.
+      Close 3 valves before you start:
+        V1  close
+        V3  close
+        V6  close
+      Leave 1 valve:
+        V2  leave: this job still holds it from earlier
+      Dry buildings, for all jobs together: 3 of 5 (labs, library, pavilion)
+      """
+    expect output(finish_leak)
+      .contains("V2  open: no other job needs it, but it was reported broken")
+    expect output("repaired V2") == "Valve V2 is recorded as working."
   })
 }

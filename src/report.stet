@@ -23,7 +23,8 @@ pub fn status(network: Network, ledger: Ledger) -> Text {
   closed = ledger.closed_valves()
   text.add("Closed valves: {closed.size}\n")
   text.add(valve_lines(closed, valve => reason_to_leave(ledger, valve)))
-  text + dry_line(network, ledger)
+  if not ledger.broken.is_empty() { text.add("Broken valves: {listed(ledger.broken.keys())}\n") }
+  text + dry_line(network, ledger) + warnings(network, ledger)
 }
 
 pub fn approval(network: Network, ledger: Ledger, name: Str, isolation: Set<Text>) -> Text {
@@ -35,12 +36,21 @@ pub fn approval(network: Network, ledger: Ledger, name: Str, isolation: Set<Text
     "check that it's closed: shared with {with_crews(ledger, sharing)}"
   }))
 
+  others = ledger.jobs[name].claims.difference(isolation)
+  if not others.is_empty() {
+    text.add("Leave {count_of_valves(others)}:\n")
+    text.add(valve_lines(others, _ => "leave: this job still holds it from earlier"))
+  }
+
   text + dry_line(network, ledger)
 }
 
 pub fn opening_list(ledger: Ledger, name: Str, to_open: Set<Text>) -> Text {
   var text = "Job {name} is finished.\nOpen {count_of_valves(to_open)}:\n"
-  text.add(valve_lines(to_open, _ => "open: no other job needs it"))
+  text.add(valve_lines(to_open, valve => {
+    caution = if ledger.broken.has(valve) { ", but it was reported broken" } else { "" }
+    "open: no other job needs it{caution}"
+  }))
 
   to_leave = ledger.jobs[name].claims.difference(to_open)
   if not to_leave.is_empty() {
@@ -55,9 +65,30 @@ pub fn sign_off(network: Network, ledger: Ledger, name: Str) -> Text {
   "Job {name} is signed off.\n" + dry_line(network, ledger)
 }
 
+pub fn valve_condition(network: Network, ledger: Ledger, valve: Str) -> Text {
+  condition = if ledger.broken.has(valve) { "broken" } else { "working" }
+  var text = "Valve {valve} is recorded as {condition}.\n"
+  if ledger.is_relied_on(valve) {
+    text.add("Keep it closed if you can: it's {reason_to_leave(ledger, valve)}.\n")
+  }
+
+  text + warnings(network, ledger)
+}
+
+fn warnings(network: Network, ledger: Ledger) -> Text {
+  var text = ""
+  for name, job in ledger.jobs {
+    if not job.is_exposed(network) { continue }
+    text.add("WARNING: {name} (crew {job.crew}) is NOT ISOLATED. Stop work, and plan it again.\n")
+  }
+
+  text
+}
+
 pub fn refusal(reason: Refusal) -> Text {
   match reason {
     :unknown_pipe(pipe) => "the map has no pipe {pipe}"
+    :unknown_valve(valve) => "the map has no valve {valve}"
     :unknown_job(job) => "there's no open job {job}"
     :other_crew(job, crew) => "job {job} belongs to crew {crew}"
     :other_pipes(job, pipes) => "job {job} is already open, on {listed(pipes.keys())}"
