@@ -10,13 +10,13 @@ pub fn plan(network: Network, edit ledger: Ledger, job: Name, crew: Name, pipes:
   Reply { text: report.approval(network, ledger, job, isolation), valves: ledger.jobs[job].claims }
 }
 
-pub fn finish(edit ledger: Ledger, job: Name, crew: Name) -> Reply {
-  to_open = ledger.finish(job, crew)
+pub fn finish(network: Network, edit ledger: Ledger, job: Name, crew: Name) -> Reply {
+  to_open = ledger.finish(network, job, crew)
   Reply { text: report.opening_list(ledger, job, to_open), valves: ledger.jobs[job].claims }
 }
 
 pub fn sign_off(network: Network, edit ledger: Ledger, job: Name, crew: Name) -> Reply {
-  valves = ledger.sign_off(job, crew)
+  valves = ledger.sign_off(network, job, crew)
   Reply { text: report.sign_off(network, ledger, job), valves }
 }
 
@@ -31,5 +31,8 @@ pub fn mark_repaired(network: Network, edit ledger: Ledger, valve: Name) -> Repl
 }
 
 fn condition_reply(network: Network, ledger: Ledger, valve: Text) -> Reply {
-  Reply { text: report.valve_condition(network, ledger, valve), valves: Set.of([valve]) }
+  shut = ledger.shut_valves()
+  var valves = Set.of([valve])
+  for _, job in ledger.jobs { valves.add_all(job.last_defense(network, shut)) }
+  Reply { text: report.valve_condition(network, ledger, valve), valves }
 }

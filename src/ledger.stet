@@ -40,6 +40,18 @@ pub fn Job.is_exposed(self, network: Network) -> Bool {
   @stage is :working(isolation) and not network.isolates(isolation, @pipes)
 }
 
+// Returns the valves that are all that keeps water from an exposed job. They may be other jobs'.
+// `shut` is the closed valves that aren't broken.
+pub fn Job.last_defense(self, network: Network, shut: Set<Text>) -> Set<Text> {
+  claim shut.has_all(result)
+  claim if @is_exposed(network) and network.are_cut_off(@pipes, shut) {
+    network.are_cut_off(@pipes, result)
+  }
+
+  if not @is_exposed(network) or not network.isolates(shut, @pipes) { return Set() }
+  network.boundary(@pipes, shut)
+}
+
 // The fields have no defaults, so that a file that lacks one is refused.
 pub type Ledger {
   pub readonly jobs: Map<Text, Job>,
@@ -101,6 +113,9 @@ pub fn Ledger.closed_valves(self) -> Set<Text> {
   closed
 }
 
+// Returns the closed valves that can be trusted to hold water back.
+pub fn Ledger.shut_valves(self) -> Set<Text> { @closed_valves().difference(@broken) }
+
 // Approves a job, and claims the valves around its pipes. Returns those valves. Planning a job
 // again is safe, and is how a crew gets its list after a crash, or goes back to work after
 // finishing.
@@ -152,7 +167,7 @@ pub fn Ledger.plan(
 
 // Ends a job's work, and returns the valves that its crew should open. They stay reserved until the
 // sign-off, so that no other crew starts to rely on one. It's safe to call this again.
-pub fn Ledger.finish(edit self, name: Str, crew: Str) -> Set<Text> {
+pub fn Ledger.finish(edit self, network: Network, name: Str, crew: Str) -> Set<Text> {
   claim if succeeds {
     every valve in result { not @is_relied_on(valve) }
   }
@@ -168,6 +183,7 @@ pub fn Ledger.finish(edit self, name: Str, crew: Str) -> Set<Text> {
   }
 
   var job = @job_of(name, crew)
+  @hand_over(network, job.held())
   if job.stage is :working(_) {
     to_open = job.claims.filter(valve => {
       not @jobs.any((other, neighbor) => other != name and neighbor.relies_on(valve))
@@ -181,7 +197,7 @@ pub fn Ledger.finish(edit self, name: Str, crew: Str) -> Set<Text> {
 }
 
 // Ends a job, once its crew has opened the valves on its list. Returns the claims that it had.
-pub fn Ledger.sign_off(edit self, name: Str, crew: Str) -> ignorable Set<Text> {
+pub fn Ledger.sign_off(edit self, network: Network, name: Str, crew: Str) -> ignorable Set<Text> {
   claim succeeds
     == ((old @jobs).get(name) is some(job) and job.crew == crew and job.stage is :reopening(_))
   claim if succeeds { not @jobs.has(name) } else { identical(self, old self) }
@@ -191,8 +207,18 @@ pub fn Ledger.sign_off(edit self, name: Str, crew: Str) -> ignorable Set<Text> {
 
   ended = @job_of(name, crew)
   if ended.stage is :working(_) { fail Refusal.not_finished(name) }
+  @hand_over(network, ended.held())
   @jobs.retain((other, _) => other != name)
   ended.claims
+}
+
+// An exposed job may be dry only thanks to a neighbor's valves. Before the neighbor gives those up,
+// the exposed job takes them on, so that they stay closed and are on its own list later.
+fn Ledger.hand_over(edit self, network: Network, valves: Set<Text>) {
+  shut = @shut_valves()
+  for _, edit job in @jobs {
+    job.claims.add_all(job.last_defense(network, shut).intersection(valves))
+  }
 }
 
 // The valve stops isolating any job, even after a repair, until that job's crew is told to close it

@@ -51,45 +51,45 @@ fn two_neighbors() -> Ledger {
 
 test "the last job to finish opens a shared valve, whoever has signed off" {
   var ledger = two_neighbors()
-  expect ledger.finish("north", "crew") == set_of("V1")
-  if each(false, true) { ledger.sign_off("north", "crew") }
-  expect ledger.finish("east", "crew") == set_of("V2 V3 V6")
+  expect ledger.finish(campus(), "north", "crew") == set_of("V1")
+  if each(false, true) { ledger.sign_off(campus(), "north", "crew") }
+  expect ledger.finish(campus(), "east", "crew") == set_of("V2 V3 V6")
 }
 
 test "finishing again doesn't list a valve that was left to another job" {
   var ledger = two_neighbors()
-  _ = ledger.finish("north", "crew")
-  _ = ledger.finish("east", "crew")
-  expect ledger.finish("north", "crew") == set_of("V1")
+  _ = ledger.finish(campus(), "north", "crew")
+  _ = ledger.finish(campus(), "east", "crew")
+  expect ledger.finish(campus(), "north", "crew") == set_of("V1")
 }
 
 test "until the sign-off, a valve that's being opened can't be claimed, and counts as closed" {
   var ledger = Ledger.new()
   _ = ledger.start("north")
-  _ = ledger.finish("north", "crew")
+  _ = ledger.finish(campus(), "north", "crew")
   expect ledger.start("east") fails :being_opened("V2", "north")
   expect ledger.start("west") fails :cuts_off("clinic", ["north"])
 
-  ledger.sign_off("north", "crew")
+  ledger.sign_off(campus(), "north", "crew")
   expect ledger.start("west") == set_of("V4 V5")
 }
 
 test "a crew can go back to work before it signs off" {
   var ledger = two_neighbors()
-  _ = ledger.finish("north", "crew")
+  _ = ledger.finish(campus(), "north", "crew")
   expect ledger.start("north") == set_of("V1 V2")
-  expect ledger.finish("east", "crew") == set_of("V3 V6")
+  expect ledger.finish(campus(), "east", "crew") == set_of("V3 V6")
 }
 
 test "only a job's own crew can end it, and only after finishing" {
   var ledger = two_neighbors()
-  expect ledger.finish("north", "others") fails :other_crew("north", "crew")
-  expect ledger.finish("west", "crew") fails :unknown_job("west")
-  expect ledger.sign_off("north", "crew") fails :not_finished("north")
+  expect ledger.finish(campus(), "north", "others") fails :other_crew("north", "crew")
+  expect ledger.finish(campus(), "west", "crew") fails :unknown_job("west")
+  expect ledger.sign_off(campus(), "north", "crew") fails :not_finished("north")
   expect ledger == two_neighbors()
 
-  _ = ledger.finish("north", "crew")
-  expect ledger.sign_off("north", "others") fails :other_crew("north", "crew")
+  _ = ledger.finish(campus(), "north", "crew")
+  expect ledger.sign_off(campus(), "north", "others") fails :other_crew("north", "crew")
 }
 
 test "a job goes round a broken valve, until it's repaired" {
@@ -118,4 +118,21 @@ test "a claimed valve that's broken isn't trusted to supply the clinic" {
   ledger.mark_broken(campus(), "V2")
   ledger.mark_broken(campus(), "V3")
   expect ledger.start("west") fails :cuts_off("clinic", ["east"])
+}
+
+test "when a shared valve breaks, the valves beyond it pass to the job that's still at work" {
+  var ledger = two_neighbors()
+  ledger.mark_broken(campus(), "V2")
+  expect ledger.finish(campus(), "north", "crew") == set_of("")
+  ledger.sign_off(campus(), "north", "crew")
+  expect ledger.jobs["east"].is_exposed(campus())
+  expect ledger.finish(campus(), "east", "crew") == set_of("V1 V2 V3 V6")
+}
+
+test "a crew that's told by phone to leave a valve can sign off, and it isn't forgotten" {
+  var ledger = two_neighbors()
+  expect ledger.finish(campus(), "north", "crew") == set_of("V1")
+  ledger.mark_broken(campus(), "V2")
+  ledger.sign_off(campus(), "north", "crew")
+  expect ledger.finish(campus(), "east", "crew").has("V1")
 }

@@ -48,7 +48,9 @@ fn run(site: Site, command: Command) {
         (network, edit ledger) => commands.plan(network, edit ledger, job, by.crew, pipes)
       )
     }
-    :finish(job, by) => site.change((_, edit ledger) => commands.finish(edit ledger, job, by.crew))
+    :finish(job, by) => {
+      site.change((network, edit ledger) => commands.finish(network, edit ledger, job, by.crew))
+    }
     :signoff(job, by) => {
       site.change((network, edit ledger) => commands.sign_off(network, edit ledger, job, by.crew))
     }

@@ -237,3 +237,17 @@ test "a crew that finds a valve broken is warned, and gets a wider isolation" wi
     expect output("repaired V2") == "Valve V2 is recorded as working."
   })
 }
+
+test "a valve comes off a list if a break makes another job need it" with scenarios {
+  with_site([plan_leak, plan_meter, finish_leak], () => {
+    expect output("broken V2").ends_with("meter now needs V1. Tell leak (crew ann) not to open it.")
+    expect output(finish_leak)
+      .contains("Open 0 valves:\nLeave 2 valves:\n  V1  leave: needed by meter")
+
+    // Ann may be working from the first list, so V1 can't be trusted until she signs off.
+    expect run_command(plan_meter)
+      == failure(1, "refused: job leak is opening V1, so wait for its sign-off")
+    _ = output(sign_off_leak)
+    expect output(plan_meter).contains("Close 3 valves before you start:\n  V1  close")
+  })
+}

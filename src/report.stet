@@ -76,10 +76,18 @@ pub fn valve_condition(network: Network, ledger: Ledger, valve: Str) -> Text {
 }
 
 fn warnings(network: Network, ledger: Ledger) -> Text {
+  shut = ledger.shut_valves()
   var text = ""
   for name, job in ledger.jobs {
     if not job.is_exposed(network) { continue }
     text.add("WARNING: {name} (crew {job.crew}) is NOT ISOLATED. Stop work, and plan it again.\n")
+    for valve in job.last_defense(network, shut).keys().sorted() {
+      opening = ledger.names_where((_, other) => other.is_opening(valve))
+      if opening.is_empty() { continue }
+      text.add(
+        "WARNING: {name} now needs {valve}. Tell {with_crews(ledger, opening)} not to open it.\n"
+      )
+    }
   }
 
   text
