@@ -99,6 +99,7 @@ pub type Refusal =
   | being_opened(valve: Text, job: Text)
   | cuts_off(building: Text, other_jobs: List<Text>)
   | not_finished(job: Text)
+  | still_in_use(name: Text, job: Text)
 
 pub fn Ledger.new() -> Ledger { Ledger { jobs: Map(), broken: Set() } }
 
@@ -135,11 +136,7 @@ pub fn Ledger.plan(
     @jobs.get(name) is some(job) and job.stage == :working(result)
   }
 
-  claim if succeeds {
-    every building in network.buildings {
-      if building.is_protected { not network.is_dry(building, @closed_valves()) }
-    }
-  }
+  claim if succeeds { @spares_protected(network) }
 
   for pipe in pipes {
     if not network.has_pipe(pipe) { fail Refusal.unknown_pipe(pipe) }
@@ -247,6 +244,24 @@ fn Ledger.job_of(self, name: Str, crew: Str) -> Job {
   job
 }
 
+// Fails unless the open jobs can carry on under a new map. One that it exposes is no reason to
+// refuse, since a link that was missing from the old map is there whether or not it's recorded.
+pub fn Ledger.check_map(self, network: Network) {
+  claim if succeeds { @spares_protected(network) }
+
+  for name, job in @jobs {
+    for pipe in job.pipes {
+      if not network.has_pipe(pipe) { fail Refusal.still_in_use(pipe, name) }
+    }
+
+    for valve in job.claims {
+      if not network.valves.has(valve) { fail Refusal.still_in_use(valve, name) }
+    }
+  }
+
+  @check_protected(network, none)
+}
+
 // Fails if a job other than `name` is opening one of these valves.
 fn Ledger.check_not_opening(self, name: Str, valves: Set<Text>) {
   claim succeeds == every other, job in @jobs {
@@ -260,23 +275,27 @@ fn Ledger.check_not_opening(self, name: Str, valves: Set<Text>) {
   }
 }
 
-// Fails if the jobs together leave a protected building dry, and names the others that have a part
-// in it, unless job `name` does it alone.
-pub fn Ledger.check_protected(self, network: Network, name: Str) {
-  claim fails == any building in network.buildings {
-    building.is_protected and network.is_dry(building, @closed_valves())
+pub spec fn Ledger.spares_protected(self, network: Network) -> Bool {
+  every building in network.buildings {
+    if building.is_protected { not network.is_dry(building, @closed_valves()) }
   }
+}
+
+// Fails if the jobs together leave a protected building dry, and names the others that have a part
+// in it, unless the job that's asking does it alone.
+fn Ledger.check_protected(self, network: Network, asking: Str?) {
+  claim succeeds == @spares_protected(network)
 
   closed = @closed_valves()
   dry = network.dry_buildings(closed)
   building = dry.first_where(it => it.is_protected) else return
   feeds = Set.of(building.feeds)
-  if @jobs.get(name) is some(own) and network.isolates(own.held(), feeds) {
+  if asking is some(name) and network.isolates(@jobs[name].held(), feeds) {
     fail Refusal.cuts_off(building.name, [])
   }
 
   around = network.valves_around(network.spread(feeds, closed))
-  others = @names_where((other, job) => other != name and job.held().has_any(around))
+  others = @names_where((other, job) => other != asking and job.held().has_any(around))
   fail Refusal.cuts_off(building.name, others)
 }
 

@@ -20,6 +20,7 @@ data Options {
 
 type Command =
   | init(map: cli.File)                // set up the shared folder with a pipe map
+  | remap(map: cli.File)               // replace the pipe map, and keep the jobs
   | plan(job: Name, pipes: Pipes, By)  // claim the valves around some pipes, and list them
   | finish(job: Name, By)              // end the work, and list the valves to open and to leave
   | signoff(job: Name, By)             // report that the valves are open, and end the job's claims
@@ -43,6 +44,10 @@ const trouble: u8 = 3
 fn run(site: Site, command: Command) {
   match command {
     :init(map) => io.write_stdout(report.map_summary(site.create(read_map(map))))
+    :remap(map) => {
+      (network, ledger) = site.replace_map(read_map(map))
+      io.write_stdout(report.map_summary(network) + report.warnings(network, ledger))
+    }
     :plan(job, pipes, by) => {
       site.change(
         (network, edit ledger) => commands.plan(network, edit ledger, job, by.crew, pipes)

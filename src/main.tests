@@ -8,7 +8,8 @@ import server/scenarios {
 import ./samples { campus_map }
 
 fn with_machine(scene: fn()) {
-  files: [(Str, [u8])] = [("campus.map", campus_map)]
+  halls_map = campus_map.replace("building halls", "protected halls")
+  files: [(Str, [u8])] = [("campus.map", campus_map), ("halls.map", halls_map)]
   scenarios.run(main, autostart: false, settings: ["VALVES_SITE=site"], files: files, scene)
 }
 
@@ -162,6 +163,7 @@ table Change          | arguments: Str {
   finish_again        | "finish tap --crew eve"
   sign_off            | "signoff tap --crew eve"
   break_a_valve       | "broken V2"
+  protect_the_halls   | "remap halls.map"
 }
 
 const busy_day: [Str] = [plan_leak, "plan tap field --crew eve", "finish tap --crew eve"]
@@ -197,7 +199,7 @@ test "of many crews that ask at once, those approved leave the clinic its water"
 
 test "whatever fails, a change is recorded fully or not at all" with scenarios {
   set_time_limit(120s)
-  change = each(Change.share_a_valve, Change.finish, Change.sign_off)
+  change = each(Change.share_a_valve, Change.finish, Change.sign_off, Change.break_a_valve)
   with_site(busy_day, () => check_all_or_nothing(change.arguments, reads: ["status"]))
 }
 
@@ -250,4 +252,44 @@ test "a valve comes off a list if a break makes another job need it" with scenar
     _ = output(sign_off_leak)
     expect output(plan_meter).contains("Close 3 valves before you start:\n  V1  close")
   })
+}
+
+test "a new map can't drop what a job uses, or leave a protected building dry" with scenarios {
+  with_site([plan_leak], () => {
+    for (from, to, reason) in [
+      ("V2 north", "V22 north", "the new map has no V2, which job leak is using"),
+      ("north", "top", "the new map has no north, which job leak is using"),
+      (
+        "building library",
+        "protected library",
+        "together with leak, that would cut off protected building library",
+      ),
+    ] {
+      write_file("new.map", campus_map.replace(from, to))
+      expect run_command("remap new.map") == failure(1, "refused: {reason}")
+    }
+
+    expect read_file("site/map") == read_file("campus.map")
+  })
+}
+
+test "a link that's added to the map exposes a job, which then closes it" with scenarios {
+  with_site([plan_leak], () => {
+    write_file("new.map", concat([campus_map, "valve V7 north city\n"]))
+    expect output("remap new.map").contains("WARNING: leak (crew ann) is NOT ISOLATED")
+    expect output(plan_leak).contains("V7  close")
+    expect not output("status").contains("WARNING")
+  })
+}
+
+test "a building can't become protected while a job that cuts it off is approved" with scenarios {
+  with_site([], () => {
+    write_file("new.map", campus_map.replace("building library", "protected library"))
+    (first, second) = each((plan_leak, "remap new.map"), ("remap new.map", plan_leak))
+    check_concurrent(first, second, reads: ["status"])
+  })
+}
+
+test "whatever fails, the map is the old one or the new one" with scenarios {
+  with_site([plan_leak], () => check_all_or_nothing("remap halls.map"))
 }

@@ -75,7 +75,7 @@ pub fn valve_condition(network: Network, ledger: Ledger, valve: Str) -> Text {
   text + warnings(network, ledger)
 }
 
-fn warnings(network: Network, ledger: Ledger) -> Text {
+pub fn warnings(network: Network, ledger: Ledger) -> Text {
   shut = ledger.shut_valves()
   var text = ""
   for name, job in ledger.jobs {
@@ -106,6 +106,7 @@ pub fn refusal(reason: Refusal) -> Text {
     :cuts_off(building, jobs) => {
       "together with {listed(jobs)}, that would cut off protected building {building}"
     }
+    :still_in_use(name, job) => "the new map has no {name}, which job {job} is using"
     :not_finished(job) => "job {job} has to be finished first, to get its list of valves to open"
   }
 }

@@ -31,6 +31,18 @@ pub fn Site.create(self, map: [u8]) -> Network {
   network
 }
 
+// Waits until no other command is running, and replaces the map.
+pub fn Site.replace_map(self, map: [u8]) -> (Network, Ledger) {
+  claim before io.save(_, _, _) { Ledger.check_map returned _ }
+
+  network = map_file.parse(map)
+  _locks = locks.lock_map(@open_locks(), :exclusive, @wait)
+  ledger = @load_ledger()
+  ledger.check_map(network)
+  io.save("{@folder}/map", map)
+  (network, ledger)
+}
+
 // This needs only permission to read, and doesn't wait for crews' commands.
 pub fn Site.read(self) -> (Network, Ledger) {
   _locks = locks.lock_map(or_not_set_up(() => io.open("{@folder}/locks")), :shared, @wait)
