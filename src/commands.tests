@@ -1,0 +1,202 @@
+// Crews work on random maps, and turn valves only as the printed lists tell them, whenever they get
+// round to it. The model of the water is written from the spec, and uses none of the program.
+import json
+import random
+import ./map_file
+
+const pipe_count = 9  // Pipes 0 and 1 are sources.
+
+data Link { a: Int, b: Int, valve: Text? }
+data World { links: List<Link>, feeds: List<(Int, Int)> }  // Building 0 is protected.
+
+fn random_world(edit rng: random.Rng) -> World {
+  var links = List<Link>()
+  for at in 2..pipe_count + 4 {
+    a = if at < pipe_count { at } else { 2 + rng.below(pipe_count - 2) }
+    links.push(Link { a, b: rng.below(a), valve: if rng.below(8) == 0 { none } else { "V{at}" } })
+  }
+
+  World { links, feeds: List.filled_by(4, _ => (rng.below(pipe_count), rng.below(pipe_count))) }
+}
+
+fn World.map(self) -> Text {
+  var text = "source p0 p1\n"
+  for pipe in 2..pipe_count { text.add("pipe p{pipe}\n") }
+  for link in @links {
+    kind = if link.valve is some(name) { "valve {name}" } else { "joint" }
+    text.add("{kind} p{link.a} p{link.b}\n")
+  }
+
+  for at, (a, b) in @feeds {
+    kind = if at == 0 { "protected" } else { "building" }
+    text.add(if a == b { "{kind} b{at} p{a}\n" } else { "{kind} b{at} p{a} p{b}\n" })
+  }
+
+  text
+}
+
+fn World.valves(self) -> Set<Text> { Set.of(@links.filter_map(link => link.valve)) }
+
+fn World.joined_to(self, starts: [Int], closed: Set<Text>) -> Set<Int> {
+  var found = Set.of(starts)
+  for _ in 0..pipe_count {
+    for link in @links {
+      if link.valve is some(name) and closed.has(name) { continue }
+      if found.has(link.a) or found.has(link.b) { found.extend([link.a, link.b]) }
+    }
+  }
+
+  found
+}
+
+fn World.is_wet(self, pipe: Int, closed: Set<Text>) -> Bool { @joined_to([0, 1], closed).has(pipe) }
+
+fn World.is_dry(self, building: Int, closed: Set<Text>) -> Bool {
+  not @is_wet(@feeds[building].0, closed) and not @is_wet(@feeds[building].1, closed)
+}
+
+fn World.nearest(self, pipe: Int, working: Set<Text>) -> Set<Text> {
+  zone = @joined_to([pipe], working)
+  Set.of(@links.filter(link => zone.has(link.a) != zone.has(link.b)).filter_map(link => link.valve))
+}
+
+type Phase = idle | told_to_close | cutting | told_to_open | opened
+
+data Crew { phase: Phase = :idle, pipe: Int = 0, list: Set<Text> = Set() }
+
+type Day {
+  world: World,
+  network: Network,
+  ledger: Ledger = Ledger.new(),
+  crews: List<Crew> = List.filled(4, Crew {}),
+  turned_off: Set<Text> = Set(),  // where the valves really are
+  broken: Set<Text> = Set(),
+  // Once a claimed valve has broken, the model no longer predicts answers, and only looks for harm.
+  is_exact: Bool = true,
+}
+
+fn valves_marked(reply: Reply, marks: [Str]) -> Set<Text> {
+  Set.of(reply.text.lines().filter_map(line => {
+    (valve, note) = (try line.strip_prefix("  ")).cut_text("  ")
+    if note is some(words) and marks.any(mark => words.starts_with(mark)) {
+      Text(valve)
+    } else {
+      none
+    }
+  }))
+}
+
+fn Day.lists_of(self, phases: [Phase]) -> Set<Text> {
+  Set.of(@crews.filter(crew => phases.has(crew.phase)).flat_map(crew => crew.list.keys()))
+}
+
+fn Day.all_lists(self) -> Set<Text> {
+  @lists_of([:told_to_close, :cutting, :told_to_open, :opened])
+}
+
+fn Day.plan(edit self, at: Int, pipe: Int) {
+  working = @world.valves().difference(@broken)
+  nearest = @world.nearest(pipe, working)
+  closed = @all_lists().union(nearest)
+  should_pass = not @world.is_wet(pipe, working)
+    and not nearest.has_any(@lists_of([:told_to_open, :opened]))
+    and not @world.is_dry(0, closed)
+
+  reply = plan(@network, edit @ledger, "job{at}", "crew", ["p{pipe}"]) catch _ {
+    expect not (@is_exact and should_pass)
+    return
+  }
+
+  expect valves_marked(reply, ["close", "check"]) == nearest
+  if @is_exact {
+    dry_count = [0, 1, 2, 3].count(building => @world.is_dry(building, closed))
+    expect should_pass and reply.text.contains("together: {dry_count} of 4")
+  }
+
+  // After a repair the new list may be shorter, but what the crew closed before is still closed.
+  @crews[at] = Crew { phase: :told_to_close, pipe, list: nearest.union(@crews[at].list) }
+}
+
+fn Day.finish(edit self, at: Int) {
+  reply = finish(@network, edit @ledger, "job{at}", "crew")
+  (to_open, had) = (valves_marked(reply, ["open"]), copy @crews[at].list)
+  @crews[at] = Crew { phase: :told_to_open, list: to_open }
+
+  needed = @lists_of([:told_to_close, :cutting])
+  if @is_exact {
+    expect to_open == had.difference(needed)
+    expect valves_marked(reply, ["leave: needed by"]) == had.intersection(needed)
+  }
+}
+
+// Has a crew do whatever comes next.
+fn Day.advance(edit self, at: Int, new_pipe: Int) {
+  match @crews[at].phase {
+    :idle => @plan(at, new_pipe)
+    :told_to_close => {
+      @turned_off.add_all(@crews[at].list)
+      @crews[at].phase = :cutting
+    }
+    :cutting => @finish(at)
+    :told_to_open => {
+      @turned_off.remove_all(@crews[at].list)
+      @crews[at].phase = :opened
+    }
+    :opened => {
+      _ = sign_off(@network, edit @ledger, "job{at}", "crew")
+      @crews[at] = Crew {}
+    }
+  }
+}
+
+fn Day.break_or_repair(edit self, valve: Text) {
+  if @all_lists().has(valve) { @is_exact = false }
+  if @broken.swap_remove(valve) {
+    _ = mark_repaired(@network, edit @ledger, valve)
+  } else {
+    @broken.add(valve)
+    _ = mark_broken(@network, edit @ledger, valve)
+  }
+}
+
+fn Day.expect_no_harm(self) {
+  expect not @world.is_dry(0, @turned_off)
+
+  status = report.status(@network, @ledger)
+  for at, crew in @crews {
+    if crew.phase is :cutting and @world.is_wet(crew.pipe, @turned_off.difference(@broken)) {
+      expect not @is_exact and status.contains("job{at} (crew crew) is NOT ISOLATED")
+    }
+  }
+}
+
+test "crews that follow their lists flood nobody, and leave every valve open" {
+  set_time_limit(120s)
+  var rng = random.new(each(0..400))
+  world = random_world(edit rng)
+  var day = Day { world, network: map_file.parse(world.map()) }
+  may_break_claimed = rng.below(2) == 0
+
+  for _ in 0..80 {
+    at = rng.below(4)
+    match rng.below(12) {
+      0 => if rng.choice(world.valves().keys()) is some(valve) {
+        if may_break_claimed or not day.all_lists().has(valve) { day.break_or_repair(valve) }
+      }
+      1 => if day.crews[at].phase is :cutting { day.plan(at, day.crews[at].pipe) }
+      else => day.advance(at, rng.below(pipe_count))
+    }
+
+    day.ledger = json.decode_saved<Ledger>(json.encode(day.ledger))
+    day.expect_no_harm()
+  }
+
+  for at in 0..4 {
+    while day.crews[at].phase is not :idle {
+      day.advance(at, 0)
+      day.expect_no_harm()
+    }
+  }
+
+  expect day.turned_off.is_empty() and day.ledger.jobs.is_empty()
+}
