@@ -1,0 +1,132 @@
+#!/usr/bin/env python3
+"""Runs the built program as real processes, which race, stall and are killed."""
+import fcntl
+import json
+import os
+import random
+import subprocess
+import time
+from concurrent.futures import ThreadPoolExecutor
+
+PROGRAM = os.environ["PROGRAM"]
+
+
+def start(line, stdout=subprocess.PIPE):
+    return subprocess.Popen([PROGRAM, *line.split()], stdout=stdout, stderr=subprocess.PIPE, text=True)
+
+
+def run(line, code=0):
+    process = start(line)
+    out, err = process.communicate(timeout=120)
+    assert process.returncode == code, (line, process.returncode, err)
+    return out + err
+
+
+def new_site(name, lines):
+    os.environ["VALVES_SITE"] = name
+    with open(f"{name}.map", "w") as file:
+        file.write("\n".join(lines))
+    run(f"init {name}.map")
+
+
+def jobs():
+    with open(os.environ["VALVES_SITE"] + "/ledger.json") as file:
+        return json.load(file)["jobs"]
+
+
+def spurs(count):
+    return ["source city"] + [f"pipe p{i}\nvalve V{i} city p{i}" for i in range(count)]
+
+
+def racing_crews_leave_the_clinic_one_feed():
+    new_site("race", spurs(24) + ["protected clinic " + " ".join(f"p{i}" for i in range(24))])
+    crews = [start(f"--wait 100s plan j{i} p{i} --crew c{i}") for i in range(24)]
+    assert sorted(crew.wait(timeout=120) for crew in crews) == [0] * 23 + [1]
+    assert len(jobs()) == 23
+
+
+def shared_valves_are_each_opened_once():
+    new_site("shared", spurs(6))
+
+    def plan(i):
+        pipes = " ".join(f"p{n}" for n in random.Random(i).sample(range(6), 6))
+        return run(f"--wait 100s plan j{i} {pipes} --crew c")
+
+    with ThreadPoolExecutor(12) as pool:
+        assert "".join(pool.map(plan, range(12))).count("  close\n") == 6
+        lists = pool.map(lambda i: run(f"--wait 100s finish j{i} --crew c"), range(12))
+        assert "".join(lists).count("  open:") == 6
+
+
+def a_kill_loses_no_claim_and_leaves_no_lock():
+    new_site("kill", spurs(40))
+    for i in range(40):
+        process = start(f"plan j{i} p{i} --crew c")
+        time.sleep(i * 0.0003)
+        process.kill()
+        if "approved" in process.communicate()[0]:
+            assert f"j{i}" in jobs()
+        run(f"--wait 0s plan j{i} p{i} --crew c")
+        assert len(jobs()) == i + 1
+
+
+def a_stalled_list_holds_only_its_own_valves():
+    new_site("stall", spurs(2))
+    run("plan slow p0 --crew c")
+    reader, writer = os.pipe()
+    os.write(writer, bytes(fcntl.fcntl(writer, fcntl.F_GETPIPE_SZ)))
+    stalled = start("finish slow --crew c", stdout=writer)
+    try:
+        deadline = time.monotonic() + 60
+        while "reopening" not in jobs()["slow"]["stage"]:
+            assert time.monotonic() < deadline
+            time.sleep(0.01)
+
+        run("plan other p1 --crew d")
+        assert "holding one of the valves" in run("--wait 100ms plan slow p0 --crew c", code=3)
+        assert "holding one of the valves" in run("--wait 100ms signoff slow --crew c", code=3)
+        assert "holding the map" in run("--wait 100ms remap stall.map", code=3)
+    finally:
+        stalled.kill()
+        stalled.wait()
+
+    assert "V0  open" in run("--wait 0s finish slow --crew c")
+
+
+def files_stay_shared_whatever_a_crews_umask():
+    os.umask(0o002)
+    new_site("modes", spurs(1))
+    os.umask(0o077)
+    run("plan j p0 --crew c")
+    run("remap modes.map")
+    modes = {entry.name: entry.stat().st_mode & 0o777 for entry in os.scandir("modes")}
+    assert modes == {"map": 0o664, "ledger.json": 0o664, "locks": 0o664}, modes
+
+
+def a_map_far_larger_than_a_campus():
+    side = 200
+    cells = [(x, y) for x in range(side) for y in range(side)]
+    lines = ["source city", "valve inlet city p0.0", "protected clinic p199.199"]
+    for x, y in cells:
+        lines += [f"pipe p{x}.{y}", f"building b{x}.{y} p{x}.{y}"]
+        lines += [f"valve H{x}.{y} p{x}.{y} p{x - 1}.{y}"] if x else []
+        lines += [f"valve V{x}.{y} p{x}.{y} p{x}.{y - 1}"] if y else []
+    new_site("grid", lines)
+
+    # These pipes are apart, so each has four valves of its own.
+    pipes = [f"p{x}.{y}" for x, y in cells if x % 4 == 2 and y % 4 == 2]
+    assert "Close 10,000 valves" in run(f"plan big {' '.join(pipes)} --crew c")
+    assert "together: 2501 of 40001" in run("plan small p2.3 --crew d")
+    assert "big (crew c) is NOT ISOLATED" in run("broken H2.2")
+    run("remap grid.map")
+    run("status")
+    assert "Leave 1 valve:\n  V2.3" in run("finish big --crew c")
+    assert "together: 1 of 40001" in run("signoff big --crew c")
+
+
+racing_crews_leave_the_clinic_one_feed()
+shared_valves_are_each_opened_once()
+a_kill_loses_no_claim_and_leaves_no_lock()
+a_stalled_list_holds_only_its_own_valves()
+files_stay_shared_whatever_a_crews_umask()
+a_map_far_larger_than_a_campus()
