@@ -224,11 +224,18 @@ pub fn Ledger.mark_broken(edit self, network: Network, valve: Str) {
   claim if succeeds { @broken.has(valve) }
 
   if not network.valves.has(valve) { fail Refusal.unknown_valve(valve) }
-  for _, edit job in @jobs {
-    if edit job.stage is :working(isolation) { isolation.retain(it => it != valve) }
+  for _, edit job in @jobs { job.distrust(valve) }
+  @broken.add(valve)
+}
+
+fn Job.distrust(edit self, valve: Str) {
+  claim identical(self, Job { ..old self, stage: @stage })
+  claim match old @stage {
+    :working(was) => @stage is :working(now) and was.has_all(now) and not now.has(valve)
+    :reopening(_) => identical(@stage, old @stage)
   }
 
-  @broken.add(valve)
+  if edit @stage is :working(isolation) { isolation.retain(it => it != valve) }
 }
 
 pub fn Ledger.mark_repaired(edit self, network: Network, valve: Str) {
