@@ -3,6 +3,8 @@ import json { Json }
 import ./names { Name }
 import ./network { Network }
 
+part ledger_proofs
+
 pub type Stage =
   | working(isolation: Set<Text>)  // The crew was told to close these valves.
   | reopening(to_open: Set<Text>)  // The work is over, and the crew was told to open these.
@@ -44,9 +46,7 @@ pub fn Job.is_exposed(self, network: Network) -> Bool {
 // `shut` is the closed valves that aren't broken.
 pub fn Job.last_defense(self, network: Network, shut: Set<Text>) -> Set<Text> {
   claim shut.has_all(result)
-  claim if @is_exposed(network) and network.are_cut_off(@pipes, shut) {
-    network.are_cut_off(@pipes, result)
-  }
+  claim if @needs_defense(network, shut) { network.are_cut_off(@pipes, result) }
 
   if not @is_exposed(network) or not network.isolates(shut, @pipes) { return Set() }
   network.boundary(@pipes, shut)
@@ -86,6 +86,8 @@ pub type Ledger {
       @jobs.get(name) is some(now) and now.claims.has_all(job.claims)
     }
   }
+  // Only a plan, which checks the protected buildings, adds to the closed valves.
+  claim every method except [plan] { @closes_within(old self) }
 
 pub Ledger is Json { is_saved = true }
 
@@ -117,6 +119,25 @@ pub fn Ledger.closed_valves(self) -> Set<Text> {
 // Returns the closed valves that can be trusted to hold water back.
 pub fn Ledger.shut_valves(self) -> Set<Text> { @closed_valves().difference(@broken) }
 
+pub spec fn Ledger.closes_within(self, was: Ledger) -> Bool {
+  every _, job in @jobs {
+    every valve in job.held() {
+      any _, earlier in was.jobs { earlier.held().has(valve) }
+    }
+  }
+}
+
+// Whether every job but `name` is as it was, apart from any claims that it has gained.
+pub spec fn Ledger.keeps_others(self, was: Ledger, name: Str) -> Bool {
+  every other, job in was.jobs {
+    other == name or (@jobs.get(other) is some(now) and now.carries_on(job))
+  }
+}
+
+pub spec fn Job.carries_on(self, was: Job) -> Bool {
+  identical(self, Job { ..was, claims: @claims }) and @claims.has_all(was.claims)
+}
+
 // Approves a job, and claims the valves around its pipes. Returns those valves. Planning a job
 // again is safe, and is how a crew gets its list after a crash, or goes back to work after
 // finishing.
@@ -127,7 +148,7 @@ pub fn Ledger.plan(
   crew: Name,
   pipes: Set<Text>,
 ) -> Set<Text> {
-  claim if fails { identical(self, old self) }
+  claim if fails { identical(self, old self) } else { @keeps_others(old self, name) }
   claim if succeeds {
     network.are_cut_off(pipes, result) and not result.has_any(@broken)
   }
@@ -165,8 +186,19 @@ pub fn Ledger.plan(
 // Ends a job's work, and returns the valves that its crew should open. They stay reserved until the
 // sign-off, so that no other crew starts to rely on one. It's safe to call this again.
 pub fn Ledger.finish(edit self, network: Network, name: Str, crew: Str) -> Set<Text> {
+  claim succeeds == ((old @jobs).get(name) is some(job) and job.crew == crew)
+  claim @keeps_others(old self, name)
   claim if succeeds {
     every valve in result { not @is_relied_on(valve) }
+  }
+
+  // Opening them lets no water into a job's pipes, whoever's valves were keeping it out.
+  claim if succeeds {
+    every other, job in old @jobs {
+      if other != name and job.stage is :working(_) {
+        network.stays_cut_off(job.pipes, (old self).shut_valves(), result)
+      }
+    }
   }
 
   claim if succeeds {
@@ -179,18 +211,33 @@ pub fn Ledger.finish(edit self, network: Network, name: Str, crew: Str) -> Set<T
       and every valve in job.held() { result.has(valve) or @is_relied_on(valve) }
   }
 
-  var job = @job_of(name, crew)
-  @hand_over(network, job.held())
-  if job.stage is :working(_) {
-    to_open = job.claims.filter(valve => {
-      not @jobs.any((other, neighbor) => other != name and neighbor.relies_on(valve))
-    })
+  spec was = self
+  held = @job_of(name, crew).held()
+  shut = @shut_valves()
+  @hand_over(network, shut, held)
+  spec handed = self
+  @stop_work(name)
+  proof was.closes_no_more(handed, self)
 
-    job.stage = :reopening(to_open)
-    @jobs[name] = job
+  listed = held.filter(valve => not @is_relied_on(valve))
+  proof was.list_spares_others(handed, self, network, name, shut, held, listed)
+  listed
+}
+
+// Reserves the job's valves for opening, apart from those that another job relies on.
+fn Ledger.stop_work(edit self, name: Str) {
+  require @jobs.has(name)
+  claim @keeps_others(old self, name) and @jobs.has(name)
+  claim every valve in (old @jobs)[name].held() {
+    @jobs[name].is_opening(valve) or @is_relied_on(valve)
   }
 
-  job.held().filter(valve => not @is_relied_on(valve))
+  if @jobs[name].stage is :reopening(_) { return }
+  to_open = @jobs[name].claims.filter(valve => {
+    not @jobs.any((other, job) => other != name and job.relies_on(valve))
+  })
+
+  @jobs[name].stage = :reopening(to_open)
 }
 
 // Ends a job, once its crew has opened the valves on its list. Returns the claims that it had.
@@ -198,24 +245,36 @@ pub fn Ledger.sign_off(edit self, network: Network, name: Str, crew: Str) -> ign
   claim succeeds
     == ((old @jobs).get(name) is some(job) and job.crew == crew and job.stage is :reopening(_))
   claim if succeeds { not @jobs.has(name) } else { identical(self, old self) }
-  claim every other, job in old @jobs {
-    other == name or (@jobs.get(other) is some(now) and now.claims.has_all(job.claims))
-  }
+  claim @keeps_others(old self, name)
 
+  spec was = self
   ended = @job_of(name, crew)
   if ended.stage is :working(_) { fail Refusal.not_finished(name) }
-  @hand_over(network, ended.held())
+  @hand_over(network, @shut_valves(), ended.held())
+  spec handed = self
   @jobs.retain((other, _) => other != name)
+  proof was.closes_no_more(handed, self)
   ended.claims
 }
 
 // An exposed job may be dry only thanks to a neighbor's valves. Before the neighbor gives those up,
 // the exposed job takes them on, so that they stay closed and are on its own list later.
-fn Ledger.hand_over(edit self, network: Network, valves: Set<Text>) {
-  shut = @shut_valves()
-  for _, edit job in @jobs {
-    job.claims.add_all(job.last_defense(network, shut).intersection(valves))
+fn Ledger.hand_over(edit self, network: Network, shut: Set<Text>, valves: Set<Text>) {
+  proved require every valve in shut {
+    any _, job in @jobs { job.held().has(valve) }
   }
+
+  claim every name, job in old @jobs {
+    @jobs.get(name) is some(now) and now.has_taken_over(job, network, shut, valves)
+  }
+
+  for _, edit job in @jobs { job.take_over(network, shut, valves) }
+}
+
+fn Job.take_over(edit self, network: Network, shut: Set<Text>, valves: Set<Text>) {
+  claim @has_taken_over(old self, network, shut, valves)
+
+  @claims.add_all(@last_defense(network, shut).intersection(valves))
 }
 
 // The valve stops isolating any job, even after a repair, until that job's crew is told to close it

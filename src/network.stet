@@ -51,6 +51,19 @@ pub spec fn Network.are_cut_off(self, pipes: Set<Text>, closed: Set<Text>) -> Bo
   every pipe in pipes { not @has_water(pipe, closed) }
 }
 
+// Whether pipes that `closed` cuts off are also cut off by some of those that aren't opened.
+pub spec fn Network.stays_cut_off(
+  self,
+  pipes: Set<Text>,
+  closed: Set<Text>,
+  opened: Set<Text>,
+) -> Bool {
+  not @are_cut_off(pipes, closed) or any barrier: Set<Text> {
+    @are_cut_off(pipes, barrier)
+      and every valve in barrier { closed.has(valve) and not opened.has(valve) }
+  }
+}
+
 pub fn Network.new() -> Network { Network {} }
 
 pub fn Network.add_pipe(edit self, pipe: Str) {

@@ -130,3 +130,29 @@ proof fn Network.zone_decides(self, pipes: Set<Text>, closed: Set<Text>, zone: S
     }
   }
 }
+
+proof fn Network.flows_with_fewer_closed(self, fewer: Set<Text>, more: Set<Text>, steps: Int) {
+  require more.has_all(fewer)
+  claim every pipe: Text {
+    if @flows(@sources, more, pipe, steps) { @flows(@sources, fewer, pipe, steps) }
+  }
+
+  if steps > 0 { @flows_with_fewer_closed(fewer, more, steps - 1) }
+}
+
+// Closing more valves never brings water to a pipe. So an isolation holds whatever other valves do,
+// and a building that has water with all the claimed valves closed has it with only some closed.
+pub proof fn Network.closing_adds_no_water(self, fewer: Set<Text>, more: Set<Text>) {
+  require more.has_all(fewer)
+  claim every pipe: Text {
+    if @has_water(pipe, more) { @has_water(pipe, fewer) }
+  }
+
+  prove every steps: Steps {
+    every pipe: Text {
+      if @flows(@sources, more, pipe, steps.count) { @flows(@sources, fewer, pipe, steps.count) }
+    }
+  } by {
+    @flows_with_fewer_closed(fewer, more, steps.count)
+  }
+}
