@@ -247,13 +247,10 @@ pub fn Ledger.sign_off(edit self, network: Network, name: Str, crew: Str) -> ign
   claim if succeeds { not @jobs.has(name) } else { identical(self, old self) }
   claim @keeps_others(old self, name)
 
-  spec was = self
   ended = @job_of(name, crew)
   if ended.stage is :working(_) { fail Refusal.not_finished(name) }
   @hand_over(network, @shut_valves(), ended.held())
-  spec handed = self
   @jobs.retain((other, _) => other != name)
-  proof was.closes_no_more(handed, self)
   ended.claims
 }
 

@@ -172,9 +172,6 @@ pub fn Network.valves_around(self, zone: Set<Text>) -> Set<Text> {
 
   var valves = Set<Text>()
   for pipe in zone {
-    invariant every valve in valves { @borders(zone, valve) }
-    invariant every done in zone { _rest.has(done) or @leaves_only_by(valves, zone, done) }
-
     spec earlier = valves
     for at, exit in @exits_of(pipe) {
       invariant valves.has_all(earlier) and every valve in valves { @borders(zone, valve) }

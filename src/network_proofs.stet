@@ -15,20 +15,15 @@ spec fn Network.is_sealed(self, region: Set<Text>, closed: Set<Text>) -> Bool {
 proof fn Network.reaches_after(self, starts: Set<Text>, closed: Set<Text>, pipe: Text, count: Int) {
   require @flows(starts, closed, pipe, count)
   claim @reaches(starts, closed, pipe)
-
-  steps = Steps { count }
-  prove @flows(starts, closed, pipe, steps.count)
 }
 
 proof fn Network.reaches_next(self, starts: Set<Text>, closed: Set<Text>, pipe: Text, exit: Exit) {
   require @reaches(starts, closed, pipe), @exits_of(pipe).has(exit), exit.is_open(closed)
   claim @reaches(starts, closed, exit.to)
 
-  prove @exits_of(exit.to).has(Exit { to: pipe, valve: exit.valve })
   prove every steps: Steps {
     if @flows(starts, closed, pipe, steps.count) { @reaches(starts, closed, exit.to) }
   } by {
-    prove @flows(starts, closed, pipe, max(steps.count, 0))
     @reaches_after(starts, closed, exit.to, max(steps.count, 0) + 1)
   }
 }
@@ -45,14 +40,7 @@ proof fn Network.never_flows_out(
     if @flows(starts, closed, pipe, steps) { region.has(pipe) }
   }
 
-  if steps > 0 {
-    @never_flows_out(starts, closed, region, steps - 1)
-    prove every pipe: Text {
-      every exit in @exits_of(pipe) {
-        if exit.is_open(closed) and region.has(exit.to) { region.has(pipe) }
-      }
-    }
-  }
+  if steps > 0 { @never_flows_out(starts, closed, region, steps - 1) }
 }
 
 // Water that starts in a sealed region stays there.
