@@ -19,3 +19,24 @@ The spec is silent on these. Each has the answer that the program gives today.
 4. Once I've seen my list, my claims survive any crash, and only my sign-off ends my job.
 5. No valve is forgotten: each one that I closed is on my list to open, or is held by another job.
 6. The count of dry buildings is right for all the current jobs together.
+
+## Other rules
+- A job gets the nearest working valve in every direction, even toward a dead end, and even if
+  another job has already drained its pipes. So it never depends on that job's other valves.
+- A crew is told to check a shared valve, since the other crew may not have closed it yet.
+- Water passes either way through a valve, and never through a building from one feed to another.
+- A job that's open can't change its pipes. Plan a second job for more.
+- Running `plan` on a finished job puts it back to work, as when a repair leaks on refilling.
+- To cancel a job, finish it and sign it off. Claims never expire.
+- If a valve won't reopen, don't sign off: the job's list then keeps counting as closed.
+- A signed-off job leaves no record, and its name is free. Signing it off again is refused.
+- A broken valve never counts toward an isolation, but cuts off buildings while it's claimed.
+- A job is NOT ISOLATED when a source can get past its own working valves. A repair doesn't clear
+  that: only planning it again does, which may be refused like any plan.
+- If only other jobs' valves keep such a job dry, it takes them over as those jobs finish. If one is
+  on a list that was already given out, the warning says which crew to stop.
+- A job keeps every valve that it has claimed, even if a later plan no longer needs it.
+- A new map is refused if it drops a pipe or a valve of an open job.
+- A command whose output is stalled holds up others that concern its valves, and any `remap`.
+- If the ledger is missing or damaged, commands stop until someone restores it.
+- Names are case-sensitive.
