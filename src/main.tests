@@ -293,3 +293,15 @@ test "a building can't become protected while a job that cuts it off is approved
 test "whatever fails, the map is the old one or the new one" with scenarios {
   with_site([plan_leak], () => check_all_or_nothing("remap halls.map"))
 }
+
+test "a site that has lost its map takes only one that suits its jobs" with scenarios {
+  with_site([plan_leak], () => {
+    remove_file("site/map")
+    write_file("new.map", campus_map.replace("building library", "protected library"))
+    expect run_command("init new.map")
+      == failure(1, "refused: together with leak, that would cut off protected building library")
+
+    _ = output("init campus.map")
+    expect output("status").contains("V1  needed by leak")
+  })
+}

@@ -18,7 +18,7 @@ pub data Reply { text: Text, valves: Set<Text> }
 // The change was saved, but its crew may not have seen all of the reply.
 pub data ReplyLost { cause: io.Error }
 
-// Makes a site with this map and no jobs.
+// Makes a site with this map. If one has lost only its map, it keeps its jobs.
 pub fn Site.create(self, map: [u8]) -> Network {
   network = map_file.parse(map)
   io.make_folders(@folder)
@@ -27,6 +27,7 @@ pub fn Site.create(self, map: [u8]) -> Network {
 
   // The map comes last, so a site that has a map and no ledger has lost its claims.
   if not io.exists("{@folder}/ledger.json") { @save_ledger(Ledger.new()) }
+  @load_ledger().check_map(network)
   io.save("{@folder}/map", map)
   network
 }
