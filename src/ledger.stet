@@ -154,7 +154,10 @@ pub fn Ledger.plan(
   }
 
   claim if succeeds {
-    @jobs.get(name) is some(job) and job.stage == :working(result)
+    @jobs.get(name) is some(job)
+      and job.crew == crew
+      and job.pipes == pipes
+      and job.stage == :working(result)
   }
 
   claim if succeeds { @spares_protected(network) }
