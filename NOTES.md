@@ -33,8 +33,10 @@ The spec is silent on these. Each has the answer that the program gives today.
 - A broken valve never counts toward an isolation, but cuts off buildings while it's claimed.
 - A job is NOT ISOLATED when a source can get past its own working valves. A repair doesn't clear
   that: only planning it again does, which may be refused like any plan.
-- If only other jobs' valves keep such a job dry, it takes them over as those jobs finish. If one is
-  on a list that was already given out, the warning says which crew to stop.
+- Such a job trusts only the valves that its own crew was told to close, and that haven't broken
+  since. Any other claimed valve between it and the water may be what keeps it dry, even a broken
+  one, so it takes them all over as their jobs finish. If one is on a list that was already given
+  out, the warning says which crew to stop.
 - A job keeps every valve that it has claimed, even if a later plan no longer needs it.
 - A new map is refused if it drops a pipe or a valve of an open job.
 - A command whose output is stalled holds up others that concern its valves, and any `remap`.

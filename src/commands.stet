@@ -31,8 +31,8 @@ pub fn mark_repaired(network: Network, edit ledger: Ledger, valve: Name) -> Repl
 }
 
 fn condition_reply(network: Network, ledger: Ledger, valve: Text) -> Reply {
-  shut = ledger.shut_valves()
+  closed = ledger.closed_valves()
   var valves = Set.of([valve])
-  for _, job in ledger.jobs { valves.add_all(job.last_defense(network, shut)) }
+  for _, job in ledger.jobs { valves.add_all(job.last_defense(network, closed)) }
   Reply { text: report.valve_condition(network, ledger, valve), valves }
 }

@@ -42,14 +42,30 @@ pub fn Job.is_exposed(self, network: Network) -> Bool {
   @stage is :working(isolation) and not network.isolates(isolation, @pipes)
 }
 
-// Returns the valves that are all that keeps water from an exposed job. They may be other jobs'.
-// `shut` is the closed valves that aren't broken.
-pub fn Job.last_defense(self, network: Network, shut: Set<Text>) -> Set<Text> {
-  claim shut.has_all(result)
-  claim if @needs_defense(network, shut) { network.are_cut_off(@pipes, result) }
+// Whether opening these valves can't let water into the pipes of a crew that's at work, whichever
+// of the `closed` valves beyond its own isolation are really holding.
+pub spec fn Job.is_spared_by(self, network: Network, closed: Set<Text>, opened: Set<Text>) -> Bool {
+  match @stage {
+    :working(isolation) => network.is_safe_to_open(opened, @pipes, isolation, closed)
+    :reopening(_) => true
+  }
+}
 
-  if not @is_exposed(network) or not network.isolates(shut, @pipes) { return Set() }
-  network.boundary(@pipes, shut)
+// Returns the valves that may be all that keeps water from an exposed job. They may be other jobs'.
+// None outside its isolation is trusted to be enough: a broken one may leak, a repaired one may
+// have been left open, and another crew may never have closed its own.
+pub fn Job.last_defense(self, network: Network, closed: Set<Text>) -> Set<Text> {
+  claim closed.has_all(result)
+  claim every opened: Set<Text> {
+    if every valve in opened { not result.has(valve) and not @isolates_with(valve) } {
+      @is_spared_by(network, closed, opened)
+    }
+  }
+
+  :working(isolation) = @stage else return Set()
+  if @is_exposed(network) { return network.defenses(@pipes, isolation, closed) }
+  proof network.isolation_is_enough(@pipes, isolation, closed)
+  Set()
 }
 
 // The fields have no defaults, so that a file that lacks one is refused.
@@ -115,9 +131,6 @@ pub fn Ledger.closed_valves(self) -> Set<Text> {
   for _, job in @jobs { closed.add_all(job.held()) }
   closed
 }
-
-// Returns the closed valves that can be trusted to hold water back.
-pub fn Ledger.shut_valves(self) -> Set<Text> { @closed_valves().difference(@broken) }
 
 pub spec fn Ledger.closes_within(self, was: Ledger) -> Bool {
   every _, job in @jobs {
@@ -198,9 +211,7 @@ pub fn Ledger.finish(edit self, network: Network, name: Str, crew: Str) -> Set<T
   // Opening them lets no water into a job's pipes, whoever's valves were keeping it out.
   claim if succeeds {
     every other, job in old @jobs {
-      if other != name and job.stage is :working(_) {
-        network.stays_cut_off(job.pipes, (old self).shut_valves(), result)
-      }
+      other == name or job.is_spared_by(network, (old self).closed_valves(), result)
     }
   }
 
@@ -216,14 +227,14 @@ pub fn Ledger.finish(edit self, network: Network, name: Str, crew: Str) -> Set<T
 
   spec was = self
   held = @job_of(name, crew).held()
-  shut = @shut_valves()
-  @hand_over(network, shut, held)
+  closed = @closed_valves()
+  @hand_over(network, closed, held)
   spec handed = self
   @stop_work(name)
   proof was.closes_no_more(handed, self)
 
   listed = held.filter(valve => not @is_relied_on(valve))
-  proof was.list_spares_others(handed, self, network, name, shut, held, listed)
+  proof was.list_spares_others(handed, self, network, name, closed, held, listed)
   listed
 }
 
@@ -252,29 +263,29 @@ pub fn Ledger.sign_off(edit self, network: Network, name: Str, crew: Str) -> ign
 
   ended = @job_of(name, crew)
   if ended.stage is :working(_) { fail Refusal.not_finished(name) }
-  @hand_over(network, @shut_valves(), ended.held())
+  @hand_over(network, @closed_valves(), ended.held())
   @jobs.retain((other, _) => other != name)
   ended.claims
 }
 
 // An exposed job may be dry only thanks to a neighbor's valves. Before the neighbor gives those up,
 // the exposed job takes them on, so that they stay closed and are on its own list later.
-fn Ledger.hand_over(edit self, network: Network, shut: Set<Text>, valves: Set<Text>) {
-  proved require every valve in shut {
+fn Ledger.hand_over(edit self, network: Network, closed: Set<Text>, valves: Set<Text>) {
+  proved require every valve in closed {
     any _, job in @jobs { job.held().has(valve) }
   }
 
   claim every name, job in old @jobs {
-    @jobs.get(name) is some(now) and now.has_taken_over(job, network, shut, valves)
+    @jobs.get(name) is some(now) and now.has_taken_over(job, network, closed, valves)
   }
 
-  for _, edit job in @jobs { job.take_over(network, shut, valves) }
+  for _, edit job in @jobs { job.take_over(network, closed, valves) }
 }
 
-fn Job.take_over(edit self, network: Network, shut: Set<Text>, valves: Set<Text>) {
-  claim @has_taken_over(old self, network, shut, valves)
+fn Job.take_over(edit self, network: Network, closed: Set<Text>, valves: Set<Text>) {
+  claim @has_taken_over(old self, network, closed, valves)
 
-  @claims.add_all(@last_defense(network, shut).intersection(valves))
+  @claims.add_all(@last_defense(network, closed).intersection(valves))
 }
 
 // The valve stops isolating any job, even after a repair, until that job's crew is told to close it

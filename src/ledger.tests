@@ -136,3 +136,38 @@ test "a crew that's told by phone to leave a valve can sign off, and it isn't fo
   ledger.sign_off(campus(), "north", "crew")
   expect ledger.finish(campus(), "east", "crew").has("V1")
 }
+
+test "a valve that's broken or only repaired doesn't stand in for the valves beyond it" {
+  var ledger = two_neighbors()
+  ledger.mark_broken(campus(), "V2")
+  if each(false, true) { ledger.mark_repaired(campus(), "V2") }
+  expect ledger.finish(campus(), "east", "crew") == set_of("")
+  ledger.sign_off(campus(), "east", "crew")
+  expect ledger.finish(campus(), "north", "crew") == set_of("V1 V2 V3 V6")
+}
+
+test "a repaired valve is trusted only once the exposed job itself is told to close it" {
+  var ledger = two_neighbors()
+  ledger.mark_broken(campus(), "V2")
+  ledger.mark_repaired(campus(), "V2")
+
+  // The neighbor may finish without ever getting to it.
+  (replanned, to_open) = each(("east", ""), ("north", "V3 V6"))
+  _ = ledger.start(replanned)
+  expect ledger.finish(campus(), "east", "crew") == set_of(to_open)
+}
+
+test "a broken valve is left closed if it may be all that's holding the water back" {
+  var ledger = two_neighbors()
+  ledger.mark_broken(campus(), "V2")
+  ledger.mark_broken(campus(), "V3")
+  expect ledger.finish(campus(), "east", "crew") == set_of("")
+}
+
+test "an exposed job takes no valve from a job that's across a wet pipe, or behind its own" {
+  var ledger = Ledger.new()
+  _ = ledger.start("north")
+  _ = ledger.start("field")
+  ledger.mark_broken(campus(), each("V1", "V2"))
+  expect ledger.finish(campus(), "field", "crew") == set_of("V6")
+}

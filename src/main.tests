@@ -240,6 +240,20 @@ test "a crew that finds a valve broken is warned, and gets a wider isolation" wi
   })
 }
 
+test "a repair doesn't free the valves that keep an exposed job dry" with scenarios {
+  with_site([plan_leak, plan_meter, "broken V2", "repaired V2"], () => {
+    expect output(finish_meter) == """
+      Job meter is finished.
+      Open 0 valves:
+      Leave 3 valves:
+        V2  leave: needed by leak (crew ann)
+        V3  leave: needed by leak (crew ann)
+        V6  leave: needed by leak (crew ann)
+      Sign off when you've done that.
+      """
+  })
+}
+
 test "a valve comes off a list if a break makes another job need it" with scenarios {
   with_site([plan_leak, plan_meter, finish_leak], () => {
     expect output("broken V2").ends_with("meter now needs V1. Tell leak (crew ann) not to open it.")

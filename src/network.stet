@@ -51,16 +51,30 @@ pub spec fn Network.are_cut_off(self, pipes: Set<Text>, closed: Set<Text>) -> Bo
   every pipe in pipes { not @has_water(pipe, closed) }
 }
 
-// Whether pipes that `closed` cuts off are also cut off by some of those that aren't opened.
-pub spec fn Network.stays_cut_off(
+// Whether opening some valves lets water into none of `pipes`. Only those in `sure` are known to be
+// holding, so this has to be true whichever of the rest of `closed` are.
+pub spec fn Network.is_safe_to_open(
   self,
-  pipes: Set<Text>,
-  closed: Set<Text>,
   opened: Set<Text>,
+  pipes: Set<Text>,
+  sure: Set<Text>,
+  closed: Set<Text>,
 ) -> Bool {
-  not @are_cut_off(pipes, closed) or any barrier: Set<Text> {
-    @are_cut_off(pipes, barrier)
-      and every valve in barrier { closed.has(valve) and not opened.has(valve) }
+  every holding: Set<Text> {
+    every left: Set<Text> {
+      if holding.has_all(sure)
+          and closed.has_all(holding)
+          and every valve in holding { left.has(valve) or opened.has(valve) } {
+        @adds_no_water(pipes, holding, left)
+      }
+    }
+  }
+}
+
+// Whether each of `pipes` that's dry with the valves `was` closed is also dry with `now` closed.
+pub spec fn Network.adds_no_water(self, pipes: Set<Text>, was: Set<Text>, now: Set<Text>) -> Bool {
+  every pipe in pipes {
+    if @has_water(pipe, now) { @has_water(pipe, was) }
   }
 }
 
@@ -162,6 +176,46 @@ pub fn Network.boundary(self, pipes: Set<Text>, working: Set<Text>) -> Set<Text>
   proof @zone_decides(pipes, working, zone)
   valves = @valves_around(zone)
   proof if not @sources.has_any(zone) { @sealed_keeps_out(valves, zone) }
+  valves
+}
+
+// Returns those of the `closed` valves that may be keeping water from `pipes`. Any that isn't in
+// `sure` may really be open, so the search goes past it, up to the pipes that have water anyway.
+pub fn Network.defenses(self, pipes: Set<Text>, sure: Set<Text>, closed: Set<Text>) -> Set<Text> {
+  claim closed.has_all(result)
+  claim every opened: Set<Text> {
+    if not opened.has_any(result) { @is_safe_to_open(opened, pipes, sure, closed) }
+  }
+
+  wet = @spread(@sources, closed)
+  var area = pipes.difference(wet), valves = Set<Text>()
+  var waiting = area.keys()
+  while waiting.pop() is some(pipe) {
+    invariant closed.has_all(valves) and every other in pipes { area.has(other) or wet.has(other) }
+    invariant every other in area {
+      waiting.has(other)
+        or every exit in @exits_of(other) { exit.is_covered(area, wet, sure, closed, valves) }
+    }
+
+    for at, exit in @exits_of(pipe) {
+      invariant closed.has_all(valves)
+        and every other in pipes { area.has(other) or wet.has(other) }
+      invariant every other in area {
+        other == pipe
+          or waiting.has(other)
+          or every way in @exits_of(other) { way.is_covered(area, wet, sure, closed, valves) }
+      }
+
+      invariant every done in @exits_of(pipe)[..at] {
+        done.is_covered(area, wet, sure, closed, valves)
+      }
+
+      if exit.valve is some(valve) and closed.has(valve) { valves.add(valve) }
+      if exit.is_open(sure) and not wet.has(exit.to) and area.add(exit.to) { waiting.push(exit.to) }
+    }
+  }
+
+  proof @covered_area_is_safe(pipes, area, wet, sure, closed, valves)
   valves
 }
 

@@ -45,3 +45,11 @@ test "a pipe is isolated only if every way to a source is closed" {
   expect not ring().isolates(set_of("V1"), set_of("a"))
   expect not ring().isolates(set_of("V1 V2 V3"), set_of("main"))
 }
+
+test "the defenses go past any valve that isn't sure, as far as the water" {
+  closed = set_of("V1 V2 V3")
+  expect ring().defenses(set_of("a"), set_of("V1"), closed) == set_of("V1 V2 V3")
+  expect ring().defenses(set_of("a"), set_of("V2"), closed) == set_of("V1 V2")
+  expect ring().defenses(set_of("a"), set_of(""), set_of("V2 V3")) == set_of("")
+  expect ring().defenses(set_of("a spur"), set_of(""), set_of("V2 V3")) == set_of("V2 V3")
+}

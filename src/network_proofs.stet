@@ -144,3 +144,111 @@ pub proof fn Network.closing_adds_no_water(self, fewer: Set<Text>, more: Set<Tex
     @flows_with_fewer_closed(fewer, more, steps.count)
   }
 }
+
+// Whether the search for defenses has noted any closed valve on this exit, and gone on past it
+// unless it had reason to stop.
+spec fn Exit.is_covered(
+  self,
+  area: Set<Text>,
+  wet: Set<Text>,
+  sure: Set<Text>,
+  closed: Set<Text>,
+  defenses: Set<Text>,
+) -> Bool {
+  (@is_open(closed) or not @is_open(defenses))
+    and (not @is_open(sure) or wet.has(@to) or area.has(@to))
+}
+
+// Water can only come into the area from a pipe that already had it, by an exit that was open.
+proof fn Network.nothing_new_flows_in(
+  self,
+  area: Set<Text>,
+  holding: Set<Text>,
+  left: Set<Text>,
+  steps: Int,
+) {
+  require every pipe in area {
+    every exit in @exits_of(pipe) {
+      if exit.is_open(left) {
+        exit.is_open(holding) and (area.has(exit.to) or @has_water(exit.to, holding))
+      }
+    }
+  }
+
+  claim every pipe in area {
+    if @flows(@sources, left, pipe, steps) { @has_water(pipe, holding) }
+  }
+
+  if steps > 0 {
+    @nothing_new_flows_in(area, holding, left, steps - 1)
+    prove every pipe in area {
+      every exit in @exits_of(pipe) {
+        if exit.is_open(holding) and @has_water(exit.to, holding) { @has_water(pipe, holding) }
+      }
+    } by {
+      @reaches_next(@sources, holding, exit.to, Exit { to: pipe, valve: exit.valve })
+    }
+  } else {
+    prove every pipe in @sources { @has_water(pipe, holding) } by {
+      @reaches_after(@sources, holding, pipe, 0)
+    }
+  }
+}
+
+proof fn Network.covered_area_is_safe(
+  self,
+  pipes: Set<Text>,
+  area: Set<Text>,
+  wet: Set<Text>,
+  sure: Set<Text>,
+  closed: Set<Text>,
+  defenses: Set<Text>,
+) {
+  require every pipe in pipes { area.has(pipe) or wet.has(pipe) }
+  require every pipe in wet { @has_water(pipe, closed) }
+  require every pipe in area {
+    every exit in @exits_of(pipe) { exit.is_covered(area, wet, sure, closed, defenses) }
+  }
+
+  claim every opened: Set<Text> {
+    if not opened.has_any(defenses) { @is_safe_to_open(opened, pipes, sure, closed) }
+  }
+
+  prove every holding: Set<Text> {
+    every left: Set<Text> {
+      if holding.has_all(sure)
+          and closed.has_all(holding)
+          and every valve in holding { left.has(valve) or not defenses.has(valve) } {
+        @adds_no_water(pipes, holding, left)
+      }
+    }
+  } by {
+    @closing_adds_no_water(holding, closed)
+    prove every steps: Steps {
+      every pipe in area {
+        if @flows(@sources, left, pipe, steps.count) { @has_water(pipe, holding) }
+      }
+    } by {
+      @nothing_new_flows_in(area, holding, left, steps.count)
+    }
+  }
+}
+
+// Pipes that are cut off stay so while those valves are left alone.
+pub proof fn Network.isolation_is_enough(
+  self,
+  pipes: Set<Text>,
+  sure: Set<Text>,
+  closed: Set<Text>,
+) {
+  require @are_cut_off(pipes, sure)
+  claim every opened: Set<Text> {
+    if not opened.has_any(sure) { @is_safe_to_open(opened, pipes, sure, closed) }
+  }
+
+  prove every left: Set<Text> {
+    if left.has_all(sure) { @are_cut_off(pipes, left) }
+  } by {
+    @closing_adds_no_water(sure, left)
+  }
+}

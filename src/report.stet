@@ -76,12 +76,12 @@ pub fn valve_condition(network: Network, ledger: Ledger, valve: Str) -> Text {
 }
 
 pub fn warnings(network: Network, ledger: Ledger) -> Text {
-  shut = ledger.shut_valves()
+  closed = ledger.closed_valves()
   var text = ""
   for name, job in ledger.jobs {
     if not job.is_exposed(network) { continue }
     text.add("WARNING: {name} (crew {job.crew}) is NOT ISOLATED. Stop work, and plan it again.\n")
-    for valve in job.last_defense(network, shut).keys().sorted() {
+    for valve in job.last_defense(network, closed).keys().sorted() {
       opening = ledger.names_where((_, other) => other.is_opening(valve))
       if opening.is_empty() { continue }
       text.add(
