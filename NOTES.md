@@ -36,7 +36,8 @@ The spec is silent on these. Each has the answer that the program gives today.
 - Such a job trusts only the valves that its own crew was told to close, and that haven't broken
   since. Any other claimed valve between it and the water may be what keeps it dry, even a broken
   one, so it takes them all over as their jobs finish. If one is on a list that was already given
-  out, the warning says which crew to stop.
+  out, the warning says which crew to stop. That valve passes to the job too, even if the job
+  finishes or stops needing it before that crew signs off.
 - A job keeps every valve that it has claimed, even if a later plan no longer needs it.
 - A new map is refused if it drops a pipe or a valve of an open job.
 - A command whose output is stalled holds up others that concern its valves, and any `remap`.

@@ -55,7 +55,7 @@ pub spec fn Job.is_spared_by(self, network: Network, closed: Set<Text>, opened: 
 // None outside its isolation is trusted to be enough: a broken one may leak, a repaired one may
 // have been left open, and another crew may never have closed its own.
 pub fn Job.last_defense(self, network: Network, closed: Set<Text>) -> Set<Text> {
-  claim closed.has_all(result)
+  claim closed.has_all(result) and (@stage is :working(_) or result.is_empty())
   claim every opened: Set<Text> {
     if every valve in opened { not result.has(valve) and not @isolates_with(valve) } {
       @is_spared_by(network, closed, opened)
@@ -132,6 +132,32 @@ pub fn Ledger.closed_valves(self) -> Set<Text> {
   closed
 }
 
+// Returns the valves on the lists that crews have been given to open.
+pub fn Ledger.opening_valves(self) -> Set<Text> {
+  claim every valve: Text {
+    result.has(valve) == any _, job in @jobs { job.is_opening(valve) }
+  }
+
+  var opening = Set<Text>()
+  for _, job in @jobs {
+    if job.stage is :reopening(to_open) { opening.add_all(to_open) }
+  }
+
+  opening
+}
+
+// Returns the valves that an exposed job needs, and that another crew has been given to open. The
+// warning says to stop that crew, so they may stay closed. The job has to claim them before
+// anything ends its need, or that crew's sign-off would leave them closed and on nobody's list.
+pub fn Ledger.recalled_for(self, network: Network, job: Job) -> Set<Text> {
+  claim every valve: Text {
+    result.has(valve)
+      == (job.last_defense(network, @closed_valves()).has(valve) and @opening_valves().has(valve))
+  }
+
+  job.last_defense(network, @closed_valves()).intersection(@opening_valves())
+}
+
 pub spec fn Ledger.closes_within(self, was: Ledger) -> Bool {
   every _, job in @jobs {
     every valve in job.held() {
@@ -174,6 +200,9 @@ pub fn Ledger.plan(
   }
 
   claim if succeeds { @spares_protected(network) }
+  claim if succeeds and (old @jobs).get(name) is some(earlier) {
+    @jobs[name].claims.has_all((old self).recalled_for(network, earlier))
+  }
 
   for pipe in pipes {
     if not network.has_pipe(pipe) { fail Refusal.unknown_pipe(pipe) }
@@ -183,7 +212,7 @@ pub fn Ledger.plan(
   if @jobs.get(name) is some(earlier) {
     if earlier.crew != crew { fail Refusal.other_crew(name, earlier.crew) }
     if earlier.pipes != pipes { fail Refusal.other_pipes(name, earlier.pipes) }
-    claims = earlier.claims
+    claims = earlier.claims.union(@recalled_for(network, earlier))
   }
 
   working = network.valves.difference(@broken)
@@ -225,17 +254,55 @@ pub fn Ledger.finish(edit self, network: Network, name: Str, crew: Str) -> Set<T
       and every valve in job.held() { result.has(valve) or @is_relied_on(valve) }
   }
 
+  // Nor is one that another crew was told to leave for this job.
+  claim if succeeds {
+    every other, job in old @jobs {
+      other != name or every valve in (old self).recalled_for(network, job) {
+        result.has(valve) or @is_relied_on(valve)
+      }
+    }
+  }
+
   spec was = self
-  held = @job_of(name, crew).held()
-  closed = @closed_valves()
-  @hand_over(network, closed, held)
+  _ = @job_of(name, crew)
+  held = @offer_valves(network, name)
   spec handed = self
   @stop_work(name)
   proof was.closes_no_more(handed, self)
 
   listed = held.filter(valve => not @is_relied_on(valve))
-  proof was.list_spares_others(handed, self, network, name, closed, held, listed)
+  prove every valve in held { listed.has(valve) or @is_relied_on(valve) }
+  proof was.list_spares_others(handed, self, network, name, was.closed_valves(), held, listed)
   listed
+}
+
+// Returns the valves that a finishing job answers for, once exposed jobs have claimed what they
+// need of them.
+fn Ledger.offer_valves(edit self, network: Network, name: Str) -> Set<Text> {
+  require @jobs.has(name)
+  claim every other, job in old @jobs {
+    @jobs.get(other) is some(now)
+      and now.has_taken_over(job, network, (old self).closed_valves(), result)
+  }
+
+  claim result.has_all((old @jobs)[name].held())
+  claim every other, job in old @jobs {
+    other != name or result.has_all((old self).recalled_for(network, job))
+  }
+
+  claim @jobs[name].held().has_all(result)
+
+  recalled = @recalled_for(network, @jobs[name])
+  held = @jobs[name].held().union(recalled)
+  closed = @closed_valves()
+  spec was = @jobs[name]
+  spec defense = was.last_defense(network, closed)
+  prove defense.has_all(recalled) and held.has_all(recalled)
+  @hand_over(network, closed, held)
+  prove @jobs[name].carries_on(was)
+  prove every valve in defense { @jobs[name].claims.has(valve) or not held.has(valve) }
+  prove @jobs[name].claims.has_all(recalled)
+  held
 }
 
 // Reserves the job's valves for opening, apart from those that another job relies on.
@@ -260,12 +327,28 @@ pub fn Ledger.sign_off(edit self, network: Network, name: Str, crew: Str) -> ign
     == ((old @jobs).get(name) is some(job) and job.crew == crew and job.stage is :reopening(_))
   claim if succeeds { not @jobs.has(name) } else { identical(self, old self) }
   claim @keeps_others(old self, name)
+  claim if succeeds {
+    every other, job in old @jobs {
+      other == name or @jobs[other].claims.has_all((old self).recalled_for(network, job))
+    }
+  }
 
   ended = @job_of(name, crew)
   if ended.stage is :working(_) { fail Refusal.not_finished(name) }
-  @hand_over(network, @closed_valves(), ended.held())
+  @claim_recalled(network)
   @jobs.retain((other, _) => other != name)
   ended.claims
+}
+
+// Has each exposed job claim the valves that other crews are to be told not to open.
+pub fn Ledger.claim_recalled(edit self, network: Network) {
+  claim every name, job in old @jobs {
+    @jobs.get(name) is some(now)
+      and now.carries_on(job)
+      and now.claims.has_all((old self).recalled_for(network, job))
+  }
+
+  @hand_over(network, @closed_valves(), @opening_valves())
 }
 
 // An exposed job may be dry only thanks to a neighbor's valves. Before the neighbor gives those up,
@@ -279,11 +362,20 @@ fn Ledger.hand_over(edit self, network: Network, closed: Set<Text>, valves: Set<
     @jobs.get(name) is some(now) and now.has_taken_over(job, network, closed, valves)
   }
 
+  claim every name, job in old @jobs {
+    if job.last_defense(network, closed) returns defense {
+      every valve in defense { @jobs[name].claims.has(valve) or not valves.has(valve) }
+    }
+  }
+
   for _, edit job in @jobs { job.take_over(network, closed, valves) }
 }
 
 fn Job.take_over(edit self, network: Network, closed: Set<Text>, valves: Set<Text>) {
   claim @has_taken_over(old self, network, closed, valves)
+  claim every valve in (old self).last_defense(network, closed) {
+    @claims.has(valve) or not valves.has(valve)
+  }
 
   @claims.add_all(@last_defense(network, closed).intersection(valves))
 }

@@ -137,6 +137,20 @@ test "a crew that's told by phone to leave a valve can sign off, and it isn't fo
   expect ledger.finish(campus(), "east", "crew").has("V1")
 }
 
+test "nor is it forgotten if the job that needed it finishes, or is planned again, first" {
+  var ledger = two_neighbors()
+  _ = ledger.finish(campus(), "north", "crew")
+  ledger.mark_broken(campus(), "V2")
+  if each(false, true) {
+    ledger.mark_repaired(campus(), "V2")
+    expect ledger.start("east") == set_of("V2 V3 V6")
+  }
+
+  expect ledger.finish(campus(), "east", "crew") == set_of("V1 V2 V3 V6")
+  ledger.sign_off(campus(), "north", "crew")
+  expect ledger.closed_valves().has("V1")
+}
+
 test "a valve that's broken or only repaired doesn't stand in for the valves beyond it" {
   var ledger = two_neighbors()
   ledger.mark_broken(campus(), "V2")

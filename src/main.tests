@@ -268,6 +268,36 @@ test "a valve comes off a list if a break makes another job need it" with scenar
   })
 }
 
+// Ann is told not to open V1, and then moved.map shows that meter never needed it.
+fn with_recalled_valve(scene: fn()) {
+  with_site([plan_leak, plan_meter, finish_leak, "broken V2"], () => {
+    write_file("moved.map", campus_map.replace("V2 north east", "V2 north west"))
+    scene()
+  })
+}
+
+test "a valve that a crew was told to leave isn't forgotten under a new map" with scenarios {
+  with_recalled_valve(() => {
+    expect not output("remap moved.map").contains("WARNING")
+    _ = output(sign_off_leak)
+    expect output(finish_meter).contains("V1  open")
+  })
+}
+
+test "nor is it forgotten if the new map is cut short" with scenarios {
+  set_time_limit(120s)
+  with_recalled_valve(() => check_all_or_nothing("remap moved.map", reads: [finish_leak]))
+}
+
+test "a damaged map can be replaced while a list is out" with scenarios {
+  with_site([plan_leak, finish_leak], () => {
+    write_file("site/map", "valve")
+    expect run_command("status").exit_code == 3
+    _ = output("remap campus.map")
+    expect output("status").contains("V1  being opened by leak")
+  })
+}
+
 test "a new map can't drop what a job uses, or leave a protected building dry" with scenarios {
   with_site([plan_leak], () => {
     for (from, to, reason) in [

@@ -38,10 +38,20 @@ pub fn Site.replace_map(self, map: [u8]) -> (Network, Ledger) {
 
   network = map_file.parse(map)
   _locks = locks.lock_map(@open_locks(), :exclusive, @wait)
-  ledger = @load_ledger()
+  var ledger = @load_ledger()
   ledger.check_map(network)
+  @record_recalled(edit ledger)
   io.save("{@folder}/map", map)
   (network, ledger)
+}
+
+// The next map may not show why a crew was told to leave a valve closed, so this saves what the
+// present one shows. A map that's lost or damaged shows nothing, and can still be replaced.
+fn Site.record_recalled(self, edit ledger: Ledger) {
+  if ledger.opening_valves().is_empty() { return }
+  network = @load_network() catch SiteError(_) { return }
+  ledger.claim_recalled(network)
+  @save_ledger(ledger)
 }
 
 // This needs only permission to read, and doesn't wait for crews' commands.
