@@ -43,4 +43,5 @@ The spec is silent on these. Each has the answer that the program gives today.
 - A command whose output is stalled holds up others that concern its valves, and any `remap`.
 - If the ledger is missing or damaged, commands stop until someone restores it.
 - Names are case-sensitive.
-- If the folder's map is lost, `init` puts one back and keeps the jobs. It's checked as a new map is.
+- If the folder's map is lost, `init` puts one back and keeps the jobs. It's checked as a new map is,
+  and gives the same warnings.

@@ -43,10 +43,13 @@ const trouble: u8 = 3
 
 fn run(site: Site, command: Command) {
   match command {
-    :init(map) => io.write_stdout(report.map_summary(site.create(read_map(map))))
+    :init(map) => {
+      (network, ledger) = site.create(read_map(map))
+      io.write_stdout(report.new_map(network, ledger))
+    }
     :remap(map) => {
       (network, ledger) = site.replace_map(read_map(map))
-      io.write_stdout(report.map_summary(network) + report.warnings(network, ledger))
+      io.write_stdout(report.new_map(network, ledger))
     }
     :plan(job, pipes, by) => {
       site.change(

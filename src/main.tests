@@ -349,3 +349,14 @@ test "a site that has lost its map takes only one that suits its jobs" with scen
     expect output("status").contains("V1  needed by leak")
   })
 }
+
+test "a map that's put back warns of a job that it exposes" with scenarios {
+  with_site([plan_leak], () => {
+    remove_file("site/map")
+    write_file("new.map", concat([campus_map, "valve V7 north city\n"]))
+    expect output("init new.map") == """
+      The map has 7 pipes, 7 valves and 5 buildings (1 protected).
+      WARNING: leak (crew ann) is NOT ISOLATED. Stop work, and plan it again.
+      """
+  })
+}

@@ -2,7 +2,11 @@
 import ./ledger { Ledger, Refusal }
 import ./network { Network }
 
-pub fn map_summary(network: Network) -> Text {
+pub fn new_map(network: Network, ledger: Ledger) -> Text {
+  map_summary(network) + warnings(network, ledger)
+}
+
+fn map_summary(network: Network) -> Text {
   pipes = network.pipe_count().with_noun("pipe", "pipes")
   buildings = network.buildings.size.with_noun("building", "buildings")
   protected = network.buildings.count(building => building.is_protected)
@@ -75,7 +79,7 @@ pub fn valve_condition(network: Network, ledger: Ledger, valve: Str) -> Text {
   text + warnings(network, ledger)
 }
 
-pub fn warnings(network: Network, ledger: Ledger) -> Text {
+fn warnings(network: Network, ledger: Ledger) -> Text {
   closed = ledger.closed_valves()
   var text = ""
   for name, job in ledger.jobs {

@@ -19,7 +19,7 @@ pub data Reply { text: Text, valves: Set<Text> }
 pub data ReplyLost { cause: io.Error }
 
 // Makes a site with this map. If one has lost only its map, it keeps its jobs.
-pub fn Site.create(self, map: [u8]) -> Network {
+pub fn Site.create(self, map: [u8]) -> (Network, Ledger) {
   network = map_file.parse(map)
   io.make_folders(@folder)
   _locks = locks.lock_map(io.open_to_write("{@folder}/locks"), :exclusive, @wait)
@@ -27,9 +27,10 @@ pub fn Site.create(self, map: [u8]) -> Network {
 
   // The map comes last, so a site that has a map and no ledger has lost its claims.
   if not io.exists("{@folder}/ledger.json") { @save_ledger(Ledger.new()) }
-  @load_ledger().check_map(network)
+  ledger = @load_ledger()
+  ledger.check_map(network)
   io.save("{@folder}/map", map)
-  network
+  (network, ledger)
 }
 
 // Waits until no other command is running, and replaces the map.
