@@ -104,6 +104,8 @@ pub type Ledger {
   }
   // Only a plan, which checks the protected buildings, adds to the closed valves.
   claim every method except [plan] { @closes_within(old self) }
+  // A valve stays recorded as broken until a repair, and only a report records it so.
+  claim every method except [mark_broken, mark_repaired] { identical(@broken, old @broken) }
 
 pub Ledger is Json { is_saved = true }
 
@@ -383,7 +385,13 @@ fn Job.take_over(edit self, network: Network, closed: Set<Text>, valves: Set<Tex
 // The valve stops isolating any job, even after a repair, until that job's crew is told to close it
 // again.
 pub fn Ledger.mark_broken(edit self, network: Network, valve: Str) {
-  claim if succeeds { @broken.has(valve) }
+  claim succeeds == network.valves.has(valve)
+  claim if fails { identical(self, old self) }
+  claim if succeeds {
+    every other: Text {
+      @broken.has(other) == (other == valve or (old @broken).has(other))
+    }
+  }
 
   if not network.valves.has(valve) { fail Refusal.unknown_valve(valve) }
   for _, edit job in @jobs { job.distrust(valve) }
@@ -401,6 +409,14 @@ fn Job.distrust(edit self, valve: Str) {
 }
 
 pub fn Ledger.mark_repaired(edit self, network: Network, valve: Str) {
+  claim succeeds == (network.valves.has(valve) or (old @broken).has(valve))
+  claim every other: Text {
+    @broken.has(other) == (other != valve and (old @broken).has(other))
+  }
+
+  // So a job that it exposed is still warned, and still takes over its neighbors' valves.
+  claim identical(@jobs, old @jobs)
+
   if not network.valves.has(valve) and not @broken.has(valve) { fail Refusal.unknown_valve(valve) }
   @broken.retain(it => it != valve)
 }

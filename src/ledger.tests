@@ -185,3 +185,12 @@ test "an exposed job takes no valve from a job that's across a wet pipe, or behi
   ledger.mark_broken(campus(), each("V1", "V2"))
   expect ledger.finish(campus(), "field", "crew") == set_of("V6")
 }
+
+test "a broken valve that has left the map stays on record until its own repair" {
+  var ledger = Ledger.new()
+  ledger.mark_broken(campus(), "V1")
+  ledger.mark_broken(campus(), "V2")
+  ledger.mark_repaired(Network.new(), "V1")
+  expect ledger.broken == set_of("V2")
+  expect ledger.mark_repaired(Network.new(), "V1") fails :unknown_valve("V1")
+}
