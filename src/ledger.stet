@@ -96,10 +96,33 @@ pub type Ledger {
     }
   },
     "a job is opening a valve that isolates another"
-  // Only a sign-off ends a job, or any of its claims.
+  // Only a sign-off ends a job or any of its claims, and a job's crew and pipes never change.
   claim every method except [sign_off] {
     every name, job in old @jobs {
-      @jobs.get(name) is some(now) and now.claims.has_all(job.claims)
+      @jobs.get(name) is some(now)
+        and now.claims.has_all(job.claims)
+        and now.crew == job.crew
+        and now.pipes == job.pipes
+    }
+  }
+  // A valve counts as closed until a crew signs off on having opened it.
+  claim every method except [sign_off] { (old self).closes_within(self) }
+  // A list to open stays reserved until its job is signed off, or goes back to work.
+  claim every method except [plan, sign_off] {
+    every name, job in old @jobs {
+      if job.stage is :reopening(to_open) {
+        every valve in to_open { @jobs.get(name) is some(now) and now.is_opening(valve) }
+      }
+    }
+  }
+  // Only a plan, which tells the crew to close it, makes a valve part of an isolation.
+  claim every method except [plan] {
+    every name, job in @jobs {
+      if job.stage is :working(isolation) {
+        every valve in isolation {
+          (old @jobs).get(name) is some(was) and was.isolates_with(valve)
+        }
+      }
     }
   }
   // Only a plan, which checks the protected buildings, adds to the closed valves.
@@ -393,6 +416,15 @@ pub fn Ledger.mark_broken(edit self, network: Network, valve: Str) {
     }
   }
 
+  // Every crew at work stays at work, behind the rest of its valves.
+  claim every name, job in old @jobs {
+    if job.stage is :working(was) {
+      @jobs.get(name) is some(now)
+        and now.stage is :working(isolation)
+        and every other in was { other == valve or isolation.has(other) }
+    }
+  }
+
   if not network.valves.has(valve) { fail Refusal.unknown_valve(valve) }
   for _, edit job in @jobs { job.distrust(valve) }
   @broken.add(valve)
@@ -401,7 +433,10 @@ pub fn Ledger.mark_broken(edit self, network: Network, valve: Str) {
 fn Job.distrust(edit self, valve: Str) {
   claim identical(self, Job { ..old self, stage: @stage })
   claim match old @stage {
-    :working(was) => @stage is :working(now) and was.has_all(now) and not now.has(valve)
+    :working(was) => {
+      @stage is :working(now)
+        and every other: Text { now.has(other) == (was.has(other) and other != valve) }
+    }
     :reopening(_) => identical(@stage, old @stage)
   }
 
