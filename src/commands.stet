@@ -6,33 +6,70 @@ import ./report
 import ./site { Reply }
 
 pub fn plan(network: Network, edit ledger: Ledger, job: Name, crew: Name, pipes: [Name]) -> Reply {
+  claim if succeeds {
+    ledger.jobs.get(job) is some(now) and result.valves.has_all(now.claims)
+  }
+
   isolation = ledger.plan(network, job, crew, Set.of(pipes.map(pipe => Text(pipe))))
   Reply { text: report.approval(network, ledger, job, isolation), valves: ledger.jobs[job].claims }
 }
 
 pub fn finish(network: Network, edit ledger: Ledger, job: Name, crew: Name) -> Reply {
+  claim if succeeds {
+    ledger.jobs.get(job) is some(now) and result.valves.has_all(now.claims)
+  }
+
   to_open = ledger.finish(network, job, crew)
   Reply { text: report.opening_list(ledger, job, to_open), valves: ledger.jobs[job].claims }
 }
 
 pub fn sign_off(network: Network, edit ledger: Ledger, job: Name, crew: Name) -> Reply {
+  claim if succeeds {
+    (old ledger).jobs.get(job) is some(was) and result.valves.has_all(was.claims)
+  }
+
   valves = ledger.sign_off(network, job, crew)
   Reply { text: report.sign_off(network, ledger, job), valves }
 }
 
 pub fn mark_broken(network: Network, edit ledger: Ledger, valve: Name) -> Reply {
+  claim if succeeds {
+    result.valves.has(valve) and covers_every_job(result, network, ledger)
+  }
+
   ledger.mark_broken(network, valve)
   condition_reply(network, ledger, valve)
 }
 
 pub fn mark_repaired(network: Network, edit ledger: Ledger, valve: Name) -> Reply {
+  claim if succeeds {
+    result.valves.has(valve) and covers_every_job(result, network, ledger)
+  }
+
   ledger.mark_repaired(network, valve)
   condition_reply(network, ledger, valve)
 }
 
+// Whether a reply locks each valve that could flood a job by being opened, apart from the job's own
+// isolation. So no list that has one can still be on its way to a crew when the warning is given.
+pub spec fn covers_every_job(reply: Reply, network: Network, ledger: Ledger) -> Bool {
+  every _, job in ledger.jobs {
+    job.is_defended_by(network, ledger.closed_valves(), reply.valves)
+  }
+}
+
 fn condition_reply(network: Network, ledger: Ledger, valve: Text) -> Reply {
+  claim result.valves.has(valve) and covers_every_job(result, network, ledger)
+
   closed = ledger.closed_valves()
   var valves = Set.of([valve])
-  for _, job in ledger.jobs { valves.add_all(job.last_defense(network, closed)) }
+  for _, job in ledger.jobs {
+    invariant valves.has(valve) and every name, done in ledger.jobs {
+      _rest.has(name) or done.is_defended_by(network, closed, valves)
+    }
+
+    valves.add_all(job.last_defense(network, closed))
+  }
+
   Reply { text: report.valve_condition(network, ledger, valve), valves }
 }

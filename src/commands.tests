@@ -3,6 +3,7 @@
 import json
 import random
 import ./map_file
+import ./samples { campus, set_of }
 
 const pipe_count = 9  // Pipes 0 and 1 are sources.
 
@@ -199,4 +200,13 @@ test "crews that follow their lists flood nobody, and leave every valve open" {
   }
 
   expect day.turned_off.is_empty() and day.ledger.jobs.is_empty()
+}
+
+test "a report on a valve locks all that an exposed job now needs" {
+  var ledger = Ledger.new()
+  _ = plan(campus(), edit ledger, "leak", "ann", ["north"])
+  _ = plan(campus(), edit ledger, "meter", "bob", ["east"])
+  expect mark_broken(campus(), edit ledger, "V5").valves == set_of("V5")
+  expect mark_broken(campus(), edit ledger, "V2").valves == set_of("V1 V2 V3 V6")
+  expect mark_repaired(campus(), edit ledger, "V2").valves == set_of("V1 V2 V3 V6")
 }

@@ -51,16 +51,21 @@ pub spec fn Job.is_spared_by(self, network: Network, closed: Set<Text>, opened: 
   }
 }
 
+// Whether the job is spared so long as these valves and its own isolation are left alone.
+pub spec fn Job.is_defended_by(self, network: Network, closed: Set<Text>, kept: Set<Text>) -> Bool {
+  every opened: Set<Text> {
+    if every valve in opened { not kept.has(valve) and not @isolates_with(valve) } {
+      @is_spared_by(network, closed, opened)
+    }
+  }
+}
+
 // Returns the valves that may be all that keeps water from an exposed job. They may be other jobs'.
 // None outside its isolation is trusted to be enough: a broken one may leak, a repaired one may
 // have been left open, and another crew may never have closed its own.
 pub fn Job.last_defense(self, network: Network, closed: Set<Text>) -> Set<Text> {
   claim closed.has_all(result) and (@stage is :working(_) or result.is_empty())
-  claim every opened: Set<Text> {
-    if every valve in opened { not result.has(valve) and not @isolates_with(valve) } {
-      @is_spared_by(network, closed, opened)
-    }
-  }
+  claim @is_defended_by(network, closed, result)
 
   :working(isolation) = @stage else return Set()
   if @is_exposed(network) { return network.defenses(@pipes, isolation, closed) }
@@ -351,6 +356,7 @@ pub fn Ledger.sign_off(edit self, network: Network, name: Str, crew: Str) -> ign
   claim succeeds
     == ((old @jobs).get(name) is some(job) and job.crew == crew and job.stage is :reopening(_))
   claim if succeeds { not @jobs.has(name) } else { identical(self, old self) }
+  claim if succeeds { (old @jobs).get(name) is some(job) and result == job.claims }
   claim @keeps_others(old self, name)
   claim if succeeds {
     every other, job in old @jobs {

@@ -1,5 +1,6 @@
 #!/usr/bin/env python3
 """Runs the built program as real processes, which race, stall and are killed."""
+import contextlib
 import fcntl
 import json
 import os
@@ -70,27 +71,46 @@ def a_kill_loses_no_claim_and_leaves_no_lock():
         assert len(jobs()) == i + 1
 
 
-def a_stalled_list_holds_only_its_own_valves():
-    new_site("stall", spurs(2))
-    run("plan slow p0 --crew c")
+@contextlib.contextmanager
+def stalled_finish(job):
+    """Runs a finish that has been saved, and can't print its list because its pipe is full."""
     reader, writer = os.pipe()
     os.write(writer, bytes(fcntl.fcntl(writer, fcntl.F_GETPIPE_SZ)))
-    stalled = start("finish slow --crew c", stdout=writer)
+    stalled = start(f"finish {job} --crew c", stdout=writer)
     try:
         deadline = time.monotonic() + 60
-        while "reopening" not in jobs()["slow"]["stage"]:
+        while "reopening" not in jobs()[job]["stage"]:
             assert time.monotonic() < deadline
             time.sleep(0.01)
-
-        run("plan other p1 --crew d")
-        assert "holding one of the valves" in run("--wait 100ms plan slow p0 --crew c", code=3)
-        assert "holding one of the valves" in run("--wait 100ms signoff slow --crew c", code=3)
-        assert "holding the map" in run("--wait 100ms remap stall.map", code=3)
+        yield
     finally:
         stalled.kill()
         stalled.wait()
 
+
+def a_stalled_list_holds_only_its_own_valves():
+    new_site("stall", spurs(2))
+    run("plan slow p0 --crew c")
+    with stalled_finish("slow"):
+        run("plan other p1 --crew d")
+        assert "holding one of the valves" in run("--wait 100ms plan slow p0 --crew c", code=3)
+        assert "holding one of the valves" in run("--wait 100ms signoff slow --crew c", code=3)
+        assert "holding the map" in run("--wait 100ms remap stall.map", code=3)
+
     assert "V0  open" in run("--wait 0s finish slow --crew c")
+
+
+def a_warning_waits_for_the_list_that_it_takes_back():
+    # The jobs share no valve, so only what the exposed job comes to need ties B to the list.
+    ring = ["valve A city a", "valve B a b", "valve C b c", "valve D c city"]
+    new_site("recall", spurs(1) + ["pipe a b c"] + ring)
+    run("plan leak a --crew d")
+    run("plan slow c --crew c")
+    with stalled_finish("slow"):
+        run("broken V0")
+        assert "holding one of the valves" in run("--wait 100ms broken B", code=3)
+
+    assert "leak now needs C. Tell slow (crew c) not to open it" in run("--wait 0s broken B")
 
 
 def files_stay_shared_whatever_a_crews_umask():
@@ -128,5 +148,6 @@ racing_crews_leave_the_clinic_one_feed()
 shared_valves_are_each_opened_once()
 a_kill_loses_no_claim_and_leaves_no_lock()
 a_stalled_list_holds_only_its_own_valves()
+a_warning_waits_for_the_list_that_it_takes_back()
 files_stay_shared_whatever_a_crews_umask()
 a_map_far_larger_than_a_campus()
