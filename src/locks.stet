@@ -27,6 +27,8 @@ pub data Busy { what: Text }
 
 // `wait` is for this lock and all the later ones together.
 pub fn lock_map(take file: io.File, mode: system.Lock, wait: Duration) -> Locks {
+  claim if succeeds { Locks.acquire(_, map_byte, mode, _) returned _ }
+
   locks = Locks { file, deadline: Clock.monotonic() + wait }
   locks.acquire(map_byte, mode, "the map")
   locks
@@ -35,12 +37,34 @@ pub fn lock_map(take file: io.File, mode: system.Lock, wait: Duration) -> Locks 
 // Locks these valves, and then the ledger. It first lets go of any from an earlier call, since
 // adding to those would break the order.
 pub fn Locks.lock_ledger(self, valves: Set<Text>) {
+  claim if succeeds { Locks.acquire(_, ledger_byte, :exclusive, _) returned _ }
+  claim if succeeds {
+    every valve in valves { Locks.acquire(_, byte_of(valve), :exclusive, _) returned _ }
+  }
+
+  claim before Locks.acquire(_, byte, _, _) {
+    Locks.release_from(_, map_byte + 1) returned _
+      and every Locks.acquire(_, earlier, _, _) returned _ { earlier <= byte }
+  }
+
+  claim before Locks.release_from(_, first) { first > map_byte and Locks.acquire never called }
+
   @release_from(map_byte + 1)
-  for byte in bytes_in_order(valves) { @acquire(byte, :exclusive, "one of the valves") }
+  bytes = bytes_in_order(valves)
+  for at, byte in bytes {
+    invariant every done in bytes[..at] { Locks.acquire(_, done, :exclusive, _) returned _ }
+
+    @acquire(byte, :exclusive, "one of the valves")
+  }
+
   @acquire(ledger_byte, :exclusive, "the ledger")
 }
 
-pub fn Locks.unlock_ledger(self) { @release_from(ledger_byte) }
+pub fn Locks.unlock_ledger(self) {
+  claim before Disk.lock(_, first, _, _) { first == ledger_byte }
+
+  @release_from(ledger_byte)
+}
 
 // A valve's byte comes from its name, so it's the same for every command and on every map.
 fn byte_of(valve: Str) -> Byte {

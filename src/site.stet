@@ -3,7 +3,7 @@
 import io
 import json
 import ./ledger { Ledger }
-import ./locks
+import ./locks { Locks }
 import ./map_file
 import ./network { Network }
 
@@ -67,6 +67,21 @@ pub fn Site.change<E>(self, decide: readonly fn(Network, edit Ledger) -> Reply f
   claim before io.write_stdout(_) { Site.save_ledger returned _ }
   claim if succeeds { Site.save_ledger returned _ and io.write_stdout returned _ }
 
+  // No other command can come between reading the ledger and saving it, or replace the map.
+  claim before Site.load_network(_) { locks.lock_map returned _ }
+  claim before Site.save_ledger(_, _) {
+    last Locks.lock_ledger returned _
+      and Locks.unlock_ledger never called
+      and after Locks.lock_ledger(_, _) returned _ { Site.load_ledger returned _ }
+  }
+
+  // The reply's valves are locked while it's printed.
+  claim before tell(reply) {
+    last Locks.lock_ledger(_, valves) returned _ and valves.has_all(reply.valves)
+  }
+
+  claim never uses io.write_stdout except [tell]
+
   held = locks.lock_map(@open_locks(), :shared, @wait)
   network = @load_network()
 
@@ -81,12 +96,16 @@ pub fn Site.change<E>(self, decide: readonly fn(Network, edit Ledger) -> Reply f
       // It's saved even if nothing changed, since an earlier try may have died before its sync.
       @save_ledger(ledger)
       held.unlock_ledger()
-      io.write_stdout(reply.text) catch cause { fail ReplyLost { cause } }
+      tell(reply)
       return
     }
 
     valves.add_all(reply.valves)
   }
+}
+
+fn tell(reply: Reply) {
+  io.write_stdout(reply.text) catch cause { fail ReplyLost { cause } }
 }
 
 // A missing file isn't made again, since other commands may still hold locks on the old one.
