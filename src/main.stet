@@ -2,9 +2,9 @@
 import cli
 import io
 import settings
-import system
+import system { Disk }
 import ./commands
-import ./ledger { Refusal }
+import ./ledger { Ledger, Refusal }
 import ./locks { Busy }
 import ./map_file { BadMap }
 import ./names { Name }
@@ -40,6 +40,36 @@ By is cli.Cli { crew as "--crew NAME" }
 const refused: u8 = 1
 const bad_input: u8 = 2
 const trouble: u8 = 3
+
+// No command saves a map until it has the site to itself, and has checked that very map against the
+// saved jobs.
+claim before Site.save_map(_, map) {
+  locks.lock_map(_, :exclusive, _) returned _ and any map_file.parse(text) returned network {
+    text == map
+      and any Site.load_ledger(_) returned saved {
+        any Ledger.check_map(jobs, checked) returned _ {
+          identical(jobs, saved) and identical(checked, network)
+        }
+      }
+  }
+}
+
+// No command saves the ledger without a lock that keeps the others out.
+claim before Site.save_ledger(_, _) {
+  locks.Locks.lock_ledger returned _ or locks.lock_map(_, :exclusive, _) returned _
+}
+
+// There's no other way to write or remove a file, or to start again with an empty ledger.
+claim never uses files except [
+  files.read,
+  io.make_folders,
+  io.open_to_write,
+  Disk.lock,
+  Site.save_ledger,
+  Site.save_map,
+]
+
+claim never uses Ledger.new except [Site.create]
 
 fn run(site: Site, command: Command) {
   match command {

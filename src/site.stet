@@ -29,20 +29,18 @@ pub fn Site.create(self, map: [u8]) -> (Network, Ledger) {
   if not io.exists("{@folder}/ledger.json") { @save_ledger(Ledger.new()) }
   ledger = @load_ledger()
   ledger.check_map(network)
-  io.save("{@folder}/map", map)
+  @save_map(map)
   (network, ledger)
 }
 
 // Waits until no other command is running, and replaces the map.
 pub fn Site.replace_map(self, map: [u8]) -> (Network, Ledger) {
-  claim before io.save(_, _, _) { Ledger.check_map returned _ }
-
   network = map_file.parse(map)
   _locks = locks.lock_map(@open_locks(), :exclusive, @wait)
   var ledger = @load_ledger()
   ledger.check_map(network)
   @record_recalled(edit ledger)
-  io.save("{@folder}/map", map)
+  @save_map(map)
   (network, ledger)
 }
 
@@ -121,6 +119,8 @@ fn Site.load_network(self) -> Network {
   map = or_not_set_up(() => io.read("{@folder}/map"))
   map_file.parse(map) catch e { fail SiteError.damaged("map", e.message) }
 }
+
+fn Site.save_map(self, map: [u8]) { io.save("{@folder}/map", map) }
 
 // A ledger that's missing or unreadable is never taken as empty, which would free every valve.
 fn Site.load_ledger(self) -> Ledger {
