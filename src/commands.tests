@@ -63,7 +63,14 @@ fn World.nearest(self, pipe: Int, working: Set<Text>) -> Set<Text> {
 
 type Phase = idle | told_to_close | cutting | told_to_open | opened
 
-data Crew { phase: Phase = :idle, pipe: Int = 0, list: Set<Text> = Set() }
+data Crew {
+  phase: Phase = :idle,
+  pipe: Int = 0,
+  list: Set<Text> = Set(),
+  left: Set<Text> = Set(),       // the valves that it was told to leave when it finished
+  isolation: Set<Text> = Set(),  // the valves that it was last told to close, less any that broke
+  has_stayed_dry: Bool = false,  // whether it began cutting with no warning, and has had no water
+}
 
 type Day {
   world: World,
@@ -72,12 +79,14 @@ type Day {
   crews: List<Crew> = List.filled(4, Crew {}),
   turned_off: Set<Text> = Set(),  // where the valves really are
   broken: Set<Text> = Set(),
-  // Once a claimed valve has broken, the model no longer predicts answers, and only looks for harm.
+  leaking: Set<Text> = Set(),  // the broken valves that let water by even when they're turned off
+  // Once a claimed valve has broken, or a crew has gone back to work, the model no longer predicts
+  // which valves a job holds, and only looks for harm.
   is_exact: Bool = true,
 }
 
-fn valves_marked(reply: Reply, marks: [Str]) -> Set<Text> {
-  Set.of(reply.text.lines().filter_map(line => {
+fn valves_marked(text: Str, marks: [Str]) -> Set<Text> {
+  Set.of(text.lines().filter_map(line => {
     (valve, note) = (try line.strip_prefix("  ")).cut_text("  ")
     if note is some(words) and marks.any(mark => words.starts_with(mark)) {
       Text(valve)
@@ -108,25 +117,33 @@ fn Day.plan(edit self, at: Int, pipe: Int) {
     return
   }
 
-  expect valves_marked(reply, ["close", "check"]) == nearest
+  expect valves_marked(reply.text, ["close", "check"]) == nearest
+  for other, crew in @crews {
+    expect other == at or crew.phase is not :told_to_open or not crew.list.has_any(nearest)
+  }
+
+  if @crews[at].phase is :told_to_open | :opened { @is_exact = false }
   if @is_exact {
     dry_count = [0, 1, 2, 3].count(building => @world.is_dry(building, closed))
     expect should_pass and reply.text.contains("together: {dry_count} of 4")
   }
 
   // After a repair the new list may be shorter, but what the crew closed before is still closed.
-  @crews[at] = Crew { phase: :told_to_close, pipe, list: nearest.union(@crews[at].list) }
+  list = nearest.union(@crews[at].list)
+  @crews[at] = Crew { phase: :told_to_close, pipe, list, isolation: nearest }
 }
 
 fn Day.finish(edit self, at: Int) {
   reply = finish(@network, edit @ledger, "job{at}", "crew")
-  (to_open, had) = (valves_marked(reply, ["open"]), copy @crews[at].list)
-  @crews[at] = Crew { phase: :told_to_open, list: to_open }
+  (to_open, had) = (valves_marked(reply.text, ["open"]), copy @crews[at].list)
+  left = had.difference(to_open).union(@crews[at].left)
+  @crews[at] = Crew { phase: :told_to_open, pipe: @crews[at].pipe, list: to_open, left }
+  expect not @crews.any(crew => crew.isolation.has_any(to_open))
 
   needed = @lists_of([:told_to_close, :cutting])
   if @is_exact {
     expect to_open == had.difference(needed)
-    expect valves_marked(reply, ["leave: needed by"]) == had.intersection(needed)
+    expect valves_marked(reply.text, ["leave: needed by"]) == had.union(left).intersection(needed)
   }
 }
 
@@ -135,13 +152,17 @@ fn Day.advance(edit self, at: Int, new_pipe: Int) {
   match @crews[at].phase {
     :idle => @plan(at, new_pipe)
     :told_to_close => {
-      @turned_off.add_all(@crews[at].list)
+      @turned_off.add_all(@crews[at].isolation)
       @crews[at].phase = :cutting
+      @crews[at].has_stayed_dry = not @is_exposed(@crews[at])
     }
     :cutting => @finish(at)
     :told_to_open => {
       @turned_off.remove_all(@crews[at].list)
       @crews[at].phase = :opened
+
+      // Even a crew that has been warned may still be in its trench.
+      expect not @crews.any(crew => crew.has_stayed_dry and @has_water(crew))
     }
     :opened => {
       _ = sign_off(@network, edit @ledger, "job{at}", "crew")
@@ -150,25 +171,72 @@ fn Day.advance(edit self, at: Int, new_pipe: Int) {
   }
 }
 
-fn Day.break_or_repair(edit self, valve: Text) {
+fn Day.is_exposed(self, crew: Crew) -> Bool {
+  crew.phase is :told_to_close | :cutting and @world.is_wet(crew.pipe, crew.isolation)
+}
+
+fn Day.has_water(self, crew: Crew) -> Bool {
+  @world.is_wet(crew.pipe, @turned_off.difference(@leaking))
+}
+
+// A broken valve may leak or hold, and a repaired one may be left open or as it was.
+fn Day.break_or_repair(edit self, valve: Text, lets_water_by: Bool) {
   if @all_lists().has(valve) { @is_exact = false }
   if @broken.swap_remove(valve) {
-    _ = mark_repaired(@network, edit @ledger, valve)
+    @leaking.swap_remove(valve)
+    if lets_water_by { @turned_off.swap_remove(valve) }
+    @phone_crews(mark_repaired(@network, edit @ledger, valve))
   } else {
     @broken.add(valve)
-    _ = mark_broken(@network, edit @ledger, valve)
+    if lets_water_by { @leaking.add(valve) }
+    for edit crew in @crews { crew.isolation.swap_remove(valve) }
+    @phone_crews(mark_broken(@network, edit @ledger, valve))
   }
 }
 
-fn Day.expect_no_harm(self) {
+// Tells the crews that a warning names not to open a valve.
+fn Day.phone_crews(edit self, reply: Reply) {
+  for line in reply.text.lines() {
+    (need, some(whom)) = line.cut_text(". Tell ") else continue
+    for at, edit crew in @crews {
+      if whom.contains("job{at} ") { crew.list.retain(valve => not need.ends_with(" {valve}")) }
+    }
+  }
+}
+
+// Looks at the water and the status after a step.
+fn Day.inspect(edit self) {
   expect not @world.is_dry(0, @turned_off)
 
   status = report.status(@network, @ledger)
   for at, crew in @crews {
+    is_warned = status.contains("job{at} (crew crew) is NOT ISOLATED")
+    expect is_warned == @is_exposed(crew)
     if crew.phase is :cutting and @world.is_wet(crew.pipe, @turned_off.difference(@broken)) {
-      expect not @is_exact and status.contains("job{at} (crew crew) is NOT ISOLATED")
+      expect not @is_exact and is_warned
     }
   }
+
+  closed = valves_marked(status, ["needed by", "being opened by"])
+  expect closed.has_all(@turned_off) and (closed == @all_lists() or not @is_exact)
+  dry = [0, 1, 2, 3].filter(building => @world.is_dry(building, closed)).map(it => "b{it}")
+  names = if dry.is_empty() { "" } else { " ({dry.join(", ")})" }
+  expect status.contains("together: {dry.size} of 4{names}\n")
+
+  for at in 0..@crews.size {
+    if @has_water(@crews[at]) { @crews[at].has_stayed_dry = false }
+  }
+}
+
+fn Day.end(edit self) {
+  for at in 0..4 {
+    while @crews[at].phase is not :idle {
+      @advance(at, 0)
+      @inspect()
+    }
+  }
+
+  expect @turned_off.is_empty() and @ledger.jobs.is_empty()
 }
 
 test "crews that follow their lists flood nobody, and leave every valve open" {
@@ -182,24 +250,46 @@ test "crews that follow their lists flood nobody, and leave every valve open" {
     at = rng.below(4)
     match rng.below(12) {
       0 => if rng.choice(world.valves().keys()) is some(valve) {
-        if may_break_claimed or not day.all_lists().has(valve) { day.break_or_repair(valve) }
+        if may_break_claimed or not day.all_lists().has(valve) {
+          day.break_or_repair(valve, rng.below(2) == 0)
+        }
       }
       1 => if day.crews[at].phase is :cutting { day.plan(at, day.crews[at].pipe) }
       else => day.advance(at, rng.below(pipe_count))
     }
 
     day.ledger = json.decode_saved<Ledger>(json.encode(day.ledger))
-    day.expect_no_harm()
+    day.inspect()
   }
 
-  for at in 0..4 {
-    while day.crews[at].phase is not :idle {
-      day.advance(at, 0)
-      day.expect_no_harm()
+  day.end()
+}
+
+test "the same holds when claimed valves keep breaking, and crews change their minds" {
+  set_time_limit(120s)
+  var rng = random.new(each(0..400))
+  world = random_world(edit rng)
+  var day = Day { world, network: map_file.parse(world.map()) }
+
+  for _ in 0..120 {
+    at = rng.below(4)
+    phase = day.crews[at].phase
+    match rng.below(12) {
+      0 | 1 => {
+        valves = if rng.below(day.broken.size + 1) == 0 { day.all_lists() } else { day.broken }
+        if rng.choice(valves.keys()) is some(valve) {
+          day.break_or_repair(valve, rng.below(2) == 0)
+        }
+      }
+      2 => if phase is not :idle { day.plan(at, day.crews[at].pipe) }
+      3 => if phase is :told_to_close | :told_to_open { day.finish(at) }
+      else => day.advance(at, rng.below(pipe_count))
     }
+
+    day.inspect()
   }
 
-  expect day.turned_off.is_empty() and day.ledger.jobs.is_empty()
+  day.end()
 }
 
 test "a report on a valve locks all that an exposed job now needs" {
