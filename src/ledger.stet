@@ -234,6 +234,15 @@ pub fn Ledger.plan(
     @jobs[name].claims.has_all((old self).recalled_for(network, earlier))
   }
 
+  // A new job on pipes of the map is refused only for one of three reasons.
+  claim if fails and not @jobs.has(name) and every pipe in pipes { network.has_pipe(pipe) } {
+    usable = network.valves.difference(@broken)
+    nearest = network.boundary(pipes, usable)
+    not network.are_cut_off(pipes, usable)
+      or @is_opening_any(nearest)
+      or @would_endanger(network, nearest)
+  }
+
   for pipe in pipes {
     if not network.has_pipe(pipe) { fail Refusal.unknown_pipe(pipe) }
   }
@@ -253,6 +262,10 @@ pub fn Ledger.plan(
 
   var next = copy self
   next.jobs[name] = Job { crew, pipes, claims, stage: :working(isolation) }
+  proof if not @jobs.has(name) {
+    @endangers_by(next, network, next.closed_valves(), isolation)
+  }
+
   next.check_protected(network, name)
   self = next
   isolation
@@ -504,6 +517,24 @@ fn Ledger.check_not_opening(self, name: Str, valves: Set<Text>) {
 pub spec fn Ledger.spares_protected(self, network: Network) -> Bool {
   every building in network.buildings {
     if building.is_protected { not network.is_dry(building, @closed_valves()) }
+  }
+}
+
+pub spec fn Ledger.is_opening_any(self, valves: Set<Text>) -> Bool {
+  any _, job in @jobs {
+    any valve in valves { job.is_opening(valve) }
+  }
+}
+
+// Whether closing these valves, as well as the jobs' own, could leave a protected building dry.
+pub spec fn Ledger.would_endanger(self, network: Network, valves: Set<Text>) -> Bool {
+  any closed: Set<Text> {
+    (every valve in closed {
+      valves.has(valve) or any _, job in @jobs { job.held().has(valve) }
+    })
+      and any building in network.buildings {
+        building.is_protected and network.is_dry(building, closed)
+      }
   }
 }
 

@@ -53,3 +53,25 @@ proof fn Ledger.closes_no_more(self, middle: Ledger, end: Ledger) {
   require middle.closes_within(self), end.closes_within(middle)
   claim end.closes_within(self)
 }
+
+proof fn Ledger.endangers_by(
+  self,
+  next: Ledger,
+  network: Network,
+  closed: Set<Text>,
+  valves: Set<Text>,
+) {
+  require every valve in closed {
+    any _, job in next.jobs { job.held().has(valve) }
+  }
+
+  require every name, job in next.jobs {
+    valves.has_all(job.held()) or (@jobs.get(name) is some(was) and identical(job, was))
+  }
+
+  claim every building in network.buildings {
+    if building.is_protected and network.is_dry(building, closed) {
+      @would_endanger(network, valves)
+    }
+  }
+}
