@@ -153,6 +153,42 @@ test "a ledger that's damaged or lost isn't taken as empty" with scenarios {
   })
 }
 
+// Has job a working behind V6, and job b finished.
+fn saved_ledger(a_claims: Str = `"V6"`, b_opens: Str = `"V5"`, broken: Str = "") -> Text {
+  a = `{"crew":"c","pipes":["field"],"claims":[` + a_claims + `],"stage":{"working":["V6"]}}`
+  b = `{"crew":"c","pipes":["west"],"claims":["V6","V5"],"stage":{"reopening":[` + b_opens + "]}}"
+  `{"jobs":{"a":` + a + `,"b":` + b + `},"broken":[` + broken + "]}"
+}
+
+test "a ledger that contradicts itself gives no crew a list" with scenarios {
+  with_site([], () => {
+    for (saved, problem) in [
+      (saved_ledger(a_claims: ""), "a job lists a valve that it hasn't claimed"),
+      (saved_ledger(b_opens: `"V4"`), "a job lists a valve that it hasn't claimed"),
+      (saved_ledger(broken: `"V6"`), "a job is isolated by a broken valve"),
+      (saved_ledger(b_opens: `"V6"`), "a job is opening a valve that isolates another"),
+    ] {
+      write_file("site/ledger.json", saved)
+      result = run_command("finish b --crew c")
+      expect result.exit_code == 3 and result.stdout == "" and result.stderr.contains(problem)
+    }
+
+    write_file("site/ledger.json", saved_ledger())
+    expect output("finish b --crew c").contains("Open 1 valve:\n  V5")
+  })
+}
+
+test "names that look like JSON are read back as they were saved" with scenarios {
+  with_machine(() => {
+    name = each(`a"b`, `a\`, `{[,:]}`, `\u0041`, "Hörsaal")
+    write_file("odd.map", "source s\npipe {name}\nvalve {name} s {name}\n")
+    _ = output("init odd.map")
+    _ = output("plan '{name}' '{name}' --crew '{name}'")
+    expect output("status").contains("  {name}  needed by {name} (crew {name})\n")
+    expect output("finish '{name}' --crew '{name}'").contains("  {name}  open")
+  })
+}
+
 // These are run while job leak is working on north, and job tap has finished on field.
 table Change          | arguments: Str {
   share_a_valve       | "plan joint north --crew cy"
