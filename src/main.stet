@@ -54,6 +54,9 @@ claim before Site.save_map(_, map) {
   }
 }
 
+// Nor does one read the map without its lock, which could pair it with another map's jobs.
+claim before Site.load_network(_) { locks.lock_map returned _ }
+
 // No command saves the ledger without a lock that keeps the others out.
 claim before Site.save_ledger(_, _) {
   locks.Locks.lock_ledger returned _ or locks.lock_map(_, :exclusive, _) returned _

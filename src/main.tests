@@ -304,6 +304,14 @@ test "a valve comes off a list if a break makes another job need it" with scenar
   })
 }
 
+test "a warning names every crew that has the valve on its list" with scenarios {
+  plans: [Str] = [plan_leak, plan_meter, "plan tap field --crew cy"]
+  with_site(plans + [finish_leak, "broken V2", finish_meter], () => {
+    expect output("broken V6")
+      .contains("tap now needs V1. Tell leak (crew ann), meter (crew bob) not to open it.")
+  })
+}
+
 // Ann is told not to open V1, and then moved.map shows that meter never needed it.
 fn with_recalled_valve(scene: fn()) {
   with_site([plan_leak, plan_meter, finish_leak, "broken V2"], () => {

@@ -65,8 +65,7 @@ pub fn Site.change<E>(self, decide: readonly fn(Network, edit Ledger) -> Reply f
   claim before io.write_stdout(_) { Site.save_ledger returned _ }
   claim if succeeds { Site.save_ledger returned _ and io.write_stdout returned _ }
 
-  // No other command can come between reading the ledger and saving it, or replace the map.
-  claim before Site.load_network(_) { locks.lock_map returned _ }
+  // No other command can come between reading the ledger and saving it.
   claim before Site.save_ledger(_, _) {
     last Locks.lock_ledger returned _
       and Locks.unlock_ledger never called
