@@ -41,11 +41,8 @@ proof fn Ledger.list_spares_others(
   prove every other, job in @jobs {
     if other != name and job.stage is :working(_) { job.is_spared_by(network, closed, listed) }
   } by {
-    prove handed.jobs[other].has_taken_over(job, network, closed, held)
     prove finished.jobs[other].carries_on(handed.jobs[other])
     prove every valve in listed { not finished.jobs[other].relies_on(valve) }
-    prove every valve in listed { not handed.jobs[other].claims.has(valve) }
-    prove every valve in listed { not job.isolates_with(valve) }
   }
 }
 

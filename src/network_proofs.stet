@@ -188,10 +188,6 @@ proof fn Network.nothing_new_flows_in(
     } by {
       @reaches_next(@sources, holding, exit.to, Exit { to: pipe, valve: exit.valve })
     }
-  } else {
-    prove every pipe in @sources { @has_water(pipe, holding) } by {
-      @reaches_after(@sources, holding, pipe, 0)
-    }
   }
 }
 
