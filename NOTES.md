@@ -9,6 +9,9 @@ The spec is silent on these. Each has the answer that the program gives today.
 - **May a protected building be cut off by one job, on purpose?** No, and there's no override.
 - **Who may finish or sign off a job?** Whoever gives its crew's name. That catches a mistyped job,
   but it isn't a password: anyone who can write the shared folder is trusted.
+- **Is a valve closed after its repair?** Nobody knows, so it may be either. Until a job that it
+  exposed is planned again, that job keeps its neighbors' valves closed, even if a neighbor has been
+  told to close the repaired one. That can leave buildings dry for longer than was needed.
 
 ## Rules that must always hold
 1. I'm never told to open a valve that another crew's isolation relies on.
@@ -19,6 +22,7 @@ The spec is silent on these. Each has the answer that the program gives today.
 4. Once I've seen my list, my claims survive any crash, and only my sign-off ends my job.
 5. No valve is forgotten: each one that I closed is on my list to open, or is held by another job.
 6. The count of dry buildings is right for all the current jobs together.
+7. A valve that's reported broken stays on record as broken until its own repair.
 
 ## Other rules
 - A job gets the nearest working valve in every direction, even toward a dead end, and even if
@@ -38,6 +42,7 @@ The spec is silent on these. Each has the answer that the program gives today.
   one, so it takes them all over as their jobs finish. If one is on a list that was already given
   out, the warning says which crew to stop. That valve passes to the job too, even if the job
   finishes or stops needing it before that crew signs off.
+- A neighbor's new plan can add to what such a job needs. `status` shows that, but the plan doesn't.
 - A job keeps every valve that it has claimed, even if a later plan no longer needs it.
 - A new map is refused if it drops a pipe or a valve of an open job.
 - A command whose output is stalled holds up others that concern its valves, and any `remap`.

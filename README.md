@@ -75,25 +75,51 @@ Each line is one of these, in any order. A name is one word, and `#` starts a co
 
 These are about the map and the records. The program can't see a real valve.
 
+**Planning**
 - The valves chosen for an approved job keep every source from its pipes, whatever other valves do.
   None is recorded as broken, or is on a list that another crew has been given to open.
-- No valve that's chosen for opening is claimed by a job that's still at work. Opening them all lets
-  no water into such a job's pipes, even where only a neighbor's valves were keeping it out.
-- Each valve that a finishing job holds is either chosen for opening, or claimed by a job at work.
-- Only a sign-off, by the job's crew and after it has finished, removes a job or any of its claims.
-- A command prints its list only after it has saved the ledger.
+- A new job on pipes of the map is refused only if no working valves enclose it, if one of those
+  chosen is being opened, or if it would leave a protected building dry. That the chosen valves are
+  the nearest is only tested, and so is the approval of a job that's planned again.
+- A valve is recorded as broken from its report until its own repair, and at no other time.
 - The dry buildings are exactly those that no source reaches with all the jobs' valves closed.
+
+**Finishing**
+- No valve that's chosen for opening is claimed by a job that's still at work.
+- Opening them all lets no water into a dry pipe of such a job, even one that's NOT ISOLATED, and
+  whichever of the other claimed valves are really holding. This takes it that the job's own crew
+  closed its valves, that those not reported broken since still hold, and that no unclaimed valve is
+  closed. It's about the moment when the list is made: after that, the program can only warn.
+- Each valve that a finishing job holds is either chosen for opening, or claimed by a job at work.
+- If a job that's NOT ISOLATED needs a valve on another crew's list, planning it again, finishing it
+  or that crew's sign-off doesn't lose the valve. That a `remap` doesn't is only tested.
+- Only a sign-off, by the job's crew and after it has finished, removes a job or any of its claims,
+  or stops a valve from counting as closed. A repair changes no job.
+
+**The shared folder**
+- A change reads and saves the ledger under one lock, and prints its list only after that save.
+- It takes its valves' locks in one order, and then the ledger's ([src/locks.stet](src/locks.stet)).
+  By the time it prints, it has locked all of its job's valves. `broken` and `repaired` have locked
+  that valve, and every other that a job may need beyond its own isolation.
+- No command reads the map without taking its lock. None saves one without taking that lock for
+  itself alone, and checking that map against the saved jobs.
+- These proofs cover the order of the calls. That the locks last and keep others out, and that the
+  ledger that's saved is the changed one, are only tested.
+
+## What's checked on every call
+
 - Every plan and every new map is checked for a dry protected building, and refused if there is one.
-  That check is proved right, and no other command adds to the closed valves.
+  That check is proved right and proved to run, and no other command adds to the closed valves.
+- Each time the ledger is read, it's checked for damage and contradictions.
 
 ## What's only tested
 
-- That a safe job is approved, with the nearest valves, and that the printed lists and reasons match
-  what was decided. Crews follow them on random maps, against a separate model of the water.
-- That commands which run at once act as if they took turns. They lock the map, their valves and the
-  ledger in one order ([src/locks.stet](src/locks.stet)). Network file systems aren't tested.
-- That claims survive a kill, a power cut or a failing disk.
-- Reading the map, and the warnings.
+- That each command applies the right rule to its arguments, and that the printed lists, reasons,
+  counts and warnings match what was decided. Crews follow them on random maps, against a separate
+  model of the water, while valves break, leak and are left open after repairs.
+- That commands which run at once act as if they took turns. Network file systems aren't tested.
+- That claims survive a kill, a power cut or a failing disk, and read back as they were saved.
+- Reading the map, and building the network of pipes from it.
 
-Each time the ledger is read, it's checked for damage and contradictions. On a map of 40,000 pipes
-with 1,200 open jobs, a command takes about 0.2 seconds.
+On a map of 40,000 pipes with 1,200 open jobs, a command takes about 0.2 seconds. Each job that's
+NOT ISOLATED there adds up to about 0.1 seconds.
