@@ -49,3 +49,13 @@ test "a damaged map is refused, or else supplies every building" (position: u16,
   parsed = parse(damaged) catch _ { return }
   expect parsed.dry_buildings(Set()).is_empty()
 }
+
+test "a valve isn't lost in the comment above it, when only a CR ends that line" {
+  expect problem("source s\npipe a\nvalve V s a\n# The bypass\rvalve W s a\n")
+    == "line 4: it has a line break other than LF or CR LF"
+}
+
+test "pipes main#1 and main#2 aren't taken for one" {
+  expect problem("source s\npipe main#1 main#2\nvalve V s main#1\nvalve W s main#2\n")
+    == "line 2: a name can't have a `#` in it, and a comment needs a space before it"
+}
