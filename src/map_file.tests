@@ -59,3 +59,35 @@ test "pipes main#1 and main#2 aren't taken for one" {
   expect problem("source s\npipe main#1 main#2\nvalve V s main#1\nvalve W s main#2\n")
     == "line 2: a name can't have a `#` in it, and a comment needs a space before it"
 }
+
+// Unicode's line breaks, any of which an editor may show as one.
+const line_endings: [Str] = ["\n", "\r\n", "\r", "\u{b}", "\u{c}", "\u{85}", "\u{2028}", "\u{2029}"]
+
+test "however a line ends, a map is read as it looks, or else refused" {
+  lines: [Str] = ["source s", "pipe a", "valve V s a", "valve W s a", "protected b a", "source t"]
+  (odd_line, comment) = (each(0..6), each("", " # note", "# note", " #note", "#"))
+  ending = each(line_endings)
+  var text = ""
+  for at, line in lines {
+    text.add(if at == odd_line { "{line}{comment}{ending}" } else { "{line}\n" })
+  }
+
+  parsed = parse(text) catch _ {
+    expect not ending.ends_with("\n")
+    return
+  }
+
+  expect parsed.pipe_count() == 3 and parsed.sources.keys() == ["s", "t"]
+  expect parsed.valves.keys() == ["V", "W"] and parsed.buildings.map(it => it.name) == ["b"]
+}
+
+test "whatever is in a name, it's read whole, or else the map is refused" {
+  mark = Char(u8(each(0..=255)))
+  (first, second) = ("main{mark}1", "main{mark}2")
+  parsed = parse("source s\npipe {first} {second}\nvalve V s {first}\nvalve W s {second}") catch _ {
+    expect mark == '#' or not is_name(first)
+    return
+  }
+
+  expect parsed.pipe_count() == 3 and parsed.has_pipe(first) and parsed.has_pipe(second)
+}
