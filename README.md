@@ -60,7 +60,8 @@ For crews with their own accounts, make the folder writable by their group (`chm
 
 ## The map
 
-Each line is one of these, in any order. A name is one word, and `#` starts a comment.
+Each line is one of these, in any order. A name is one word, and `#` starts a comment. A map is
+refused if it has a `#` inside a word, or a line break other than LF or CR LF.
 
 | Line | Meaning |
 |-|-|

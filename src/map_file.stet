@@ -32,8 +32,16 @@ pub fn parse(contents: [u8]) -> Network {
 fn split_lines(text: Str) -> List<Line> {
   var lines = List<Line>()
   for index, line_text in text.lines() {
-    (content, _) = line_text.cut('#')
+    (content, comment) = line_text.cut('#')
     line = Line { number: index + 1, words: content.words().map(word => Text(word)) }
+    if line_text.trim().chars.any(is_line_break) {
+      fail line.error("it has a line break other than LF or CR LF")
+    }
+
+    if comment is some(note) and splits_a_word(content, note) {
+      fail line.error("a name can't have a `#` in it, and a comment needs a space before it")
+    }
+
     if not line.words.all(word => is_name(word)) {
       fail line.error("a name has a character that can't be printed")
     }
@@ -42,6 +50,19 @@ fn split_lines(text: Str) -> List<Line> {
   }
 
   lines
+}
+
+// Some editors start a new line at these and some don't, so the map could be meant either way.
+fn is_line_break(c: Char) -> Bool {
+  c is '\r' | '\u{b}' | '\u{c}' | '\u{85}' | '\u{2028}' | '\u{2029}'
+}
+
+// Whether a `#` between these has no space on either side, as in main#2.
+fn splits_a_word(before: Str, after: Str) -> Bool {
+  before.bytes.last() is some(left)
+    and after.bytes.first() is some(right)
+    and not left.is_space()
+    and not right.is_space()
 }
 
 fn declares_pipes(line: Line) -> Bool { line.words[0] is "source" | "pipe" }
