@@ -312,6 +312,46 @@ test "a warning names every crew that has the valve on its list" with scenarios 
   })
 }
 
+// city -A- a -B- b -C- c -D- city, and b -N- n -M- city
+const fork_map = """
+  source city
+  pipe a b c n
+  valve A city a
+  valve B a b
+  valve C b c
+  valve D c city
+  valve N b n
+  valve M n city
+  """
+
+// Ann is at work on a, and Cy has been told to open C and D.
+fn with_list_out(scene: fn()) {
+  with_machine(() => {
+    write_file("fork.map", fork_map)
+    _ = output("init fork.map")
+    _ = output("plan leak a --crew ann")
+    _ = output("plan tap c --crew cy")
+    _ = output("finish tap --crew cy")
+    scene()
+  })
+}
+
+test "a plan that makes an exposed job need a listed valve says whom to stop" with scenarios {
+  with_list_out(() => {
+    expect not output("broken B").contains("Tell")
+    expect output("plan meter n --crew bob") == """
+      Job meter is approved.
+      Close 2 valves before you start:
+        M  close
+        N  close
+      Dry buildings, for all jobs together: 0 of 0
+      WARNING: leak (crew ann) is NOT ISOLATED. Stop work, and plan it again.
+      WARNING: leak now needs C. Tell tap (crew cy) not to open it.
+      WARNING: leak now needs D. Tell tap (crew cy) not to open it.
+      """
+  })
+}
+
 // Ann is told not to open V1, and then moved.map shows that meter never needed it.
 fn with_recalled_valve(scene: fn()) {
   with_site([plan_leak, plan_meter, finish_leak, "broken V2"], () => {
