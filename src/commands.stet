@@ -10,6 +10,11 @@ pub fn plan(network: Network, edit ledger: Ledger, job: Name, crew: Name, pipes:
     ledger.jobs.get(job) is some(now) and result.valves.has_all(now.claims)
   }
 
+  // No list that this plan takes a valve back from can still be on its way to a crew.
+  claim if succeeds {
+    every _, open in ledger.jobs { result.valves.has_all(ledger.recalled_for(network, open)) }
+  }
+
   isolation = ledger.plan(network, job, crew, Set.of(pipes.map(pipe => Text(pipe))))
   Reply { text: report.approval(network, ledger, job, isolation), valves: ledger.jobs[job].claims }
 }

@@ -131,6 +131,7 @@ fn Day.plan(edit self, at: Int, pipe: Int) {
   // After a repair the new list may be shorter, but what the crew closed before is still closed.
   list = nearest.union(@crews[at].list)
   @crews[at] = Crew { phase: :told_to_close, pipe, list, isolation: nearest }
+  @phone_crews(reply.text)
 }
 
 fn Day.finish(edit self, at: Int) {
@@ -185,18 +186,18 @@ fn Day.break_or_repair(edit self, valve: Text, lets_water_by: Bool) {
   if @broken.swap_remove(valve) {
     @leaking.swap_remove(valve)
     if lets_water_by { @turned_off.swap_remove(valve) }
-    @phone_crews(mark_repaired(@network, edit @ledger, valve))
+    @phone_crews(mark_repaired(@network, edit @ledger, valve).text)
   } else {
     @broken.add(valve)
     if lets_water_by { @leaking.add(valve) }
     for edit crew in @crews { crew.isolation.swap_remove(valve) }
-    @phone_crews(mark_broken(@network, edit @ledger, valve))
+    @phone_crews(mark_broken(@network, edit @ledger, valve).text)
   }
 }
 
 // Tells the crews that a warning names not to open a valve.
-fn Day.phone_crews(edit self, reply: Reply) {
-  for line in reply.text.lines() {
+fn Day.phone_crews(edit self, warnings: Str) {
+  for line in warnings.lines() {
     (need, some(whom)) = line.cut_text(". Tell ") else continue
     for at, edit crew in @crews {
       if whom.contains("job{at} ") { crew.list.retain(valve => not need.ends_with(" {valve}")) }
@@ -216,6 +217,11 @@ fn Day.inspect(edit self) {
       expect not @is_exact and is_warned
     }
   }
+
+  // Nobody has to run `status` to learn that a crew must be stopped: some reply has said so.
+  lists = @crews.map(crew => crew.list)
+  @phone_crews(status)
+  expect @crews.map(crew => crew.list) == lists
 
   closed = valves_marked(status, ["needed by", "being opened by"])
   expect closed.has_all(@turned_off) and (closed == @all_lists() or not @is_exact)
