@@ -42,7 +42,8 @@ The spec is silent on these. Each has the answer that the program gives today.
   one, so it takes them all over as their jobs finish. If one is on a list that was already given
   out, the warning says which crew to stop. That valve passes to the job too, even if the job
   finishes or stops needing it before that crew signs off.
-- A neighbor's new plan can add to what such a job needs. `status` shows that, but the plan doesn't.
+- A neighbor's new plan can add to what such a job needs. If that takes a valve back from a list,
+  the approval ends with the warnings, which the neighbor has to pass on.
 - A job keeps every valve that it has claimed, even if a later plan no longer needs it.
 - A new map is refused if it drops a pipe or a valve of an open job.
 - A command whose output is stalled holds up others that concern its valves, and any `remap`.

@@ -12,11 +12,18 @@ pub fn plan(network: Network, edit ledger: Ledger, job: Name, crew: Name, pipes:
 
   // No list that this plan takes a valve back from can still be on its way to a crew.
   claim if succeeds {
-    every _, open in ledger.jobs { result.valves.has_all(ledger.recalled_for(network, open)) }
+    every _, open in ledger.jobs {
+      if ledger.recalled_for(network, open) returns needed { result.valves.has_all(needed) }
+    }
   }
 
   isolation = ledger.plan(network, job, crew, Set.of(pipes.map(pipe => Text(pipe))))
-  Reply { text: report.approval(network, ledger, job, isolation), valves: ledger.jobs[job].claims }
+  var text = report.approval(network, ledger, job, isolation)
+
+  // With more valves closed, an exposed job may come to need one that's already on a list to open.
+  recalled = ledger.recalled_valves(network)
+  if not recalled.is_empty() { text.add(report.warnings(network, ledger)) }
+  Reply { text, valves: ledger.jobs[job].claims.union(recalled) }
 }
 
 pub fn finish(network: Network, edit ledger: Ledger, job: Name, crew: Name) -> Reply {

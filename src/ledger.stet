@@ -188,6 +188,18 @@ pub fn Ledger.recalled_for(self, network: Network, job: Job) -> Set<Text> {
   job.last_defense(network, @closed_valves()).intersection(@opening_valves())
 }
 
+// Returns the valves that are recalled for any job.
+pub fn Ledger.recalled_valves(self, network: Network) -> Set<Text> {
+  claim every _, job in @jobs { result.has_all(@recalled_for(network, job)) }
+
+  (closed, opening) = (@closed_valves(), @opening_valves())
+  if opening.is_empty() { return Set() }
+
+  var needed = Set<Text>()
+  for _, job in @jobs { needed.add_all(job.last_defense(network, closed)) }
+  needed.intersection(opening)
+}
+
 pub spec fn Ledger.closes_within(self, was: Ledger) -> Bool {
   every _, job in @jobs {
     every valve in job.held() {

@@ -79,7 +79,7 @@ pub fn valve_condition(network: Network, ledger: Ledger, valve: Str) -> Text {
   text + warnings(network, ledger)
 }
 
-fn warnings(network: Network, ledger: Ledger) -> Text {
+pub fn warnings(network: Network, ledger: Ledger) -> Text {
   closed = ledger.closed_valves()
   var text = ""
   for name, job in ledger.jobs {
