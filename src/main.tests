@@ -368,6 +368,15 @@ test "a valve that a crew was told to leave isn't forgotten under a new map" wit
   })
 }
 
+test "nor is it forgotten if the old map was lost" with scenarios {
+  with_recalled_valve(() => {
+    remove_file("site/map")
+    _ = output("init moved.map")
+    _ = output(sign_off_leak)
+    expect output(finish_meter).contains("V1  open")
+  })
+}
+
 test "nor is it forgotten if the new map is cut short" with scenarios {
   set_time_limit(120s)
   with_recalled_valve(() => check_all_or_nothing("remap moved.map", reads: [finish_leak]))
