@@ -352,6 +352,48 @@ test "a plan that makes an exposed job need a listed valve says whom to stop" wi
   })
 }
 
+// Runs a command, or damages the site.
+fn happen(event: Str) -> Text {
+  match event {
+    "lose the map" => remove_file("site/map")
+    "damage the map" => write_file("site/map", "valve")
+    else => return output(event)
+  }
+
+  ""
+}
+
+// The ways that Cy comes to be told not to open C, and then the ways that Ann stops needing it.
+const recalls: [Str] = [
+  "plan meter n --crew bob; broken B",
+  "broken B; plan meter n --crew bob",
+  "plan meter n --crew bob; remap bypass.map",
+  "plan meter n --crew bob; lose the map; init bypass.map",
+]
+
+const reliefs: [Str] = [
+  "status",
+  "finish leak --crew ann",
+  "repaired B; plan leak a --crew ann",
+  "remap apart.map",
+  "damage the map; remap apart.map",
+  "lose the map; init apart.map",
+]
+
+test "a valve that any warning takes back ends up on a list, whatever comes next" with scenarios {
+  (recall, relief) = (each(recalls), each(reliefs))
+  with_list_out(() => {
+    write_file("bypass.map", fork_map + "\nvalve X a b")
+    write_file("apart.map", fork_map.replace("B a b", "B a city") + "\nvalve X a city")
+    replies = recall.split_text("; ").map(event => happen(event))
+    expect replies[replies.size - 1].contains("needs C. Tell tap (crew cy) not to open it.")
+
+    for event in relief.split_text("; ") { _ = happen(event) }
+    _ = output("signoff tap --crew cy")
+    expect output("finish leak --crew ann").contains("  C  open")
+  })
+}
+
 // Ann is told not to open V1, and then moved.map shows that meter never needed it.
 fn with_recalled_valve(scene: fn()) {
   with_site([plan_leak, plan_meter, finish_leak, "broken V2"], () => {
