@@ -40,8 +40,8 @@ The spec is silent on these. Each has the answer that the program gives today.
 - Such a job trusts only the valves that its own crew was told to close, and that haven't broken
   since. Any other claimed valve between it and the water may be what keeps it dry, even a broken
   one, so it takes them all over as their jobs finish. If one is on a list that was already given
-  out, the warning says which crew to stop. That valve passes to the job too, even if the job
-  finishes or stops needing it before that crew signs off.
+  out, the warning says which crew to stop. That valve passes to the job at once, and stays with it
+  even if the job stops needing it. A `remap` that fails partway may already have passed it on.
 - A neighbor's new plan can add to what such a job needs. If that takes a valve back from a list,
   the approval ends with the warnings, which the neighbor has to pass on.
 - A job keeps every valve that it has claimed, even if a later plan no longer needs it.

@@ -54,11 +54,18 @@ claim before Site.save_map(_, map) {
   }
 }
 
-// Nor does one read the map without its lock, which could pair it with another map's jobs.
+// The valves that a new map takes back from a list are saved as claimed before the map is.
+claim before Site.save_map(_, map) {
+  any map_file.parse(text) returned network {
+    text == map and any Site.save_ledger(_, used, _) returned _ { identical(used, network) }
+  }
+}
+
+// No command reads the map without its lock, which could pair it with another map's jobs.
 claim before Site.load_network(_) { locks.lock_map returned _ }
 
 // No command saves the ledger without a lock that keeps the others out.
-claim before Site.save_ledger(_, _) {
+claim before Site.save_ledger(_, _, _) {
   locks.Locks.lock_ledger returned _ or locks.lock_map(_, :exclusive, _) returned _
 }
 

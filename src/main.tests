@@ -419,6 +419,24 @@ test "nor is it forgotten if the old map was lost" with scenarios {
   })
 }
 
+test "nor is it forgotten if an earlier release gave the warning" with scenarios {
+  with_recalled_valve(() => {
+    write_file(
+      "site/ledger.json",
+      """
+        \{"broken": ["V2"], "jobs": \{
+          "leak": \{"crew": "ann", "pipes": ["north"], "claims": ["V1", "V2"],
+            "stage": \{"reopening": ["V1"]}},
+          "meter": \{"crew": "bob", "pipes": ["east"], "claims": ["V2", "V3", "V6"],
+            "stage": \{"working": ["V3", "V6"]}}}}
+        """,
+    )
+    _ = output("remap moved.map")
+    _ = output(sign_off_leak)
+    expect output(finish_meter).contains("V1  open")
+  })
+}
+
 test "nor is it forgotten if the new map is cut short" with scenarios {
   set_time_limit(120s)
   with_recalled_valve(() => check_all_or_nothing("remap moved.map", reads: [finish_leak]))

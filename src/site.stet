@@ -26,9 +26,14 @@ pub fn Site.create(self, map: [u8]) -> (Network, Ledger) {
   if io.exists("{@folder}/map") { fail SiteError.already_set_up }
 
   // The map comes last, so a site that has a map and no ledger has lost its claims.
-  if not io.exists("{@folder}/ledger.json") { @save_ledger(Ledger.new()) }
-  ledger = @load_ledger()
+  if not io.exists("{@folder}/ledger.json") {
+    var empty = Ledger.new()
+    @save_ledger(network, edit empty)
+  }
+
+  var ledger = @load_ledger()
   ledger.check_map(network)
+  @save_ledger(network, edit ledger)
   @save_map(map)
   (network, ledger)
 }
@@ -39,18 +44,19 @@ pub fn Site.replace_map(self, map: [u8]) -> (Network, Ledger) {
   _locks = locks.lock_map(@open_locks(), :exclusive, @wait)
   var ledger = @load_ledger()
   ledger.check_map(network)
-  @record_recalled(edit ledger)
+  @claim_for_old_map(edit ledger)
+  @save_ledger(network, edit ledger)
   @save_map(map)
   (network, ledger)
 }
 
-// The next map may not show why a crew was told to leave a valve closed, so this saves what the
-// present one shows. A map that's lost or damaged shows nothing, and can still be replaced.
-fn Site.record_recalled(self, edit ledger: Ledger) {
+// A ledger from an earlier release may not record the valves that its warnings took back, and the
+// next map may not show them. A map that's lost or damaged shows nothing, and can still be
+// replaced.
+fn Site.claim_for_old_map(self, edit ledger: Ledger) {
   if ledger.opening_valves().is_empty() { return }
   network = @load_network() catch SiteError(_) { return }
   ledger.claim_recalled(network)
-  @save_ledger(ledger)
 }
 
 // This needs only permission to read, and doesn't wait for crews' commands.
@@ -66,7 +72,7 @@ pub fn Site.change<E>(self, decide: readonly fn(Network, edit Ledger) -> Reply f
   claim if succeeds { Site.save_ledger returned _ and io.write_stdout returned _ }
 
   // No other command can come between reading the ledger and saving it.
-  claim before Site.save_ledger(_, _) {
+  claim before Site.save_ledger(_, _, _) {
     last Locks.lock_ledger returned _
       and Locks.unlock_ledger never called
       and after Locks.lock_ledger(_, _) returned _ { Site.load_ledger returned _ }
@@ -91,7 +97,7 @@ pub fn Site.change<E>(self, decide: readonly fn(Network, edit Ledger) -> Reply f
     reply = decide(network, edit ledger)
     if valves.has_all(reply.valves) {
       // It's saved even if nothing changed, since an earlier try may have died before its sync.
-      @save_ledger(ledger)
+      @save_ledger(network, edit ledger)
       held.unlock_ledger()
       tell(reply)
       return
@@ -127,8 +133,11 @@ fn Site.load_ledger(self) -> Ledger {
   json.decode_saved<Ledger>(saved) catch e { fail SiteError.damaged("ledger.json", "{e}") }
 }
 
-fn Site.save_ledger(self, ledger: Ledger) {
+// A crew may be told not to open a valve as soon as this returns, and the map that shows why could
+// be lost. So the job that needs the valve claims it first.
+fn Site.save_ledger(self, network: Network, edit ledger: Ledger) {
   claim if succeeds { io.save(_, _, true) returned _ }
 
+  if not ledger.opening_valves().is_empty() { ledger.claim_recalled(network) }
   io.save("{@folder}/ledger.json", json.pretty(json.encode(ledger)) + "\n")
 }
