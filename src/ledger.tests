@@ -81,6 +81,20 @@ test "a crew can go back to work before it signs off" {
   expect ledger.finish(campus(), "east", "crew") == set_of("V3 V6")
 }
 
+test "going back to work doesn't count a valve as closed that another crew has opened" {
+  var ledger = Ledger.new()
+  ledger.mark_broken(campus(), "V2")
+  expect ledger.start("north") == set_of("V1 V3 V6")
+  ledger.mark_repaired(campus(), "V2")
+  _ = ledger.start("east")
+  expect ledger.finish(campus(), "north", "crew") == set_of("V1")
+  expect ledger.finish(campus(), "east", "crew") == set_of("V2 V3 V6")
+  ledger.sign_off(campus(), "east", "crew")
+
+  expect ledger.start("north") == set_of("V1 V2")
+  expect campus().dry_buildings(ledger.closed_valves()).map(it => it.name) == ["library"]
+}
+
 test "only a job's own crew can end it, and only after finishing" {
   var ledger = two_neighbors()
   expect ledger.finish(campus(), "north", "others") fails :other_crew("north", "crew")
