@@ -80,8 +80,8 @@ type Day {
   turned_off: Set<Text> = Set(),  // where the valves really are
   broken: Set<Text> = Set(),
   leaking: Set<Text> = Set(),  // the broken valves that let water by even when they're turned off
-  // Once a claimed valve has broken, or a crew has gone back to work, the model no longer predicts
-  // which valves a job holds, and only looks for harm.
+  // Once a claimed valve has broken, the model no longer predicts which valves a job holds, and
+  // only looks for harm.
   is_exact: Bool = true,
 }
 
@@ -109,7 +109,7 @@ fn Day.plan(edit self, at: Int, pipe: Int) {
   nearest = @world.nearest(pipe, working)
   closed = @all_lists().union(nearest)
   should_pass = not @world.is_wet(pipe, working)
-    and not nearest.has_any(@lists_of([:told_to_open, :opened]))
+    and not nearest.has_any(@lists_of([:told_to_open, :opened]).difference(@crews[at].list))
     and not @world.is_dry(0, closed)
 
   reply = plan(@network, edit @ledger, "job{at}", "crew", ["p{pipe}"]) catch _ {
@@ -122,7 +122,6 @@ fn Day.plan(edit self, at: Int, pipe: Int) {
     expect other == at or crew.phase is not :told_to_open or not crew.list.has_any(nearest)
   }
 
-  if @crews[at].phase is :told_to_open | :opened { @is_exact = false }
   if @is_exact {
     dry_count = [0, 1, 2, 3].count(building => @world.is_dry(building, closed))
     expect should_pass and reply.text.contains("together: {dry_count} of 4")
@@ -260,7 +259,7 @@ test "crews that follow their lists flood nobody, and leave every valve open" {
           day.break_or_repair(valve, rng.below(2) == 0)
         }
       }
-      1 => if day.crews[at].phase is :cutting { day.plan(at, day.crews[at].pipe) }
+      1 => if day.crews[at].phase is not :idle { day.plan(at, day.crews[at].pipe) }
       else => day.advance(at, rng.below(pipe_count))
     }
 

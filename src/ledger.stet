@@ -246,12 +246,19 @@ pub fn Ledger.plan(
     @jobs[name].claims.has_all((old self).recalled_for(network, earlier))
   }
 
-  // A new job on pipes of the map is refused only for one of three reasons.
-  claim if fails and not @jobs.has(name) and every pipe in pipes { network.has_pipe(pipe) } {
+  // No valve comes to count as closed unless the crew is told to close it.
+  claim if succeeds {
+    every _, job in @jobs { (old self).closes_all_but(job.held(), result) }
+  }
+
+  // A job on pipes of the map, new or planned again, is refused only for one of three reasons.
+  claim if fails
+      and @is_free_for(name, crew, pipes)
+      and every pipe in pipes { network.has_pipe(pipe) } {
     usable = network.valves.difference(@broken)
     nearest = network.boundary(pipes, usable)
     not network.are_cut_off(pipes, usable)
-      or @is_opening_any(nearest)
+      or @is_other_opening(name, nearest)
       or @would_endanger(network, nearest)
   }
 
@@ -532,18 +539,28 @@ pub spec fn Ledger.spares_protected(self, network: Network) -> Bool {
   }
 }
 
-pub spec fn Ledger.is_opening_any(self, valves: Set<Text>) -> Bool {
-  any _, job in @jobs {
-    any valve in valves { job.is_opening(valve) }
+// Whether the name is unused, or is that of this very job.
+pub spec fn Ledger.is_free_for(self, name: Str, crew: Str, pipes: Set<Text>) -> Bool {
+  if @jobs.get(name) is some(job) { job.crew == crew and job.pipes == pipes } else { true }
+}
+
+pub spec fn Ledger.is_other_opening(self, name: Str, valves: Set<Text>) -> Bool {
+  any other, job in @jobs {
+    other != name and any valve in valves { job.is_opening(valve) }
+  }
+}
+
+// Whether each of `valves` counts as closed, or is one of `extra`.
+pub spec fn Ledger.closes_all_but(self, valves: Set<Text>, extra: Set<Text>) -> Bool {
+  every valve in valves {
+    extra.has(valve) or any _, job in @jobs { job.held().has(valve) }
   }
 }
 
 // Whether closing these valves, as well as the jobs' own, could leave a protected building dry.
 pub spec fn Ledger.would_endanger(self, network: Network, valves: Set<Text>) -> Bool {
   any closed: Set<Text> {
-    (every valve in closed {
-      valves.has(valve) or any _, job in @jobs { job.held().has(valve) }
-    })
+    @closes_all_but(closed, valves)
       and any building in network.buildings {
         building.is_protected and network.is_dry(building, closed)
       }
