@@ -44,7 +44,8 @@ The spec is silent on these. Each has the answer that the program gives today.
   even if the job stops needing it. A `remap` that fails partway may already have passed it on.
 - A neighbor's new plan can add to what such a job needs. If that takes a valve back from a list,
   the approval ends with the warnings, which the neighbor has to pass on.
-- A job keeps every valve that it has claimed, even if a later plan no longer needs it.
+- A job keeps every valve that it holds, even if a later plan no longer needs it. One that goes back
+  to work keeps its list to open, but doesn't take back the valves that it left to other jobs.
 - A new map is refused if it drops a pipe or a valve of an open job.
 - A command whose output is stalled holds up others that concern its valves, and any `remap`.
 - If the ledger is missing or damaged, commands stop until someone restores it.

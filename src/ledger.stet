@@ -101,13 +101,20 @@ pub type Ledger {
     }
   },
     "a job is opening a valve that isolates another"
-  // Only a sign-off ends a job or any of its claims, and a job's crew and pipes never change.
+  // Only a sign-off ends a job or its claim on a valve that it holds, and a job's crew and pipes
+  // never change.
   claim every method except [sign_off] {
     every name, job in old @jobs {
       @jobs.get(name) is some(now)
-        and now.claims.has_all(job.claims)
+        and now.claims.has_all(job.held())
         and now.crew == job.crew
         and now.pipes == job.pipes
+    }
+  }
+  // Its other claims, on valves that it left to other jobs, end only if it goes back to work.
+  claim every method except [plan, sign_off] {
+    every name, job in old @jobs {
+      @jobs.get(name) is some(now) and now.claims.has_all(job.claims)
     }
   }
   // A valve counts as closed until a crew signs off on having opened it.
@@ -270,7 +277,9 @@ pub fn Ledger.plan(
   if @jobs.get(name) is some(earlier) {
     if earlier.crew != crew { fail Refusal.other_crew(name, earlier.crew) }
     if earlier.pipes != pipes { fail Refusal.other_pipes(name, earlier.pipes) }
-    claims = earlier.claims.union(@recalled_for(network, earlier))
+
+    // A job that had finished doesn't take back the valves that it left for others to open.
+    claims = earlier.held().union(@recalled_for(network, earlier))
   }
 
   working = network.valves.difference(@broken)
@@ -278,13 +287,11 @@ pub fn Ledger.plan(
   isolation = network.boundary(pipes, working)
   @check_not_opening(name, isolation)
   claims.add_all(isolation)
+  prove @closes_all_but(claims, isolation)
 
   var next = copy self
   next.jobs[name] = Job { crew, pipes, claims, stage: :working(isolation) }
-  proof if not @jobs.has(name) {
-    @endangers_by(next, network, next.closed_valves(), isolation)
-  }
-
+  proof @endangers_by(next, network, next.closed_valves(), isolation)
   next.check_protected(network, name)
   self = next
   isolation
@@ -560,10 +567,9 @@ pub spec fn Ledger.closes_all_but(self, valves: Set<Text>, extra: Set<Text>) -> 
 // Whether closing these valves, as well as the jobs' own, could leave a protected building dry.
 pub spec fn Ledger.would_endanger(self, network: Network, valves: Set<Text>) -> Bool {
   any closed: Set<Text> {
-    @closes_all_but(closed, valves)
-      and any building in network.buildings {
-        building.is_protected and network.is_dry(building, closed)
-      }
+    @closes_all_but(closed, valves) and any building in network.buildings {
+      building.is_protected and network.is_dry(building, closed)
+    }
   }
 }
 

@@ -62,10 +62,7 @@ proof fn Ledger.endangers_by(
     any _, job in next.jobs { job.held().has(valve) }
   }
 
-  require every name, job in next.jobs {
-    valves.has_all(job.held()) or (@jobs.get(name) is some(was) and identical(job, was))
-  }
-
+  require every _, job in next.jobs { @closes_all_but(job.held(), valves) }
   claim every building in network.buildings {
     if building.is_protected and network.is_dry(building, closed) {
       @would_endanger(network, valves)
