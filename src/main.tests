@@ -153,6 +153,21 @@ test "a ledger that's damaged or lost isn't taken as empty" with scenarios {
   })
 }
 
+const locks_lost =
+  "the site has lost its file `locks`: once no command is running, make an empty one"
+
+test "a lost file of locks is reported, and `init` doesn't make another" with scenarios {
+  with_site([plan_leak], () => {
+    remove_file("site/locks")
+    expect run_command(plan_meter) == failure(3, locks_lost)
+    expect run_command("init campus.map") == failure(3, locks_lost)
+    expect read_file("site/locks") is none
+
+    write_file("site/locks", "")
+    expect output("status").contains("V1  needed by leak")
+  })
+}
+
 // Has job a working behind V6, and job b finished.
 fn saved_ledger(a_claims: Str = `"V6"`, b_opens: Str = `"V5"`, broken: Str = "") -> Text {
   a = `{"crew":"c","pipes":["field"],"claims":[` + a_claims + `],"stage":{"working":["V6"]}}`
