@@ -168,6 +168,22 @@ test "a lost file of locks is reported, and `init` doesn't make another" with sc
   })
 }
 
+fn site_files() -> List<Text?> {
+  [read_file("site/locks"), read_file("site/map"), read_file("site/ledger.json")]
+}
+
+test "whichever file a site has lost, a command that fails leaves it as it was" with scenarios {
+  lost = each("locks", "map", "ledger.json")
+  command = each("init campus.map", "remap campus.map", "status", plan_meter, finish_leak)
+  with_site([plan_leak], () => {
+    remove_file("site/{lost}")
+    before = site_files()
+    puts_map_back = lost == "map" and command.ends_with(".map")
+    expect (run_command(command).exit_code == 0) == puts_map_back
+    expect puts_map_back or site_files() == before
+  })
+}
+
 // Has job a working behind V6, and job b finished.
 fn saved_ledger(a_claims: Str = `"V6"`, b_opens: Str = `"V5"`, broken: Str = "") -> Text {
   a = `{"crew":"c","pipes":["field"],"claims":[` + a_claims + `],"stage":{"working":["V6"]}}`
