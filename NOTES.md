@@ -49,6 +49,8 @@ The spec is silent on these. Each has the answer that the program gives today.
 - A new map is refused if it drops a pipe or a valve of an open job.
 - A command whose output is stalled holds up others that concern its valves, and any `remap`.
 - If the ledger is missing or damaged, commands stop until someone restores it.
+- If the file `locks` is lost, they stop too, and `init` doesn't replace it. Once no command is
+  running, make an empty one that all the crews can write.
 - Names are case-sensitive.
 - If the folder's map is lost, `init` puts one back and keeps the jobs. It's checked as a new map is,
   and gives the same warnings.

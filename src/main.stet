@@ -137,6 +137,10 @@ fn main() -> u8 {
       BadMap(bad) => stop(bad_input, "the map can't be used: {bad.message}")
       SiteError(:not_set_up) => stop(bad_input, "that folder hasn't been set up with `init`")
       SiteError(:already_set_up) => stop(refused, "refused: that folder is already set up")
+      SiteError(:locks_lost) => stop(
+        trouble,
+        "the site has lost its file `locks`: once no command is running, make an empty one",
+      )
       SiteError(:damaged(file, problem)) => stop(trouble, "the site's {file} is damaged: {problem}")
       Busy(busy) => stop(trouble, "another command is holding {busy.what}, so try again")
       ReplyLost(lost) => stop(trouble, "that was recorded, but its output was lost: {lost.cause}")

@@ -10,7 +10,7 @@ import ./network { Network }
 // `wait` is how long a command waits for others.
 pub data Site { folder: Path, wait: Duration }
 
-pub type SiteError = not_set_up | already_set_up | damaged(file: Text, problem: Text)
+pub type SiteError = not_set_up | already_set_up | locks_lost | damaged(file: Text, problem: Text)
 
 // What a crew is told about a change, and the valves that this depends on.
 pub data Reply { text: Text, valves: Set<Text> }
@@ -22,11 +22,11 @@ pub data ReplyLost { cause: io.Error }
 pub fn Site.create(self, map: [u8]) -> (Network, Ledger) {
   network = map_file.parse(map)
   io.make_folders(@folder)
-  _locks = locks.lock_map(io.open_to_write("{@folder}/locks"), :exclusive, @wait)
+  _locks = locks.lock_map(@open_locks(:set_up), :exclusive, @wait)
   if io.exists("{@folder}/map") { fail SiteError.already_set_up }
 
   // The map comes last, so a site that has a map and no ledger has lost its claims.
-  if not io.exists("{@folder}/ledger.json") {
+  if not @has_ledger() {
     var empty = Ledger.new()
     @save_ledger(network, edit empty)
   }
@@ -41,7 +41,7 @@ pub fn Site.create(self, map: [u8]) -> (Network, Ledger) {
 // Waits until no other command is running, and replaces the map.
 pub fn Site.replace_map(self, map: [u8]) -> (Network, Ledger) {
   network = map_file.parse(map)
-  _locks = locks.lock_map(@open_locks(), :exclusive, @wait)
+  _locks = locks.lock_map(@open_locks(:change), :exclusive, @wait)
   var ledger = @load_ledger()
   ledger.check_map(network)
   @claim_for_old_map(edit ledger)
@@ -61,7 +61,7 @@ fn Site.claim_for_old_map(self, edit ledger: Ledger) {
 
 // This needs only permission to read, and doesn't wait for crews' commands.
 pub fn Site.read(self) -> (Network, Ledger) {
-  _locks = locks.lock_map(or_not_set_up(() => io.open("{@folder}/locks")), :shared, @wait)
+  _locks = locks.lock_map(@open_locks(:look), :shared, @wait)
   (@load_network(), @load_ledger())
 }
 
@@ -85,7 +85,7 @@ pub fn Site.change<E>(self, decide: readonly fn(Network, edit Ledger) -> Reply f
 
   claim never uses io.write_stdout except [tell]
 
-  held = locks.lock_map(@open_locks(), :shared, @wait)
+  held = locks.lock_map(@open_locks(:change), :shared, @wait)
   network = @load_network()
 
   // The valves are locked before the ledger, but only the ledger says which they are. So this goes
@@ -111,17 +111,31 @@ fn tell(reply: Reply) {
   io.write_stdout(reply.text) catch cause { fail ReplyLost { cause } }
 }
 
-// A missing file isn't made again, since other commands may still hold locks on the old one.
-fn Site.open_locks(self) -> io.File {
-  or_not_set_up(() => io.open_to_write("{@folder}/locks", create: false))
+type Purpose = look | change | set_up
+
+// The file is made before the ledger, and never again, since other commands may still hold locks on
+// one that was removed.
+fn Site.open_locks(self, purpose: Purpose) -> io.File {
+  was_made = @has_ledger()
+  path: Path = "{@folder}/locks"
+  {
+    match purpose {
+      :look => io.open(path)
+      :change => io.open_to_write(path, create: false)
+      :set_up => io.open_to_write(path, create: not was_made)
+    }
+  } catch io.Error { reason: :missing, .. } {
+    fail if was_made { SiteError.locks_lost } else { SiteError.not_set_up }
+  }
 }
 
-fn or_not_set_up<T: Owned>(open: fn() -> T fails io.Error) -> T {
-  open() catch io.Error { reason: :missing, .. } { fail SiteError.not_set_up }
-}
+fn Site.has_ledger(self) -> Bool { io.exists("{@folder}/ledger.json") }
 
 fn Site.load_network(self) -> Network {
-  map = or_not_set_up(() => io.read("{@folder}/map"))
+  map = io.read("{@folder}/map") catch io.Error { reason: :missing, .. } {
+    fail SiteError.not_set_up
+  }
+
   map_file.parse(map) catch e { fail SiteError.damaged("map", e.message) }
 }
 
