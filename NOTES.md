@@ -3,6 +3,18 @@
 ## Open questions
 The spec is silent on these. Each has the answer that the program gives today.
 
+- **What about a valve that's stuck closed?** There's no way to record one. `broken` means that it
+  won't close, so a valve that no job claims counts as open. On campus.map, a job on east is approved
+  after `broken V4`, though V4 is then the clinic's only supply. Counting broken valves as closed
+  for protected buildings would prevent that, but would refuse more jobs.
+- **Should a corrected map be refused if it shows a protected building dry?** It is, even though it
+  may be the truth. The old map then stays, and nobody is warned of a job that the new one exposes.
+  The other choice is to take it with a warning.
+- **Should the ledger keep a checksum of the map?** It doesn't. If the folder's map is edited or cut
+  short by hand and can still be read, it's trusted, even if it has lost a protected building.
+- **What if a crew had already opened a valve when it was told not to?** It can't report that. The
+  valve counts as closed until the job that needed it signs off, so too many buildings may be
+  counted as dry.
 - **Is finishing the same as signing off?** No. A crew needs time to walk its list, and another crew
   could close one of those valves and start cutting meanwhile. So `finish` gives the list and
   reserves its valves, and `signoff` ends the job once they're open.

@@ -45,7 +45,7 @@ With `valves` on the PATH, and this folder's [campus.map](campus.map):
 | `plan JOB PIPE... --crew NAME` | Claims the valves around the pipes, and lists them. |
 | `finish JOB --crew NAME` | Ends the work, and lists the valves to open and to leave. |
 | `signoff JOB --crew NAME` | Reports that those valves are open, and ends the job. Until then, they count as closed, and no other job may plan on them. |
-| `broken VALVE`, `repaired VALVE` | Records whether a valve works, and warns of any job that's no longer isolated. Its crew should stop, and run its `plan` again. |
+| `broken VALVE`, `repaired VALVE` | Records that a valve won't close, or works again, and warns of any job that's no longer isolated. Its crew should stop, and run its `plan` again. |
 | `remap MAP` | Replaces the map, with the same warnings. Don't edit the folder's copy. |
 | `status` | Shows the jobs, the closed and broken valves, the dry buildings and any warnings. |
 
@@ -79,9 +79,10 @@ These are about the map and the records. The program can't see a real valve.
 **Planning**
 - The valves chosen for an approved job keep every source from its pipes, whatever other valves do.
   None is recorded as broken, or is on a list that another crew has been given to open.
-- A new job on pipes of the map is refused only if no working valves enclose it, if one of those
-  chosen is being opened, or if it would leave a protected building dry. That the chosen valves are
-  the nearest is only tested, and so is the approval of a job that's planned again.
+- A job on pipes of the map, new or planned again as it was, is refused only if no working valves
+  enclose it, if another crew is opening one of those chosen, or if it would leave a protected
+  building dry. That the chosen valves are the nearest is only tested.
+- A plan adds no valve to those that count as closed, except the ones chosen for it.
 - A valve is recorded as broken from its report until its own repair, and at no other time.
 - The dry buildings are exactly those that no source reaches with all the jobs' valves closed.
 
@@ -93,15 +94,17 @@ These are about the map and the records. The program can't see a real valve.
   closed. It's about the moment when the list is made: after that, the program can only warn.
 - Each valve that a finishing job holds is either chosen for opening, or claimed by a job at work.
 - If a job that's NOT ISOLATED needs a valve on another crew's list, planning it again, finishing it
-  or that crew's sign-off doesn't lose the valve. That a `remap` doesn't is only tested.
-- Only a sign-off, by the job's crew and after it has finished, removes a job or any of its claims,
-  or stops a valve from counting as closed. A repair changes no job.
+  or that crew's sign-off doesn't lose the valve. That a new map doesn't is only tested.
+- Only a sign-off, by the job's crew and after it has finished, removes a job or stops a valve from
+  counting as closed. Until then a job keeps its claims, except that one which goes back to work may
+  give up those that it left to other jobs. A repair changes no job.
 
 **The shared folder**
 - A change reads and saves the ledger under one lock, and prints its list only after that save.
 - It takes its valves' locks in one order, and then the ledger's ([src/locks.stet](src/locks.stet)).
   By the time it prints, it has locked all of its job's valves. `broken` and `repaired` have locked
-  that valve, and every other that a job may need beyond its own isolation.
+  that valve, and every other that a job may need beyond its own isolation. `plan` has locked each
+  valve that has to come off another crew's list.
 - No command reads the map without taking its lock. None saves one without taking that lock for
   itself alone, and checking that map against the saved jobs.
 - These proofs cover the order of the calls. That the locks last and keep others out, and that the
@@ -111,7 +114,8 @@ These are about the map and the records. The program can't see a real valve.
 
 - Every plan and every new map is checked for a dry protected building, and refused if there is one.
   That check is proved right and proved to run, and no other command adds to the closed valves.
-- Each time the ledger is read, it's checked for damage and contradictions.
+- Each time the ledger is read, it's checked for damage and contradictions. It's compared with the
+  map only by `init` and `remap`, so a change by hand to the folder's map can go unnoticed.
 
 ## What's only tested
 
@@ -123,4 +127,4 @@ These are about the map and the records. The program can't see a real valve.
 - Reading the map, and building the network of pipes from it.
 
 On a map of 40,000 pipes with 1,200 open jobs, a command takes about 0.2 seconds. Each job that's
-NOT ISOLATED there adds up to about 0.1 seconds.
+NOT ISOLATED there adds up to about 0.15 seconds.
