@@ -337,7 +337,6 @@ pub fn Ledger.finish(edit self, network: Network, name: Str, crew: Str) -> Set<T
   held = @offer_valves(network, name)
   spec handed = self
   @stop_work(name)
-  proof was.closes_no_more(handed, self)
 
   listed = held.filter(valve => not @is_relied_on(valve))
   prove every valve in held { listed.has(valve) or @is_relied_on(valve) }

@@ -46,11 +46,6 @@ proof fn Ledger.list_spares_others(
   }
 }
 
-proof fn Ledger.closes_no_more(self, middle: Ledger, end: Ledger) {
-  require middle.closes_within(self), end.closes_within(middle)
-  claim end.closes_within(self)
-}
-
 proof fn Ledger.endangers_by(
   self,
   next: Ledger,
