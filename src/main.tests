@@ -544,3 +544,17 @@ test "a map that's put back warns of a job that it exposes" with scenarios {
       """
   })
 }
+
+const plan_drain = "plan drain west --crew cy"
+const finish_drain = "finish drain --crew cy"
+const sign_off_drain = "signoff drain --crew cy"
+
+test "a valve that won't reopen isn't trusted to supply the clinic" with scenarios {
+  with_site([plan_drain, finish_drain], () => {
+    expect output("broken V4 --shut") == "Valve V4 is recorded as stuck shut."
+    expect output(sign_off_drain)
+      == "Job drain is signed off.\nDry buildings, for all jobs together: 0 of 5"
+    expect run_command(plan_meter)
+      == failure(1, "refused: that would cut off protected building clinic")
+  })
+}
