@@ -80,6 +80,7 @@ type Day {
   turned_off: Set<Text> = Set(),  // where the valves really are
   broken: Set<Text> = Set(),
   leaking: Set<Text> = Set(),  // the broken valves that let water by even when they're turned off
+  stuck: Set<Text> = Set(),    // the broken valves that are shut however they're turned
   // Once a claimed valve has broken, the model no longer predicts which valves a job holds, and
   // only looks for harm.
   is_exact: Bool = true,
@@ -107,7 +108,7 @@ fn Day.all_lists(self) -> Set<Text> {
 fn Day.plan(edit self, at: Int, pipe: Int) {
   working = @world.valves().difference(@broken)
   nearest = @world.nearest(pipe, working)
-  closed = @all_lists().union(nearest)
+  closed = @all_lists().union(nearest).union(@stuck)
   should_pass = not @world.is_wet(pipe, working)
     and not nearest.has_any(@lists_of([:told_to_open, :opened]).difference(@crews[at].list))
     and not @world.is_dry(0, closed)
@@ -118,6 +119,7 @@ fn Day.plan(edit self, at: Int, pipe: Int) {
   }
 
   expect valves_marked(reply.text, ["close", "check"]) == nearest
+  expect not @world.is_dry(0, @really_shut().union(nearest))
   for other, crew in @crews {
     expect other == at or crew.phase is not :told_to_open or not crew.list.has_any(nearest)
   }
@@ -175,15 +177,16 @@ fn Day.is_exposed(self, crew: Crew) -> Bool {
   crew.phase is :told_to_close | :cutting and @world.is_wet(crew.pipe, crew.isolation)
 }
 
-fn Day.has_water(self, crew: Crew) -> Bool {
-  @world.is_wet(crew.pipe, @turned_off.difference(@leaking))
-}
+fn Day.really_shut(self) -> Set<Text> { @turned_off.difference(@leaking).union(@stuck) }
+
+fn Day.has_water(self, crew: Crew) -> Bool { @world.is_wet(crew.pipe, @really_shut()) }
 
 // A broken valve may leak or hold, and a repaired one may be left open or as it was.
 fn Day.break_or_repair(edit self, valve: Text, lets_water_by: Bool) {
   if @all_lists().has(valve) { @is_exact = false }
   if @broken.swap_remove(valve) {
     @leaking.swap_remove(valve)
+    @stuck.swap_remove(valve)
     if lets_water_by { @turned_off.swap_remove(valve) }
     @phone_crews(mark_repaired(@network, edit @ledger, valve).text)
   } else {
@@ -192,6 +195,15 @@ fn Day.break_or_repair(edit self, valve: Text, lets_water_by: Bool) {
     for edit crew in @crews { crew.isolation.swap_remove(valve) }
     @phone_crews(mark_broken(@network, edit @ledger, valve).text)
   }
+}
+
+// Any valve may turn out to be stuck shut, whether or not it's claimed or already broken.
+fn Day.stick(edit self, valve: Text) {
+  if @all_lists().has(valve) { @is_exact = false }
+  @broken.add(valve)
+  @stuck.add(valve)
+  for edit crew in @crews { crew.isolation.swap_remove(valve) }
+  @phone_crews(mark_broken(@network, edit @ledger, valve).text)
 }
 
 // Tells the crews that a warning names not to open a valve.
@@ -224,7 +236,8 @@ fn Day.inspect(edit self) {
 
   closed = valves_marked(status, ["needed by", "being opened by"])
   expect closed.has_all(@turned_off) and (closed == @all_lists() or not @is_exact)
-  dry = [0, 1, 2, 3].filter(building => @world.is_dry(building, closed)).map(it => "b{it}")
+  shut = closed.union(@stuck)
+  dry = [0, 1, 2, 3].filter(building => @world.is_dry(building, shut)).map(it => "b{it}")
   names = if dry.is_empty() { "" } else { " ({dry.join(", ")})" }
   expect status.contains("together: {dry.size} of 4{names}\n")
 
@@ -291,6 +304,39 @@ test "the same holds when claimed valves keep breaking, and crews change their m
       else => day.advance(at, rng.below(pipe_count))
     }
 
+    day.inspect()
+  }
+
+  day.end()
+}
+
+test "the same holds when valves stick shut, and are repaired" {
+  set_time_limit(120s)
+  var rng = random.new(each(0..400))
+  world = random_world(edit rng)
+  var day = Day { world, network: map_file.parse(world.map()) }
+  may_break_claimed = rng.below(4) > 0
+
+  for _ in 0..120 {
+    at = rng.below(4)
+    match rng.below(12) {
+      0 | 1 => if rng.choice(world.valves().keys()) is some(valve) {
+        if may_break_claimed or not day.all_lists().has(valve) {
+          if rng.below(2) == 0 {
+            day.stick(valve)
+          } else {
+            day.break_or_repair(valve, rng.below(2) == 0)
+          }
+        }
+      }
+      2 => if rng.choice(day.broken.keys()) is some(valve) {
+        day.break_or_repair(valve, rng.below(2) == 0)
+      }
+      3 => if day.crews[at].phase is not :idle { day.plan(at, day.crews[at].pipe) }
+      else => day.advance(at, rng.below(pipe_count))
+    }
+
+    day.ledger = json.decode_saved<Ledger>(json.encode(day.ledger))
     day.inspect()
   }
 
