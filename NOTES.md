@@ -3,10 +3,6 @@
 ## Open questions
 The spec is silent on these. Each has the answer that the program gives today.
 
-- **What about a valve that's stuck closed?** There's no way to record one. `broken` means that it
-  won't close, so a valve that no job claims counts as open. On campus.map, a job on east is approved
-  after `broken V4`, though V4 is then the clinic's only supply. Counting broken valves as closed
-  for protected buildings would prevent that, but would refuse more jobs.
 - **Should a corrected map be refused if it shows a protected building dry?** It is, even though it
   may be the truth. The old map then stays, and nobody is warned of a job that the new one exposes.
   The other choice is to take it with a warning.
@@ -30,11 +26,12 @@ The spec is silent on these. Each has the answer that the program gives today.
 2. If I close the valves on my approved list, no water can reach my pipes, and none of those valves
    is known to be broken or is about to be opened by another crew.
 3. Jobs that together would cut off a protected building are never both approved, even if both
-   crews ask at the same moment.
+   crews ask at the same moment. No plan is approved that leaves one dry, counting the valves that
+   are stuck shut.
 4. Once I've seen my list, my claims survive any crash, and only my sign-off ends my job.
 5. No valve is forgotten: each one that I closed is on my list to open, or is held by another job.
-6. The count of dry buildings is right for all the current jobs together.
-7. A valve that's reported broken stays on record as broken until its own repair.
+6. The count of dry buildings is right for all the current jobs and stuck valves together.
+7. A valve that's reported broken or stuck shut stays on record as such until its own repair.
 
 ## Other rules
 - A job gets the nearest working valve in every direction, even toward a dead end, and even if
@@ -44,9 +41,13 @@ The spec is silent on these. Each has the answer that the program gives today.
 - A job that's open can't change its pipes. Plan a second job for more.
 - Running `plan` on a finished job puts it back to work, as when a repair leaks on refilling.
 - To cancel a job, finish it and sign it off. Claims never expire.
-- If a valve won't reopen, don't sign off: the job's list then keeps counting as closed.
+- If a valve won't reopen, report it with `broken --shut` before signing off, or it counts as open.
 - A signed-off job leaves no record, and its name is free. Signing it off again is refused.
 - A broken valve never counts toward an isolation, but cuts off buildings while it's claimed.
+- A valve that's stuck shut counts as closed for dry buildings, protected buildings and what a
+  NOT ISOLATED job needs. Otherwise it's a broken valve, so a job that it isolated is NOT ISOLATED.
+  A plain `broken` leaves it stuck shut. After its repair it counts as open, unless a job holds it.
+- A refusal for a protected building doesn't name a job whose only part in it is a stuck valve.
 - A job is NOT ISOLATED when a source can get past its own working valves. A repair doesn't clear
   that: only planning it again does, which may be refused like any plan.
 - Such a job trusts only the valves that its own crew was told to close, and that haven't broken

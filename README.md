@@ -46,8 +46,9 @@ With `valves` on the PATH, and this folder's [campus.map](campus.map):
 | `finish JOB --crew NAME` | Ends the work, and lists the valves to open and to leave. |
 | `signoff JOB --crew NAME` | Reports that those valves are open, and ends the job. Until then, they count as closed, and no other job may plan on them. |
 | `broken VALVE`, `repaired VALVE` | Records that a valve won't close, or works again, and warns of any job that's no longer isolated. Its crew should stop, and run its `plan` again. |
+| `broken VALVE --shut` | Records that a valve won't open. It's a broken valve that also counts as closed, even if no job holds it, until it's `repaired`. |
 | `remap MAP` | Replaces the map, with the same warnings. Don't edit the folder's copy. |
-| `status` | Shows the jobs, the closed and broken valves, the dry buildings and any warnings. |
+| `status` | Shows the jobs, the valves that they hold closed, those that are broken or stuck shut, the dry buildings and any warnings. |
 
 `--site FOLDER` overrides `VALVES_SITE`. A command waits up to 30 seconds for others, or as `--wait` says.
 
@@ -83,20 +84,23 @@ These are about the map and the records. The program can't see a real valve.
   enclose it, if another crew is opening one of those chosen, or if it would leave a protected
   building dry. That the chosen valves are the nearest is only tested.
 - A plan adds no valve to those that count as closed, except the ones chosen for it.
-- A valve is recorded as broken from its report until its own repair, and at no other time.
-- The dry buildings are exactly those that no source reaches with all the jobs' valves closed.
+- A valve is recorded as broken, or as stuck shut, from that report until its own repair, and at no
+  other time. One that's stuck shut is always broken too.
+- The valves that count as closed are exactly those that jobs hold and those that are stuck shut.
+  The dry buildings are exactly those that no source reaches with all of them closed.
 
 **Finishing**
 - No valve that's chosen for opening is claimed by a job that's still at work.
 - Opening them all lets no water into a dry pipe of such a job, even one that's NOT ISOLATED, and
-  whichever of the other claimed valves are really holding. This takes it that the job's own crew
-  closed its valves, that those not reported broken since still hold, and that no unclaimed valve is
-  closed. It's about the moment when the list is made: after that, the program can only warn.
+  whichever of the other valves that count as closed are really holding. This takes it that the
+  job's own crew closed its valves, that those not reported broken since still hold, and that any
+  valve that doesn't count as closed is open. It's about the moment when the list is made: after
+  that, the program can only warn.
 - Each valve that a finishing job holds is either chosen for opening, or claimed by a job at work.
 - If a job that's NOT ISOLATED needs a valve on another crew's list, planning it again, finishing it
   or that crew's sign-off doesn't lose the valve. That a new map doesn't is only tested.
 - Only a sign-off, by the job's crew and after it has finished, removes a job or stops a valve from
-  counting as closed. Until then a job keeps its claims, except that one which goes back to work may
+  being held. Until then a job keeps its claims, except that one which goes back to work may
   give up those that it left to other jobs. A repair changes no job.
 
 **The shared folder**
@@ -121,7 +125,7 @@ These are about the map and the records. The program can't see a real valve.
 
 - That each command applies the right rule to its arguments, and that the printed lists, reasons,
   counts and warnings match what was decided. Crews follow them on random maps, against a separate
-  model of the water, while valves break, leak and are left open after repairs.
+  model of the water, while valves break, leak, stick shut and are left open after repairs.
 - That commands which run at once act as if they took turns. Network file systems aren't tested.
 - That claims survive a kill, a power cut or a failing disk, and read back as they were saved.
 - Reading the map, and building the network of pipes from it.

@@ -44,12 +44,17 @@ pub fn sign_off(network: Network, edit ledger: Ledger, job: Name, crew: Name) ->
   Reply { text: report.sign_off(network, ledger, job), valves }
 }
 
-pub fn mark_broken(network: Network, edit ledger: Ledger, valve: Name) -> Reply {
+pub fn mark_broken(
+  network: Network,
+  edit ledger: Ledger,
+  valve: Name,
+  is_shut: Bool = false,
+) -> Reply {
   claim if succeeds {
     result.valves.has(valve) and covers_every_job(result, network, ledger)
   }
 
-  ledger.mark_broken(network, valve)
+  if is_shut { ledger.mark_stuck_shut(network, valve) } else { ledger.mark_broken(network, valve) }
   condition_reply(network, ledger, valve)
 }
 

@@ -203,7 +203,7 @@ fn Day.stick(edit self, valve: Text) {
   @broken.add(valve)
   @stuck.add(valve)
   for edit crew in @crews { crew.isolation.swap_remove(valve) }
-  @phone_crews(mark_broken(@network, edit @ledger, valve).text)
+  @phone_crews(mark_broken(@network, edit @ledger, valve, is_shut: true).text)
 }
 
 // Tells the crews that a warning names not to open a valve.
@@ -336,6 +336,8 @@ test "the same holds when valves stick shut, and are repaired" {
       else => day.advance(at, rng.below(pipe_count))
     }
 
+    // A site does this with every save. It matters here, since a repair can end a job's need.
+    day.ledger.claim_recalled(day.network)
     day.ledger = json.decode_saved<Ledger>(json.encode(day.ledger))
     day.inspect()
   }

@@ -73,12 +73,15 @@ pub fn Job.last_defense(self, network: Network, closed: Set<Text>) -> Set<Text> 
   Set()
 }
 
-// The fields have no defaults, so that a file that lacks one is refused.
+// Only the fields that an earlier release didn't save have defaults, so that a file that lacks
+// another is refused.
 pub type Ledger {
   pub readonly jobs: Map<Text, Job>,
   // A broken valve may be stuck anywhere between open and closed. So it never counts toward an
   // isolation, but while it's claimed it still counts as cutting off buildings.
   pub readonly broken: Set<Text>,
+  // The broken valves that are known not to open. They count as closed even if no job holds them.
+  pub readonly stuck_shut: Set<Text> = Set(),
 }
   claim every _, job in @jobs {
     match job.stage {
@@ -117,8 +120,8 @@ pub type Ledger {
       @jobs.get(name) is some(now) and now.claims.has_all(job.claims)
     }
   }
-  // A valve counts as closed until a crew signs off on having opened it.
-  claim every method except [sign_off] { (old self).closes_within(self) }
+  // A valve is held until a crew signs off on having opened it.
+  claim every method except [sign_off] { (old self).holds_within(self) }
   // A list to open stays reserved until its job is signed off, or goes back to work.
   claim every method except [plan, sign_off] {
     every name, job in old @jobs {
@@ -137,10 +140,21 @@ pub type Ledger {
       }
     }
   }
-  // Only a plan, which checks the protected buildings, adds to the closed valves.
-  claim every method except [plan] { @closes_within(old self) }
+  // Only a plan, which checks the protected buildings, adds to the valves that jobs hold.
+  claim every method except [plan] { @holds_within(old self) }
   // A valve stays recorded as broken until a repair, and only a report records it so.
-  claim every method except [mark_broken, mark_repaired] { identical(@broken, old @broken) }
+  claim every method except [mark_broken, mark_stuck_shut, mark_repaired] {
+    identical(@broken, old @broken)
+  }
+  // The same goes for one that's stuck shut.
+  claim every method except [mark_stuck_shut, mark_repaired] {
+    identical(@stuck_shut, old @stuck_shut)
+  }
+  // Such a valve is always broken too. `Site.load_ledger` tests that, since Stet can't compare the
+  // saved type with an earlier release's if it gains a claim on its values.
+  claim every method {
+    if (old @broken).has_all(old @stuck_shut) { @broken.has_all(@stuck_shut) }
+  }
 
 pub Ledger is Json { is_saved = true }
 
@@ -159,13 +173,24 @@ pub type Refusal =
 pub fn Ledger.new() -> Ledger { Ledger { jobs: Map(), broken: Set() } }
 
 // Returns the valves that may be closed for any job.
-pub fn Ledger.closed_valves(self) -> Set<Text> {
+pub fn Ledger.held_valves(self) -> Set<Text> {
   claim every valve: Text {
     result.has(valve) == any _, job in @jobs { job.held().has(valve) }
   }
 
-  var closed = Set<Text>()
-  for _, job in @jobs { closed.add_all(job.held()) }
+  var held = Set<Text>()
+  for _, job in @jobs { held.add_all(job.held()) }
+  held
+}
+
+// Returns the valves that count as closed in working out where water can be.
+pub fn Ledger.closed_valves(self) -> Set<Text> {
+  claim every valve: Text {
+    result.has(valve) == (@stuck_shut.has(valve) or any _, job in @jobs { job.held().has(valve) })
+  }
+
+  var closed = @held_valves()
+  closed.add_all(@stuck_shut)
   closed
 }
 
@@ -207,7 +232,7 @@ pub fn Ledger.recalled_valves(self, network: Network) -> Set<Text> {
   needed.intersection(opening)
 }
 
-pub spec fn Ledger.closes_within(self, was: Ledger) -> Bool {
+pub spec fn Ledger.holds_within(self, was: Ledger) -> Bool {
   every _, job in @jobs {
     every valve in job.held() {
       any _, earlier in was.jobs { earlier.held().has(valve) }
@@ -253,9 +278,9 @@ pub fn Ledger.plan(
     @jobs[name].claims.has_all((old self).recalled_for(network, earlier))
   }
 
-  // No valve comes to count as closed unless the crew is told to close it.
+  // No valve comes to be held unless the crew is told to close it.
   claim if succeeds {
-    every _, job in @jobs { (old self).closes_all_but(job.held(), result) }
+    every _, job in @jobs { (old self).holds_all_but(job.held(), result) }
   }
 
   // A job on pipes of the map, new or planned again, is refused only for one of three reasons.
@@ -287,7 +312,7 @@ pub fn Ledger.plan(
   isolation = network.boundary(pipes, working)
   @check_not_opening(name, isolation)
   claims.add_all(isolation)
-  prove @closes_all_but(claims, isolation)
+  prove @holds_all_but(claims, isolation)
 
   var next = copy self
   next.jobs[name] = Job { crew, pipes, claims, stage: :working(isolation) }
@@ -423,7 +448,7 @@ pub fn Ledger.claim_recalled(edit self, network: Network) {
 // An exposed job may be dry only thanks to a neighbor's valves. Before the neighbor gives those up,
 // the exposed job takes them on, so that they stay closed and are on its own list later.
 fn Ledger.hand_over(edit self, network: Network, closed: Set<Text>, valves: Set<Text>) {
-  proved require every valve in closed {
+  proved require every valve in valves {
     any _, job in @jobs { job.held().has(valve) }
   }
 
@@ -474,6 +499,21 @@ pub fn Ledger.mark_broken(edit self, network: Network, valve: Str) {
   @broken.add(valve)
 }
 
+// Records a valve as broken, and as one that no water passes.
+pub fn Ledger.mark_stuck_shut(edit self, network: Network, valve: Str) {
+  claim succeeds == network.valves.has(valve)
+  claim if fails { identical(self, old self) }
+  claim if succeeds {
+    every other: Text {
+      @stuck_shut.has(other) == (other == valve or (old @stuck_shut).has(other))
+        and @broken.has(other) == (other == valve or (old @broken).has(other))
+    }
+  }
+
+  @mark_broken(network, valve)
+  @stuck_shut.add(valve)
+}
+
 fn Job.distrust(edit self, valve: Str) {
   claim identical(self, Job { ..old self, stage: @stage })
   claim match old @stage {
@@ -493,10 +533,19 @@ pub fn Ledger.mark_repaired(edit self, network: Network, valve: Str) {
     @broken.has(other) == (other != valve and (old @broken).has(other))
   }
 
+  claim if fails {
+    identical(self, old self)
+  } else {
+    every other: Text {
+      @stuck_shut.has(other) == (other != valve and (old @stuck_shut).has(other))
+    }
+  }
+
   // So a job that it exposed is still warned, and still takes over its neighbors' valves.
   claim identical(@jobs, old @jobs)
 
   if not network.valves.has(valve) and not @broken.has(valve) { fail Refusal.unknown_valve(valve) }
+  @stuck_shut.retain(it => it != valve)
   @broken.retain(it => it != valve)
 }
 
@@ -556,24 +605,28 @@ pub spec fn Ledger.is_other_opening(self, name: Str, valves: Set<Text>) -> Bool 
   }
 }
 
-// Whether each of `valves` counts as closed, or is one of `extra`.
-pub spec fn Ledger.closes_all_but(self, valves: Set<Text>, extra: Set<Text>) -> Bool {
+// Whether each of `valves` is held by a job, or is one of `extra`.
+pub spec fn Ledger.holds_all_but(self, valves: Set<Text>, extra: Set<Text>) -> Bool {
   every valve in valves {
     extra.has(valve) or any _, job in @jobs { job.held().has(valve) }
   }
 }
 
-// Whether closing these valves, as well as the jobs' own, could leave a protected building dry.
+// Whether closing these valves, as well as the jobs' own and those that are stuck shut, could leave
+// a protected building dry.
 pub spec fn Ledger.would_endanger(self, network: Network, valves: Set<Text>) -> Bool {
   any closed: Set<Text> {
-    @closes_all_but(closed, valves) and any building in network.buildings {
-      building.is_protected and network.is_dry(building, closed)
-    }
+    (every valve in closed {
+      valves.has(valve) or @stuck_shut.has(valve) or any _, job in @jobs { job.held().has(valve) }
+    })
+      and any building in network.buildings {
+        building.is_protected and network.is_dry(building, closed)
+      }
   }
 }
 
 // Fails if the jobs together leave a protected building dry, and names the others that have a part
-// in it, unless the job that's asking does it alone.
+// in it, unless the job that's asking would do it without them.
 fn Ledger.check_protected(self, network: Network, asking: Str?) {
   claim succeeds == @spares_protected(network)
 
@@ -581,11 +634,11 @@ fn Ledger.check_protected(self, network: Network, asking: Str?) {
   dry = network.dry_buildings(closed)
   building = dry.first_where(it => it.is_protected) else return
   feeds = Set.of(building.feeds)
-  if asking is some(name) and network.isolates(@jobs[name].held(), feeds) {
+  if asking is some(name) and network.isolates(@jobs[name].held().union(@stuck_shut), feeds) {
     fail Refusal.cuts_off(building.name, [])
   }
 
-  around = network.valves_around(network.spread(feeds, closed))
+  around = network.valves_around(network.spread(feeds, closed)).difference(@stuck_shut)
   others = @names_where((other, job) => other != asking and job.held().has_any(around))
   fail Refusal.cuts_off(building.name, others)
 }

@@ -208,3 +208,26 @@ test "a broken valve that has left the map stays on record until its own repair"
   expect ledger.broken == set_of("V2")
   expect ledger.mark_repaired(Network.new(), "V1") fails :unknown_valve("V1")
 }
+
+test "a valve that's stuck shut never counts toward an isolation" {
+  var ledger = Ledger.new()
+  _ = ledger.start("field")
+  ledger.mark_stuck_shut(campus(), "V6")
+  expect ledger.jobs["field"].is_exposed(campus())
+  expect ledger.start("field") == set_of("V2 V3")
+}
+
+test "a refusal doesn't name a job whose only part in it is a valve that's stuck shut" {
+  var ledger = Ledger.new()
+  _ = ledger.start("west")
+  ledger.mark_stuck_shut(campus(), "V4")
+  expect ledger.start("east") fails :cuts_off("clinic", [])
+}
+
+test "a valve that's stuck shut and has left the map stays on record until its own repair" {
+  var ledger = Ledger.new()
+  ledger.mark_stuck_shut(campus(), "V1")
+  ledger.mark_stuck_shut(campus(), "V2")
+  ledger.mark_repaired(Network.new(), "V1")
+  expect ledger.stuck_shut == set_of("V2") and ledger.broken == set_of("V2")
+}

@@ -10,7 +10,7 @@ spec fn Job.has_taken_over(
   valves: Set<Text>,
 ) -> Bool {
   @carries_on(was)
-    and (every valve in @claims { was.claims.has(valve) or closed.has(valve) })
+    and (every valve in @claims { was.claims.has(valve) or valves.has(valve) })
     and every opened: Set<Text> {
       if every valve in opened {
         valves.has(valve) and not @claims.has(valve) and not was.isolates_with(valve)
@@ -54,10 +54,10 @@ proof fn Ledger.endangers_by(
   valves: Set<Text>,
 ) {
   require every valve in closed {
-    any _, job in next.jobs { job.held().has(valve) }
+    @stuck_shut.has(valve) or any _, job in next.jobs { job.held().has(valve) }
   }
 
-  require every _, job in next.jobs { @closes_all_but(job.held(), valves) }
+  require every _, job in next.jobs { @holds_all_but(job.held(), valves) }
   claim every building in network.buildings {
     if building.is_protected and network.is_dry(building, closed) {
       @would_endanger(network, valves)

@@ -24,7 +24,7 @@ type Command =
   | plan(job: Name, pipes: Pipes, By)  // claim the valves around some pipes, and list them
   | finish(job: Name, By)              // end the work, and list the valves to open and to leave
   | signoff(job: Name, By)             // report that the valves are open, and end the job's claims
-  | broken(valve: Name)                // report a valve that won't close
+  | broken(valve: Name, Fault)         // report a valve that won't close, or won't open
   | repaired(valve: Name)              // report that a valve works again
   | status                             // show the jobs, the closed valves and the dry buildings
 
@@ -32,6 +32,10 @@ type Pipes = List<Name> where it.size > 0
 
 data By {
   crew: Name,  // the crew whose job it is
+}
+
+data Fault {
+  shut: Bool,  // the valve is stuck shut
 }
 
 Options is cli.Cli { site as "--site FOLDER", command as "COMMAND" }
@@ -102,8 +106,10 @@ fn run(site: Site, command: Command) {
     :signoff(job, by) => {
       site.change((network, edit ledger) => commands.sign_off(network, edit ledger, job, by.crew))
     }
-    :broken(valve) => {
-      site.change((network, edit ledger) => commands.mark_broken(network, edit ledger, valve))
+    :broken(valve, fault) => {
+      site.change(
+        (network, edit ledger) => commands.mark_broken(network, edit ledger, valve, fault.shut)
+      )
     }
     :repaired(valve) => {
       site.change((network, edit ledger) => commands.mark_repaired(network, edit ledger, valve))

@@ -123,6 +123,7 @@ test "each refusal says why, and changes nothing" with scenarios {
       ("plan meter west --crew bob", "job meter is already open, on east"),
       ("finish meter --crew ann", "job meter belongs to crew bob"),
       ("broken V9", "the map has no valve V9"),
+      ("broken V9 --shut", "the map has no valve V9"),
       ("repaired V9", "the map has no valve V9"),
       ("finish j --crew ann", "there's no open job j"),
       (
@@ -198,6 +199,7 @@ test "a ledger that contradicts itself gives no crew a list" with scenarios {
       (saved_ledger(b_opens: `"V4"`), "a job lists a valve that it hasn't claimed"),
       (saved_ledger(broken: `"V6"`), "a job is isolated by a broken valve"),
       (saved_ledger(b_opens: `"V6"`), "a job is opening a valve that isolates another"),
+      (`{"jobs":{},"broken":[],"stuck_shut":["V1"]}`, "a valve is stuck shut but isn't broken"),
     ] {
       write_file("site/ledger.json", saved)
       result = run_command("finish b --crew c")
@@ -230,6 +232,7 @@ table Change          | arguments: Str {
   finish_again        | "finish tap --crew eve"
   sign_off            | "signoff tap --crew eve"
   break_a_valve       | "broken V2"
+  stick_a_valve       | "broken V4 --shut"
   protect_the_halls   | "remap halls.map"
 }
 
@@ -266,7 +269,10 @@ test "of many crews that ask at once, those approved leave the clinic its water"
 
 test "whatever fails, a change is recorded fully or not at all" with scenarios {
   set_time_limit(120s)
-  change = each(Change.share_a_valve, Change.finish, Change.sign_off, Change.break_a_valve)
+  change = each(
+    Change.share_a_valve, Change.finish, Change.sign_off, Change.break_a_valve,
+    Change.stick_a_valve,
+  )
   with_site(busy_day, () => check_all_or_nothing(change.arguments, reads: ["status"]))
 }
 
@@ -398,6 +404,7 @@ fn happen(event: Str) -> Text {
 const recalls: [Str] = [
   "plan meter n --crew bob; broken B",
   "broken B; plan meter n --crew bob",
+  "broken B; broken N --shut",
   "plan meter n --crew bob; remap bypass.map",
   "plan meter n --crew bob; lose the map; init bypass.map",
 ]
@@ -406,6 +413,7 @@ const reliefs: [Str] = [
   "status",
   "finish leak --crew ann",
   "repaired B; plan leak a --crew ann",
+  "repaired N",
   "remap apart.map",
   "damage the map; remap apart.map",
   "lose the map; init apart.map",
@@ -556,5 +564,36 @@ test "a valve that won't reopen isn't trusted to supply the clinic" with scenari
       == "Job drain is signed off.\nDry buildings, for all jobs together: 0 of 5"
     expect run_command(plan_meter)
       == failure(1, "refused: that would cut off protected building clinic")
+  })
+}
+
+test "a valve stays stuck shut until its own repair, and then counts as open" with scenarios {
+  with_site(["broken V6", "broken V6 --shut", "broken V1 --shut", "broken V5"], () => {
+    expect output("broken V6") == "Valve V6 is recorded as stuck shut."
+    _ = output("repaired V5")
+    _ = output("remap campus.map")
+    expect output("status") == """
+      Open jobs: 0
+      Closed valves: 0
+      Broken valves: V1, V6
+      Stuck shut: V1, V6
+      Dry buildings, for all jobs together: 1 of 5 (pavilion)
+      """
+    expect output("repaired V6") == "Valve V6 is recorded as working."
+    expect output("status")
+      .ends_with("Stuck shut: V1\nDry buildings, for all jobs together: 0 of 5")
+  })
+}
+
+test "a job's own valve that sticks shut exposes it, and is still held after the repair"
+    with scenarios {
+  with_site([plan_leak], () => {
+    expect output("broken V2 --shut") == """
+      Valve V2 is recorded as stuck shut.
+      Keep it closed if you can: it's needed by leak (crew ann).
+      WARNING: leak (crew ann) is NOT ISOLATED. Stop work, and plan it again.
+      """
+    _ = output("repaired V2")
+    expect output("status").contains("together: 1 of 5 (library)")
   })
 }

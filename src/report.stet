@@ -24,10 +24,14 @@ pub fn status(network: Network, ledger: Ledger) -> Text {
     text.add("  {name} (crew {job.crew})  {stage} {listed(job.pipes.keys())}\n")
   }
 
-  closed = ledger.closed_valves()
-  text.add("Closed valves: {closed.size}\n")
-  text.add(valve_lines(closed, valve => reason_to_leave(ledger, valve)))
+  held = ledger.held_valves()
+  text.add("Closed valves: {held.size}\n")
+  text.add(valve_lines(held, valve => reason_to_leave(ledger, valve)))
   if not ledger.broken.is_empty() { text.add("Broken valves: {listed(ledger.broken.keys())}\n") }
+  if not ledger.stuck_shut.is_empty() {
+    text.add("Stuck shut: {listed(ledger.stuck_shut.keys())}\n")
+  }
+
   text + dry_line(network, ledger) + warnings(network, ledger)
 }
 
@@ -70,13 +74,17 @@ pub fn sign_off(network: Network, ledger: Ledger, name: Str) -> Text {
 }
 
 pub fn valve_condition(network: Network, ledger: Ledger, valve: Str) -> Text {
-  condition = if ledger.broken.has(valve) { "broken" } else { "working" }
-  var text = "Valve {valve} is recorded as {condition}.\n"
+  var text = "Valve {valve} is recorded as {condition_of(ledger, valve)}.\n"
   if ledger.is_relied_on(valve) {
     text.add("Keep it closed if you can: it's {reason_to_leave(ledger, valve)}.\n")
   }
 
   text + warnings(network, ledger)
+}
+
+fn condition_of(ledger: Ledger, valve: Str) -> Str {
+  if ledger.stuck_shut.has(valve) { return "stuck shut" }
+  if ledger.broken.has(valve) { "broken" } else { "working" }
 }
 
 pub fn warnings(network: Network, ledger: Ledger) -> Text {

@@ -144,7 +144,12 @@ fn Site.save_map(self, map: [u8]) { io.save("{@folder}/map", map) }
 // A ledger that's missing or unreadable is never taken as empty, which would free every valve.
 fn Site.load_ledger(self) -> Ledger {
   saved = io.read("{@folder}/ledger.json")
-  json.decode_saved<Ledger>(saved) catch e { fail SiteError.damaged("ledger.json", "{e}") }
+  ledger = json.decode_saved<Ledger>(saved) catch e { fail SiteError.damaged("ledger.json", "{e}") }
+  if not ledger.broken.has_all(ledger.stuck_shut) {
+    fail SiteError.damaged("ledger.json", "a valve is stuck shut but isn't broken")
+  }
+
+  ledger
 }
 
 // A crew may be told not to open a valve as soon as this returns, and the map that shows why could
