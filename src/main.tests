@@ -597,3 +597,26 @@ test "a job's own valve that sticks shut exposes it, and is still held after the
     expect output("status").contains("together: 1 of 5 (library)")
   })
 }
+
+const library_is_dry = "WARNING: protected building library is dry."
+
+// The corrected map shows that the library is protected, and that east has a bypass.
+fn with_corrected_map(scene: fn()) {
+  with_site([plan_leak, plan_meter], () => {
+    protected = campus_map.replace("building library", "protected library")
+    write_file("corrected.map", concat([protected, "valve V7 city east\n"]))
+    scene()
+  })
+}
+
+test "a map that shows a protected building dry is taken, and the crews are warned" with scenarios {
+  with_corrected_map(() => {
+    expect output("remap corrected.map") == """
+      The map has 7 pipes, 7 valves and 5 buildings (2 protected).
+      WARNING: meter (crew bob) is NOT ISOLATED. Stop work, and plan it again.
+      {library_is_dry}
+      """
+    expect run_command("plan tap field --crew cy")
+      == failure(1, "refused: protected building library is already dry")
+  })
+}
