@@ -240,6 +240,7 @@ fn Day.inspect(edit self) {
   dry = [0, 1, 2, 3].filter(building => @world.is_dry(building, shut)).map(it => "b{it}")
   names = if dry.is_empty() { "" } else { " ({dry.join(", ")})" }
   expect status.contains("together: {dry.size} of 4{names}\n")
+  expect status.ends_with("WARNING: protected building b0 is dry.\n") == dry.has("b0")
 
   for at in 0..@crews.size {
     if @has_water(@crews[at]) { @crews[at].has_stayed_dry = false }

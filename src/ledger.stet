@@ -561,6 +561,9 @@ fn Ledger.job_of(self, name: Str, crew: Str) -> Job {
 // refuse, since a link that was missing from the old map is there whether or not it's recorded.
 pub fn Ledger.check_map(self, network: Network) {
   claim if succeeds { @spares_protected(network) }
+  claim succeeds == every _, job in @jobs {
+    (every pipe in job.pipes { network.has_pipe(pipe) }) and network.valves.has_all(job.claims)
+  }
 
   for name, job in @jobs {
     for pipe in job.pipes {

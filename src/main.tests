@@ -620,3 +620,39 @@ test "a map that shows a protected building dry is taken, and the crews are warn
       == failure(1, "refused: protected building library is already dry")
   })
 }
+
+// Jobs leak and meter leave labs, library and pavilion dry, and halls has water.
+test "whichever buildings a new map protects, each report names those that are dry" with scenarios {
+  set_time_limit(120s)
+  by_name: [Str] = ["halls", "labs", "library", "pavilion"]
+  protected = by_name.filter(_ => each(false, true))
+  arrival = each("remap new.map", "lose the map; init new.map")
+  with_site([plan_leak, plan_meter], () => {
+    var map = concat([campus_map, "valve V7 city east\n"])
+    for name in protected { map = map.replace("building {name}", "protected {name}") }
+    write_file("new.map", map)
+
+    // The bypass feeds the labs, until it sticks shut.
+    for (events, dry) in [
+      (arrival, "library pavilion"),
+      ("broken V7 --shut", "labs library pavilion"),
+      ("broken V5", "labs library pavilion"),
+      ("status", "labs library pavilion"),
+      ("repaired V7", "library pavilion"),
+    ] {
+      names = protected.filter(name => dry.contains(name))
+      replies = events.split_text("; ").map(event => happen(event))
+      (_, after) = replies[replies.size - 1].cut_text("meter (crew bob) is NOT ISOLATED.")
+      expect after
+        == " Stop work, and plan it again."
+          + names.map(name => "\nWARNING: protected building {name} is dry.").join("")
+
+      if names.first() is some(first) {
+        for plan in [plan_leak, plan_meter, plan_drain, "plan tap field --crew cy"] {
+          expect run_command(plan)
+            == failure(1, "refused: protected building {first} is already dry")
+        }
+      }
+    }
+  })
+}
