@@ -3,9 +3,6 @@
 ## Open questions
 The spec is silent on these. Each has the answer that the program gives today.
 
-- **Should a corrected map be refused if it shows a protected building dry?** It is, even though it
-  may be the truth. The old map then stays, and nobody is warned of a job that the new one exposes.
-  The other choice is to take it with a warning.
 - **Should the ledger keep a checksum of the map?** It doesn't. If the folder's map is edited or cut
   short by hand and can still be read, it's trusted, even if it has lost a protected building.
 - **What if a crew had already opened a valve when it was told not to?** It can't report that. The
@@ -60,6 +57,8 @@ The spec is silent on these. Each has the answer that the program gives today.
 - A job keeps every valve that it holds, even if a later plan no longer needs it. One that goes back
   to work keeps its list to open, but doesn't take back the valves that it left to other jobs.
 - A new map is refused if it drops a pipe or a valve of an open job.
+- While a protected building is dry, a plan's refusal names the first such building by name, even
+  if the plan would cut off another. Any other reason to refuse the plan comes first.
 - A command whose output is stalled holds up others that concern its valves, and any `remap`.
 - If the ledger is missing or damaged, commands stop until someone restores it.
 - If the file `locks` is lost, they stop too, and `init` doesn't replace it. Once no command is

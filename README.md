@@ -59,6 +59,17 @@ been recorded, so run the command again: `plan` and `finish` print their lists a
 For crews with their own accounts, make the folder writable by their group (`chmod 2775`), and run
 `init` under `umask 002`. The files keep those permissions.
 
+## When a protected building is dry
+
+A corrected map, or a valve that's stuck shut, may show that a protected building has no water. It's
+recorded all the same, and `init`, `remap`, `broken`, `repaired` and `status` then end with a line
+such as `WARNING: protected building clinic is dry.`
+
+Until it has water again, **no plan is approved, new or repeated.** So a job that's NOT ISOLATED
+can't get a wider isolation, and a crew can't have its list to close printed again. Every other
+command works. The ways out are to end a job (`finish`, then `signoff`), repair the valve, or
+correct the map.
+
 ## The map
 
 Each line is one of these, in any order. A name is one word, and `#` starts a comment. A map is
@@ -71,7 +82,7 @@ refused if it has a `#` inside a word, or a line break other than LF or CR LF.
 | `valve NAME PIPE PIPE` | A valve between two pipes. |
 | `joint PIPE PIPE` | Two pipes that meet with no valve. |
 | `building NAME PIPE...` | A building, and the pipes that feed it. It's dry when all of them are. |
-| `protected NAME PIPE...` | A building that must never be dry. |
+| `protected NAME PIPE...` | A building that no plan may leave dry. |
 
 ## What's proved
 
@@ -81,8 +92,9 @@ These are about the map and the records. The program can't see a real valve.
 - The valves chosen for an approved job keep every source from its pipes, whatever other valves do.
   None is recorded as broken, or is on a list that another crew has been given to open.
 - A job on pipes of the map, new or planned again as it was, is refused only if no working valves
-  enclose it, if another crew is opening one of those chosen, or if it would leave a protected
-  building dry. That the chosen valves are the nearest is only tested.
+  enclose it, if another crew is opening one of those chosen, or if a protected building would be
+  dry with it. That the chosen valves are the nearest is only tested.
+- A new map is refused for the open jobs' sake just when it lacks one of their pipes or valves.
 - A plan adds no valve to those that count as closed, except the ones chosen for it.
 - A valve is recorded as broken, or as stuck shut, from that report until its own repair, and at no
   other time. One that's stuck shut is always broken too.
@@ -116,8 +128,9 @@ These are about the map and the records. The program can't see a real valve.
 
 ## What's checked on every call
 
-- Every plan and every new map is checked for a dry protected building, and refused if there is one.
-  That check is proved right and proved to run, and no other command adds to the closed valves.
+- Every plan is checked for a dry protected building, counting the valves that are stuck shut, and
+  refused if there is one. That check is proved right, proved to run, and proved to refuse every
+  plan while one is already dry. No other command adds to the valves that jobs hold.
 - Each time the ledger is read, it's checked for damage and contradictions. It's compared with the
   map only by `init` and `remap`, so a change by hand to the folder's map can go unnoticed.
 

@@ -167,6 +167,7 @@ pub type Refusal =
   | no_enclosure
   | being_opened(valve: Text, job: Text)
   | cuts_off(building: Text, other_jobs: List<Text>)
+  | already_dry(building: Text)
   | not_finished(job: Text)
   | still_in_use(name: Text, job: Text)
 
@@ -274,6 +275,9 @@ pub fn Ledger.plan(
   }
 
   claim if succeeds { @spares_protected(network) }
+
+  // No plan is approved while a protected building is dry.
+  claim if succeeds { (old self).dry_protected(network).is_empty() }
   claim if succeeds and (old @jobs).get(name) is some(earlier) {
     @jobs[name].claims.has_all((old self).recalled_for(network, earlier))
   }
@@ -317,7 +321,7 @@ pub fn Ledger.plan(
   var next = copy self
   next.jobs[name] = Job { crew, pipes, claims, stage: :working(isolation) }
   proof @endangers_by(next, network, next.closed_valves(), isolation)
-  next.check_protected(network, name)
+  @check_plan(next, network, name)
   self = next
   isolation
 }
@@ -557,10 +561,9 @@ fn Ledger.job_of(self, name: Str, crew: Str) -> Job {
   job
 }
 
-// Fails unless the open jobs can carry on under a new map. One that it exposes is no reason to
-// refuse, since a link that was missing from the old map is there whether or not it's recorded.
+// Fails unless the open jobs can carry on under a new map. A job that it exposes, or a protected
+// building that it shows dry, is no reason to refuse: that's so whether or not it's recorded.
 pub fn Ledger.check_map(self, network: Network) {
-  claim if succeeds { @spares_protected(network) }
   claim succeeds == every _, job in @jobs {
     (every pipe in job.pipes { network.has_pipe(pipe) }) and network.valves.has_all(job.claims)
   }
@@ -574,8 +577,6 @@ pub fn Ledger.check_map(self, network: Network) {
       if not network.valves.has(valve) { fail Refusal.still_in_use(valve, name) }
     }
   }
-
-  @check_protected(network, none)
 }
 
 // Fails if a job other than `name` is opening one of these valves.
@@ -628,16 +629,40 @@ pub spec fn Ledger.would_endanger(self, network: Network, valves: Set<Text>) -> 
   }
 }
 
+// Returns the names of the protected buildings that are dry, in order.
+pub fn Ledger.dry_protected(self, network: Network) -> List<Text> {
+  claim result.is_sorted() and result.is_empty() == @spares_protected(network)
+
+  dry = network.dry_buildings(@closed_valves())
+  dry.filter(it => it.is_protected).map(it => it.name).sorted()
+}
+
+// Fails if a protected building is dry in `next`, which has the job's plan, and says so if one was
+// dry already. That takes another search, so it's only asked of a plan that's refused.
+fn Ledger.check_plan(self, next: Ledger, network: Network, name: Str) {
+  proved require @holds_within(next) and identical(@stuck_shut, next.stuck_shut)
+  claim succeeds == next.spares_protected(network)
+  claim if succeeds { @dry_protected(network).is_empty() }
+
+  spec was = @closed_valves()
+  spec now = next.closed_valves()
+  proof network.closing_adds_no_water(was, now)
+  next.check_protected(network, name) catch reason {
+    if @dry_protected(network).first() is some(building) { fail Refusal.already_dry(building) }
+    fail reason
+  }
+}
+
 // Fails if the jobs together leave a protected building dry, and names the others that have a part
 // in it, unless the job that's asking would do it without them.
-fn Ledger.check_protected(self, network: Network, asking: Str?) {
+fn Ledger.check_protected(self, network: Network, asking: Str) {
   claim succeeds == @spares_protected(network)
 
   closed = @closed_valves()
   dry = network.dry_buildings(closed)
   building = dry.first_where(it => it.is_protected) else return
   feeds = Set.of(building.feeds)
-  if asking is some(name) and network.isolates(@jobs[name].held().union(@stuck_shut), feeds) {
+  if network.isolates(@jobs[asking].held().union(@stuck_shut), feeds) {
     fail Refusal.cuts_off(building.name, [])
   }
 

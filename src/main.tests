@@ -490,16 +490,11 @@ test "a damaged map can be replaced while a list is out" with scenarios {
   })
 }
 
-test "a new map can't drop what a job uses, or leave a protected building dry" with scenarios {
+test "a new map can't drop what a job uses" with scenarios {
   with_site([plan_leak], () => {
     for (from, to, reason) in [
       ("V2 north", "V22 north", "the new map has no V2, which job leak is using"),
       ("north", "top", "the new map has no north, which job leak is using"),
-      (
-        "building library",
-        "protected library",
-        "together with leak, that would cut off protected building library",
-      ),
     ] {
       write_file("new.map", campus_map.replace(from, to))
       expect run_command("remap new.map") == failure(1, "refused: {reason}")
@@ -518,7 +513,7 @@ test "a link that's added to the map exposes a job, which then closes it" with s
   })
 }
 
-test "a building can't become protected while a job that cuts it off is approved" with scenarios {
+test "a plan and a map that protects what it cuts off take turns" with scenarios {
   with_site([], () => {
     write_file("new.map", campus_map.replace("building library", "protected library"))
     (first, second) = each((plan_leak, "remap new.map"), ("remap new.map", plan_leak))
@@ -533,9 +528,9 @@ test "whatever fails, the map is the old one or the new one" with scenarios {
 test "a site that has lost its map takes only one that suits its jobs" with scenarios {
   with_site([plan_leak], () => {
     remove_file("site/map")
-    write_file("new.map", campus_map.replace("building library", "protected library"))
+    write_file("new.map", campus_map.replace("V2 north", "V22 north"))
     expect run_command("init new.map")
-      == failure(1, "refused: together with leak, that would cut off protected building library")
+      == failure(1, "refused: the new map has no V2, which job leak is using")
 
     _ = output("init campus.map")
     expect output("status").contains("V1  needed by leak")
@@ -636,7 +631,7 @@ test "whichever buildings a new map protects, each report names those that are d
     for (events, dry) in [
       (arrival, "library pavilion"),
       ("broken V7 --shut", "labs library pavilion"),
-      ("broken V5", "labs library pavilion"),
+      ("broken V4", "labs library pavilion"),
       ("status", "labs library pavilion"),
       ("repaired V7", "library pavilion"),
     ] {
@@ -647,12 +642,60 @@ test "whichever buildings a new map protects, each report names those that are d
         == " Stop work, and plan it again."
           + names.map(name => "\nWARNING: protected building {name} is dry.").join("")
 
+      // Nothing encloses east while the bypass is stuck, and that reason comes first.
       if names.first() is some(first) {
         for plan in [plan_leak, plan_meter, plan_drain, "plan tap field --crew cy"] {
+          if plan == plan_meter and dry.contains("labs") {
+            expect run_command(plan).stderr.contains("no set of working valves")
+            continue
+          }
+
           expect run_command(plan)
             == failure(1, "refused: protected building {first} is already dry")
         }
       }
     }
+  })
+}
+
+test "valves that are stuck shut are recorded even if they cut off the clinic" with scenarios {
+  with_site(["broken V4 --shut"], () => {
+    warning = "WARNING: protected building clinic is dry."
+    expect output("broken V3 --shut") == "Valve V3 is recorded as stuck shut.\n{warning}"
+    expect output("status") == """
+      Open jobs: 0
+      Closed valves: 0
+      Broken valves: V3, V4
+      Stuck shut: V3, V4
+      Dry buildings, for all jobs together: 1 of 5 (clinic)
+      {warning}
+      """
+  })
+}
+
+test "a plan's other refusals come before a building that's already dry" with scenarios {
+  with_corrected_map(() => {
+    _ = output("remap corrected.map")
+    _ = output(finish_leak)
+    for (command, reason) in [
+      ("plan j moon --crew c", "the map has no pipe moon"),
+      ("plan j city --crew c", "no set of working valves keeps every source away from that work"),
+      ("plan j north --crew c", "job leak is opening V1, so wait for its sign-off"),
+      ("plan meter west --crew bob", "job meter is already open, on east"),
+      ("plan meter east --crew ann", "job meter belongs to crew bob"),
+    ] {
+      expect run_command(command) == failure(1, "refused: {reason}")
+    }
+  })
+}
+
+test "ending a job, a repair or a corrected map lets plans be approved again" with scenarios {
+  way_out = each("{finish_meter}; signoff meter --crew bob", "repaired V4", "remap fed.map")
+  with_site([plan_meter, "broken V4 --shut"], () => {
+    write_file("fed.map", campus_map.replace("clinic south", "clinic south west"))
+    plan_tap = "plan tap field --crew cy"
+    expect run_command(plan_tap) == failure(1, "refused: protected building clinic is already dry")
+    for command in way_out.split_text("; ") { expect not output(command).contains("WARNING") }
+    expect output(plan_tap).starts_with("Job tap is approved.")
   })
 }

@@ -102,6 +102,10 @@ pub fn warnings(network: Network, ledger: Ledger) -> Text {
     }
   }
 
+  for building in ledger.dry_protected(network) {
+    text.add("WARNING: protected building {building} is dry.\n")
+  }
+
   text
 }
 
@@ -118,6 +122,7 @@ pub fn refusal(reason: Refusal) -> Text {
     :cuts_off(building, jobs) => {
       "together with {listed(jobs)}, that would cut off protected building {building}"
     }
+    :already_dry(building) => "protected building {building} is already dry"
     :still_in_use(name, job) => "the new map has no {name}, which job {job} is using"
     :not_finished(job) => "job {job} has to be finished first, to get its list of valves to open"
   }
