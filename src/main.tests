@@ -699,3 +699,13 @@ test "ending a job, a repair or a corrected map lets plans be approved again" wi
     expect output(plan_tap).starts_with("Job tap is approved.")
   })
 }
+
+const map_changed =
+  "the map was changed by hand: run `remap` with the right one, or put back the exact file"
+
+test "a map that has lost its last line isn't trusted" with scenarios {
+  with_site([plan_meter], () => {
+    write_file("site/map", campus_map.replace("protected clinic south\n", ""))
+    expect run_command(plan_drain) == failure(3, map_changed)
+  })
+}
