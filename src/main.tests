@@ -709,3 +709,79 @@ test "a map that has lost its last line isn't trusted" with scenarios {
     expect run_command(plan_drain) == failure(3, map_changed)
   })
 }
+
+// Writes the ledger of `busy_day` as the last release saved it.
+fn write_old_ledger() {
+  write_file(
+    "site/ledger.json",
+    """
+      \{"broken": [], "jobs": \{
+        "leak": \{"crew": "ann", "pipes": ["north"], "claims": ["V1", "V2"],
+          "stage": \{"working": ["V1", "V2"]}},
+        "tap": \{"crew": "eve", "pipes": ["field"], "claims": ["V6"],
+          "stage": \{"reopening": ["V6"]}}}}
+      """,
+  )
+}
+
+fn expect_every_command_to_stop() {
+  before = site_files()
+  for command in Change.all.map(it => it.arguments)
+      + ["status", "repaired V1", "finish j --crew c"] {
+    if not command.starts_with("remap") { expect run_command(command) == failure(3, map_changed) }
+  }
+
+  expect run_command("init campus.map") == failure(1, "refused: that folder is already set up")
+  expect site_files() == before
+}
+
+test "any edit to the map stops every command, until it's undone or remapped" (
+  at: u16,
+  removed: u8,
+  added: List<u8>,
+  is_put_back: Bool,
+) with scenarios {
+  set_time_limit(120s)
+  (start, end) = (Int(at) % (campus_map.size + 1), campus_map.size)
+  edited = concat([campus_map[..start], added, campus_map[min(start + removed, end)..]])
+  if edited == campus_map { return }
+
+  with_site(busy_day, () => {
+    status = output("status")
+    write_file("site/map", edited)
+    expect_every_command_to_stop()
+
+    if is_put_back { write_file("site/map", campus_map) } else { _ = output("remap campus.map") }
+    expect output("status") == status
+  })
+}
+
+test "after a remap, neither the old map nor a harmless edit is trusted" with scenarios {
+  arrival = each("remap halls.map", "lose the map; init halls.map")
+  with_site(busy_day, () => {
+    for event in arrival.split_text("; ") { _ = happen(event) }
+    saved = read_file("halls.map") else panic("every machine has it")
+    write_file("site/map", each(copy campus_map, concat([saved, "\n"]), []))
+    expect_every_command_to_stop()
+  })
+}
+
+test "an older site's map is accepted, and is guarded once any change is saved" with scenarios {
+  change = each(
+    "plan joint north --crew cy",
+    finish_leak,
+    "signoff tap --crew eve",
+    "broken V3",
+    "repaired V3",
+    "remap halls.map",
+  )
+  with_site([], () => {
+    write_old_ledger()
+    write_file("site/map", concat([campus_map, "# Checked in May.\n"]))
+    expect output("status").contains("V1  needed by leak")
+
+    _ = output(change)
+    write_file("site/map", campus_map)
+    expect_every_command_to_stop()
+  })
+}
