@@ -3,8 +3,6 @@
 ## Open questions
 The spec is silent on these. Each has the answer that the program gives today.
 
-- **Should the ledger keep a checksum of the map?** It doesn't. If the folder's map is edited or cut
-  short by hand and can still be read, it's trusted, even if it has lost a protected building.
 - **What if a crew had already opened a valve when it was told not to?** It can't report that. The
   valve counts as closed until the job that needed it signs off, so too many buildings may be
   counted as dry.
@@ -29,6 +27,7 @@ The spec is silent on these. Each has the answer that the program gives today.
 5. No valve is forgotten: each one that I closed is on my list to open, or is held by another job.
 6. The count of dry buildings is right for all the current jobs and stuck valves together.
 7. A valve that's reported broken or stuck shut stays on record as such until its own repair.
+8. No list is worked out from a map that was changed by hand since the site began guarding it.
 
 ## Other rules
 - A job gets the nearest working valve in every direction, even toward a dead end, and even if
@@ -63,6 +62,8 @@ The spec is silent on these. Each has the answer that the program gives today.
 - If the ledger is missing or damaged, commands stop until someone restores it.
 - If the file `locks` is lost, they stop too, and `init` doesn't replace it. Once no command is
   running, make an empty one that all the crews can write.
+- A map that was changed by hand is reported as changed, even if it can't be read. `init` is still
+  refused while the folder has any map, and a map that's missing still asks for `init`.
 - Names are case-sensitive.
 - If the folder's map is lost, `init` puts one back and keeps the jobs. It's checked as a new map is,
   and gives the same warnings.

@@ -53,8 +53,14 @@ With `valves` on the PATH, and this folder's [campus.map](campus.map):
 `--site FOLDER` overrides `VALVES_SITE`. A command waits up to 30 seconds for others, or as `--wait` says.
 
 The exit code is 0 if it's done, 1 if it's refused, and 2 for a bad argument or map. It's 3 if the
-folder is busy, damaged or failing, or the output was lost. After a 3 or a crash, the change may have
-been recorded, so run the command again: `plan` and `finish` print their lists again.
+folder is busy, damaged or failing, its map was changed by hand, or the output was lost. After a 3
+or a crash, the change may have been recorded, so run the command again: `plan` and `finish` print
+their lists again.
+
+If the folder's map differs at all from what `init` or `remap` last saved, every other command
+changes nothing and exits with 3. Run `remap`, or put back the exact file, and the jobs carry on. A
+site from an earlier release has its map accepted as it is, and guarded once any change is saved.
+Earlier releases can't read it after that, so give every crew the new one.
 
 For crews with their own accounts, make the folder writable by their group (`chmod 2775`), and run
 `init` under `umask 002`. The files keep those permissions.
@@ -123,6 +129,8 @@ These are about the map and the records. The program can't see a real valve.
   valve that has to come off another crew's list.
 - No command reads the map without taking its lock. None saves one without taking that lock for
   itself alone, and checking that map against the saved jobs.
+- `status` and every change go ahead only if the ledger accepts the checksum of the map that they
+  read. A change reads its ledger as accepting that map alone.
 - These proofs cover the order of the calls. That the locks last and keep others out, and that the
   ledger that's saved is the changed one, are only tested.
 
@@ -131,8 +139,7 @@ These are about the map and the records. The program can't see a real valve.
 - Every plan is checked for a dry protected building, counting the valves that are stuck shut, and
   refused if there is one. That check is proved right, proved to run, and proved to refuse every
   plan while one is already dry. No other command adds to the valves that jobs hold.
-- Each time the ledger is read, it's checked for damage and contradictions. It's compared with the
-  map only by `init` and `remap`, so a change by hand to the folder's map can go unnoticed.
+- Each time the ledger is read, it's checked for damage and contradictions.
 
 ## What's only tested
 
@@ -141,6 +148,9 @@ These are about the map and the records. The program can't see a real valve.
   model of the water, while valves break, leak, stick shut and are left open after repairs.
 - That commands which run at once act as if they took turns. Network file systems aren't tested.
 - That claims survive a kill, a power cut or a failing disk, and read back as they were saved.
+- That `init` and `remap` save the right checksum, that an edit changes it, and that a site still
+  works if one of them is killed. Until the next change, such a site may accept both the old map and
+  the new, each of which was checked against its jobs.
 - Reading the map, and building the network of pipes from it.
 
 On a map of 40,000 pipes with 1,200 open jobs, a command takes about 0.2 seconds. Each job that's

@@ -82,6 +82,9 @@ pub type Ledger {
   pub readonly broken: Set<Text>,
   // The broken valves that are known not to open. They count as closed even if no job holds them.
   pub readonly stuck_shut: Set<Text> = Set(),
+  // The checksum of the map that these jobs go with. There's more than one while that's being
+  // replaced, and none if an earlier release saved the ledger.
+  pub readonly map_checksums: Set<Text> = Set(),
 }
   claim every _, job in @jobs {
     match job.stage {
@@ -154,6 +157,10 @@ pub type Ledger {
   // saved type with an earlier release's if it gains a claim on its values.
   claim every method {
     if (old @broken).has_all(old @stuck_shut) { @broken.has_all(@stuck_shut) }
+  }
+  // No job or report on a valve changes which map is accepted.
+  claim every method except [expect_map, expect_only_map] {
+    identical(@map_checksums, old @map_checksums)
   }
 
 pub Ledger is Json { is_saved = true }
@@ -577,6 +584,18 @@ pub fn Ledger.check_map(self, network: Network) {
       if not network.valves.has(valve) { fail Refusal.still_in_use(valve, name) }
     }
   }
+}
+
+pub fn Ledger.accepts_map(self, checksum: Str) -> Bool {
+  @map_checksums.is_empty() or @map_checksums.has(checksum)
+}
+
+pub fn Ledger.expect_map(edit self, checksum: Text) { @map_checksums.add(checksum) }
+
+pub fn Ledger.expect_only_map(edit self, checksum: Text) {
+  claim every other: Text { @accepts_map(other) == (other == checksum) }
+
+  @map_checksums = Set.of([checksum])
 }
 
 // Fails if a job other than `name` is opening one of these valves.

@@ -66,7 +66,10 @@ claim before Site.save_map(_, map) {
 }
 
 // No command reads the map without its lock, which could pair it with another map's jobs.
-claim before Site.load_network(_) { locks.lock_map returned _ }
+claim before Site.load_map(_) { locks.lock_map returned _ }
+
+// Nor does one read it without comparing it with the ledger, except to start guarding it.
+claim never uses Site.load_map except [Site.read, Site.change, Site.adopt_old_map]
 
 // No command saves the ledger without a lock that keeps the others out.
 claim before Site.save_ledger(_, _, _) {
@@ -146,6 +149,10 @@ fn main() -> u8 {
       SiteError(:locks_lost) => stop(
         trouble,
         "the site has lost its file `locks`: once no command is running, make an empty one",
+      )
+      SiteError(:map_changed) => stop(
+        trouble,
+        "the map was changed by hand: run `remap` with the right one, or put back the exact file",
       )
       SiteError(:damaged(file, problem)) => stop(trouble, "the site's {file} is damaged: {problem}")
       Busy(busy) => stop(trouble, "another command is holding {busy.what}, so try again")

@@ -1,4 +1,6 @@
 // These tests run the real main on a simulated machine.
+import codec
+import sha256
 import sim
 import tasks
 import server/scenarios {
@@ -394,6 +396,8 @@ fn happen(event: Str) -> Text {
   match event {
     "lose the map" => remove_file("site/map")
     "damage the map" => write_file("site/map", "valve")
+    "edit the map" => write_file("site/map", campus_map.replace("protected clinic south\n", ""))
+    "use an old ledger" => write_old_ledger()
     else => return output(event)
   }
 
@@ -416,6 +420,7 @@ const reliefs: [Str] = [
   "repaired N",
   "remap apart.map",
   "damage the map; remap apart.map",
+  "edit the map; remap apart.map",
   "lose the map; init apart.map",
 ]
 
@@ -481,6 +486,16 @@ test "nor is it forgotten if the new map is cut short" with scenarios {
   with_recalled_valve(() => check_all_or_nothing("remap moved.map", reads: [finish_leak]))
 }
 
+test "an older site's damaged map is reported, and can be replaced" with scenarios {
+  with_site([], () => {
+    write_old_ledger()
+    _ = happen("damage the map")
+    expect run_command("status").stderr.starts_with("valves: the site's map is damaged")
+    _ = output("remap campus.map")
+    expect output("status").contains("V6  being opened by tap")
+  })
+}
+
 test "a damaged map can be replaced while a list is out" with scenarios {
   with_site([plan_leak, finish_leak], () => {
     write_file("site/map", "valve")
@@ -522,7 +537,26 @@ test "a plan and a map that protects what it cuts off take turns" with scenarios
 }
 
 test "whatever fails, the map is the old one or the new one" with scenarios {
-  with_site([plan_leak], () => check_all_or_nothing("remap halls.map"))
+  // The ledger lists both maps meanwhile, so the next test looks at the jobs through `status`.
+  with_site([plan_leak], () => {
+    check_all_or_nothing("remap halls.map", ignored_files: ["site/ledger.json"])
+  })
+}
+
+test "whatever fails, and whatever became of the old map, a new one leaves the site no worse"
+    with scenarios {
+  set_time_limit(120s)
+  (event, command) = each(
+    ("status", "remap new.map"),
+    ("use an old ledger", "remap new.map"),
+    ("edit the map", "remap new.map"),
+    ("lose the map", "init new.map"),
+  )
+  with_site(busy_day, () => {
+    write_file("new.map", concat([campus_map, "building gym south\n"]))
+    _ = happen(event)
+    check_all_or_nothing(command, reads: ["status", "repaired V3", "status"])
+  })
 }
 
 test "a site that has lost its map takes only one that suits its jobs" with scenarios {
@@ -710,6 +744,14 @@ test "a map that has lost its last line isn't trusted" with scenarios {
   })
 }
 
+test "nor is a corrected map that has lost its bypass" with scenarios {
+  with_corrected_map(() => {
+    _ = output("remap corrected.map")
+    write_file("site/map", contents_of("corrected.map").trim_suffix("valve V7 city east\n"))
+    expect run_command(finish_leak) == failure(3, map_changed)
+  })
+}
+
 // Writes the ledger of `busy_day` as the last release saved it.
 fn write_old_ledger() {
   write_file(
@@ -722,6 +764,10 @@ fn write_old_ledger() {
           "stage": \{"reopening": ["V6"]}}}}
       """,
   )
+}
+
+fn contents_of(file: Str) -> Text {
+  read_file(file) else panic("the test's machine has that file")
 }
 
 fn expect_every_command_to_stop() {
@@ -760,8 +806,7 @@ test "after a remap, neither the old map nor a harmless edit is trusted" with sc
   arrival = each("remap halls.map", "lose the map; init halls.map")
   with_site(busy_day, () => {
     for event in arrival.split_text("; ") { _ = happen(event) }
-    saved = read_file("halls.map") else panic("every machine has it")
-    write_file("site/map", each(copy campus_map, concat([saved, "\n"]), []))
+    write_file("site/map", each(copy campus_map, concat([contents_of("halls.map"), "\n"]), []))
     expect_every_command_to_stop()
   })
 }
@@ -782,6 +827,22 @@ test "an older site's map is accepted, and is guarded once any change is saved" 
 
     _ = output(change)
     write_file("site/map", campus_map)
+    expect_every_command_to_stop()
+  })
+}
+
+test "after a remap that was cut short, the next change guards the map that it finds"
+    with scenarios {
+  (found, other) = each(("campus.map", "halls.map"), ("halls.map", "campus.map"))
+  with_site([], () => {
+    checksums = [found, other].map(file => "\"{codec.hex(sha256.sha256(contents_of(file)))}\"")
+    write_file(
+      "site/ledger.json",
+      `{"jobs":{},"broken":[],"map_checksums":[` + checksums.join(",") + "]}",
+    )
+    write_file("site/map", contents_of(found))
+    _ = output(plan_leak)
+    write_file("site/map", contents_of(other))
     expect_every_command_to_stop()
   })
 }

@@ -1,7 +1,9 @@
 // The folder that the crews share. It holds the pipe map, the ledger and the file of locks. A
 // command changes a file only by replacing it whole, so a crash leaves the old one or the new.
+import codec
 import io
 import json
+import sha256
 import ./ledger { Ledger }
 import ./locks { Locks }
 import ./map_file
@@ -10,13 +12,21 @@ import ./network { Network }
 // `wait` is how long a command waits for others.
 pub data Site { folder: Path, wait: Duration }
 
-pub type SiteError = not_set_up | already_set_up | locks_lost | damaged(file: Text, problem: Text)
+pub type SiteError =
+  | not_set_up
+  | already_set_up
+  | locks_lost
+  | map_changed
+  | damaged(file: Text, problem: Text)
 
 // What a crew is told about a change, and the valves that this depends on.
 pub data Reply { text: Text, valves: Set<Text> }
 
 // The change was saved, but its crew may not have seen all of the reply.
 pub data ReplyLost { cause: io.Error }
+
+// The folder's map as it was read. Only the ledger says whether it can be trusted.
+data FoundMap { network: Network, checksum: Text }
 
 // Makes a site with this map. If one has lost only its map, it keeps its jobs.
 pub fn Site.create(self, map: [u8]) -> (Network, Ledger) {
@@ -33,8 +43,7 @@ pub fn Site.create(self, map: [u8]) -> (Network, Ledger) {
 
   var ledger = @load_ledger()
   ledger.check_map(network)
-  @save_ledger(network, edit ledger)
-  @save_map(map)
+  @install_map(map, network, edit ledger)
   (network, ledger)
 }
 
@@ -44,25 +53,43 @@ pub fn Site.replace_map(self, map: [u8]) -> (Network, Ledger) {
   _locks = locks.lock_map(@open_locks(:change), :exclusive, @wait)
   var ledger = @load_ledger()
   ledger.check_map(network)
-  @claim_for_old_map(edit ledger)
-  @save_ledger(network, edit ledger)
-  @save_map(map)
+  if ledger.map_checksums.is_empty() { @adopt_old_map(edit ledger) }
+  @install_map(map, network, edit ledger)
   (network, ledger)
 }
 
-// A ledger from an earlier release may not record the valves that its warnings took back, and the
-// next map may not show them. A map that's lost or damaged shows nothing, and can still be
-// replaced.
-fn Site.claim_for_old_map(self, edit ledger: Ledger) {
-  if ledger.opening_valves().is_empty() { return }
-  network = @load_network() catch SiteError(_) { return }
-  ledger.claim_recalled(network)
+// A ledger from an earlier release doesn't name its map. Nor may it record the valves that its
+// warnings took back, and the next map may not show them. A map that's lost or damaged shows
+// nothing, and can still be replaced.
+fn Site.adopt_old_map(self, edit ledger: Ledger) {
+  found = @load_map() catch SiteError(_) { return }
+  ledger.expect_only_map(found.checksum)
+  ledger.claim_recalled(found.network)
+}
+
+// The two files can't be replaced at once, so the ledger accepts both the old map and the new until
+// the new one is saved. If a crash leaves it so, the next change keeps the one that it finds.
+fn Site.install_map(self, map: [u8], network: Network, edit ledger: Ledger) {
+  checksum = checksum_of(map)
+  ledger.expect_map(checksum)
+  @save_ledger(network, edit ledger)
+  @save_map(map)
+  ledger.expect_only_map(checksum)
+  @save_ledger(network, edit ledger)
 }
 
 // This needs only permission to read, and doesn't wait for crews' commands.
 pub fn Site.read(self) -> (Network, Ledger) {
+  claim if succeeds {
+    any Site.load_map(_) returned found {
+      identical(result.0, found.network) and Site.load_ledger_for(_, found.checksum) returned _
+    }
+  }
+
   _locks = locks.lock_map(@open_locks(:look), :shared, @wait)
-  (@load_network(), @load_ledger())
+  found = @load_map()
+  ledger = @load_ledger_for(found.checksum)
+  (found.network, ledger)
 }
 
 // Changes the ledger, and then prints the reply. `decide` may be called more than once.
@@ -75,7 +102,14 @@ pub fn Site.change<E>(self, decide: readonly fn(Network, edit Ledger) -> Reply f
   claim before Site.save_ledger(_, _, _) {
     last Locks.lock_ledger returned _
       and Locks.unlock_ledger never called
-      and after Locks.lock_ledger(_, _) returned _ { Site.load_ledger returned _ }
+      and after Locks.lock_ledger(_, _) returned _ { Site.load_ledger_for returned _ }
+  }
+
+  // Nothing is saved, and so nothing is printed, unless the ledger accepts the map that was used.
+  claim before Site.save_ledger(_, used, _) {
+    any Site.load_map(_) returned found {
+      identical(used, found.network) and last Site.load_ledger_for(_, found.checksum) returned _
+    }
   }
 
   // The reply's valves are locked while it's printed.
@@ -86,18 +120,18 @@ pub fn Site.change<E>(self, decide: readonly fn(Network, edit Ledger) -> Reply f
   claim never uses io.write_stdout except [tell]
 
   held = locks.lock_map(@open_locks(:change), :shared, @wait)
-  network = @load_network()
+  map = @load_map()
 
   // The valves are locked before the ledger, but only the ledger says which they are. So this goes
   // round again until it holds them all, which usually takes two rounds.
   var valves = Set<Text>()
   loop {
     held.lock_ledger(valves)
-    var ledger = @load_ledger()
-    reply = decide(network, edit ledger)
+    var ledger = @load_ledger_for(map.checksum)
+    reply = decide(map.network, edit ledger)
     if valves.has_all(reply.valves) {
       // It's saved even if nothing changed, since an earlier try may have died before its sync.
-      @save_ledger(network, edit ledger)
+      @save_ledger(map.network, edit ledger)
       held.unlock_ledger()
       tell(reply)
       return
@@ -131,12 +165,26 @@ fn Site.open_locks(self, purpose: Purpose) -> io.File {
 
 fn Site.has_ledger(self) -> Bool { io.exists("{@folder}/ledger.json") }
 
-fn Site.load_network(self) -> Network {
+fn checksum_of(map: [u8]) -> Text { codec.hex(sha256.sha256(map)) }
+
+fn Site.load_map(self) -> FoundMap {
+  claim if succeeds {
+    any map_file.parse(text) returned network {
+      identical(result.network, network) and result.checksum == checksum_of(text)
+    }
+  }
+
   map = io.read("{@folder}/map") catch io.Error { reason: :missing, .. } {
     fail SiteError.not_set_up
   }
 
-  map_file.parse(map) catch e { fail SiteError.damaged("map", e.message) }
+  checksum = checksum_of(map)
+  network = map_file.parse(map) catch e {
+    _ = @load_ledger_for(checksum)  // If the damage is a change by hand, this says so.
+    fail SiteError.damaged("map", e.message)
+  }
+
+  FoundMap { network, checksum }
 }
 
 fn Site.save_map(self, map: [u8]) { io.save("{@folder}/map", map) }
@@ -149,6 +197,19 @@ fn Site.load_ledger(self) -> Ledger {
     fail SiteError.damaged("ledger.json", "a valve is stuck shut but isn't broken")
   }
 
+  ledger
+}
+
+// Fails unless the jobs go with this map. Once the ledger is saved again, they go with no other.
+fn Site.load_ledger_for(self, checksum: Text) -> Ledger {
+  claim if succeeds {
+    (any Site.load_ledger(_) returned saved { saved.accepts_map(checksum) })
+      and every other: Text { result.accepts_map(other) == (other == checksum) }
+  }
+
+  var ledger = @load_ledger()
+  if not ledger.accepts_map(checksum) { fail SiteError.map_changed }
+  ledger.expect_only_map(checksum)
   ledger
 }
 

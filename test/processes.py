@@ -71,6 +71,25 @@ def a_kill_loses_no_claim_and_leaves_no_lock():
         assert len(jobs()) == i + 1
 
 
+def a_killed_remap_leaves_a_site_that_works_and_is_guarded():
+    new_site("killed-remap", spurs(1))
+    run("plan j p0 --crew c")
+    for i in range(40):
+        with open("next.map", "w") as file:
+            file.write("\n".join(spurs(i + 2)))
+        process = start("remap next.map")
+        time.sleep(i * 0.0005)
+        process.kill()
+        process.communicate()
+        assert "V0  needed by j" in run("--wait 0s status")
+
+        size = os.path.getsize("killed-remap/map")
+        with open("killed-remap/map", "a") as file:
+            file.write("\n")
+        assert "the map was changed" in run("status", code=3)
+        os.truncate("killed-remap/map", size)
+
+
 @contextlib.contextmanager
 def stalled_finish(job):
     """Runs a finish that has been saved, and can't print its list because its pipe is full."""
@@ -138,7 +157,11 @@ def a_map_far_larger_than_a_campus():
     assert "Close 10,000 valves" in run(f"plan big {' '.join(pipes)} --crew c")
     assert "together: 2501 of 40001" in run("plan small p2.3 --crew d")
     assert "big (crew c) is NOT ISOLATED" in run("broken H2.2")
-    run("remap grid.map")
+    assert "stuck shut" in run("broken H199.199 --shut")
+    assert "clinic is dry" in run("broken V199.199 --shut")
+    assert "clinic is already dry" in run("plan small p2.3 --crew d", code=1)
+    assert "clinic is dry" in run("remap grid.map")
+    assert "clinic is dry" not in run("repaired V199.199")
     run("status")
     assert "Leave 1 valve:\n  V2.3" in run("finish big --crew c")
     assert "together: 1 of 40001" in run("signoff big --crew c")
@@ -147,6 +170,7 @@ def a_map_far_larger_than_a_campus():
 racing_crews_leave_the_clinic_one_feed()
 shared_valves_are_each_opened_once()
 a_kill_loses_no_claim_and_leaves_no_lock()
+a_killed_remap_leaves_a_site_that_works_and_is_guarded()
 a_stalled_list_holds_only_its_own_valves()
 a_warning_waits_for_the_list_that_it_takes_back()
 files_stay_shared_whatever_a_crews_umask()
