@@ -3,18 +3,11 @@
 ## Open questions
 The spec is silent on these. Each has the answer that the program gives today.
 
-- **What if a crew had already opened a valve when it was told not to?** It can't report that. The
-  valve counts as closed until the job that needed it signs off, so too many buildings may be
-  counted as dry.
-- **Is finishing the same as signing off?** No. A crew needs time to walk its list, and another crew
-  could close one of those valves and start cutting meanwhile. So `finish` gives the list and
-  reserves its valves, and `signoff` ends the job once they're open.
-- **May a protected building be cut off by one job, on purpose?** No, and there's no override.
-- **Who may finish or sign off a job?** Whoever gives its crew's name. That catches a mistyped job,
-  but it isn't a password: anyone who can write the shared folder is trusted.
-- **Is a valve closed after its repair?** Nobody knows, so it may be either. Until a job that it
-  exposed is planned again, that job keeps its neighbors' valves closed, even if a neighbor has been
-  told to close the repaired one. That can leave buildings dry for longer than was needed.
+- **May a new map drop or rename a valve that's stuck shut?** Yes, unless an open job has claimed it.
+  The record stays under the old name, so a renamed valve counts as open until it's reported again.
+- **Which map is guarded after an `init` or a `remap` is killed partway?** Either the old one or the
+  new one is accepted, since each was checked against the jobs. The next saved change keeps the one
+  that it finds. Until then, swapping one for the other by hand goes unnoticed.
 
 ## Rules that must always hold
 1. I'm never told to open a valve that another crew's isolation relies on.
@@ -67,3 +60,16 @@ The spec is silent on these. Each has the answer that the program gives today.
 - Names are case-sensitive.
 - If the folder's map is lost, `init` puts one back and keeps the jobs. It's checked as a new map is,
   and gives the same warnings.
+
+### Settled by the owner
+- A crew can't report that it had already opened a valve when it was told not to. The valve counts
+  as closed until the job that needed it signs off: too high a dry count is the safe mistake.
+- Finishing isn't signing off. A crew needs time to walk its list, and another crew could close one
+  of those valves and start cutting meanwhile. So `finish` gives the list and reserves its valves,
+  and `signoff` ends the job once they're open.
+- No job may cut off a protected building, even alone and on purpose. There's no override.
+- Whoever gives a job's crew name may finish it or sign it off. That catches a mistyped job, but it
+  isn't a password: anyone who can write the shared folder is trusted.
+- A repaired valve may be open or closed. Until a job that it exposed is planned again, that job
+  keeps its neighbors' valves closed, even if a neighbor has been told to close the repaired one.
+  That can leave buildings dry for longer than was needed.

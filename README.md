@@ -62,6 +62,9 @@ changes nothing and exits with 3. Run `remap`, or put back the exact file, and t
 site from an earlier release has its map accepted as it is, and guarded once any change is saved.
 Earlier releases can't read it after that, so give every crew the new one.
 
+The count of dry buildings can be too high. A crew that's told not to open a valve can't report that
+it already has, so the valve counts as closed until the job that needed it signs off.
+
 For crews with their own accounts, make the folder writable by their group (`chmod 2775`), and run
 `init` under `umask 002`. The files keep those permissions.
 
