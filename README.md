@@ -133,7 +133,7 @@ These are about the map and the records. The program can't see a real valve.
 - No command reads the map without taking its lock. None saves one without taking that lock for
   itself alone, and checking that map against the saved jobs.
 - `status` and every change go ahead only if the ledger accepts the checksum of the map that they
-  read. A change reads its ledger as accepting that map alone.
+  read. A ledger from an earlier release has none, and accepts any.
 - These proofs cover the order of the calls. That the locks last and keep others out, and that the
   ledger that's saved is the changed one, are only tested.
 
@@ -151,9 +151,9 @@ These are about the map and the records. The program can't see a real valve.
   model of the water, while valves break, leak, stick shut and are left open after repairs.
 - That commands which run at once act as if they took turns. Network file systems aren't tested.
 - That claims survive a kill, a power cut or a failing disk, and read back as they were saved.
-- That `init` and `remap` save the right checksum, that an edit changes it, and that a site still
-  works if one of them is killed. Until the next change, such a site may accept both the old map and
-  the new, each of which was checked against its jobs.
+- That the map's checksum is saved, that an edit changes it, and that a site still works if `init`
+  or `remap` is killed. Until the next change, such a site may accept both the old map and the new,
+  each of which was checked against its jobs.
 - Reading the map, and building the network of pipes from it.
 
 On a map of 40,000 pipes with 1,200 open jobs, a command takes about 0.2 seconds. Each job that's
