@@ -3,11 +3,9 @@
 ## Open questions
 The spec is silent on these. Each has the answer that the program gives today.
 
-- **May a new map drop or rename a valve that's stuck shut?** Yes, unless an open job has claimed it.
-  The record stays under the old name, so a renamed valve counts as open until it's reported again.
-- **Which map is guarded after an `init` or a `remap` is killed partway?** Either the old one or the
-  new one is accepted, since each was checked against the jobs. The next saved change keeps the one
-  that it finds. Until then, swapping one for the other by hand goes unnoticed.
+- **When a job is booked again, what are the outages that it adds compared with?** With having no
+  booking of that name, and not with the old one. So the crew gets its whole list again, but isn't
+  told of outages that went with the old booking. `schedule` shows what's left.
 
 ## Rules that must always hold
 1. I'm never told to open a valve that another crew's isolation relies on.
@@ -21,6 +19,13 @@ The spec is silent on these. Each has the answer that the program gives today.
 6. The count of dry buildings is right for all the current jobs and stuck valves together.
 7. A valve that's reported broken or stuck shut stays on record as such until its own repair.
 8. No list is worked out from a map that was changed by hand since the site began guarding it.
+9. No booking is accepted that, together with the others, leaves a protected building dry during its
+   time, even if two crews book at once.
+10. The outages show exactly when each building will be dry, for all bookings together.
+11. A booking changes no list of valves, survives any crash, and ends only by its crew's `unbook` or
+    sign-off.
+12. A booking and an open job with one name have the same crew and pipes. Otherwise no booking stops
+    a `plan`, a report on a valve or a new map.
 
 ## Other rules
 - A job gets the nearest working valve in every direction, even toward a dead end, and even if
@@ -60,8 +65,22 @@ The spec is silent on these. Each has the answer that the program gives today.
 - Names are case-sensitive.
 - If the folder's map is lost, `init` puts one back and keeps the jobs. It's checked as a new map is,
   and gives the same warnings.
+- A time's year is from 0000 to 9999, and its hour from 00 to 23. Every day has 24 hours, even when
+  the clocks change. A booking may be in the past, and stays after its end has gone by.
+- `book` gives the first of these reasons to refuse: an unknown pipe, another crew's name, an open
+  job's other pipes, no enclosure, a dry protected building.
+- A booking is refused for a protected building that's dry in its time even if it has no part in
+  that. The refusal names every other booking that covers the moment, even one that closes nothing.
+- A job that's finished but not signed off is still open, so its booking shows as `started`.
+- A `plan` that ends with warnings leaves out those about bookings.
+- `book` and `unbook` lock no valve, so one whose output is stalled holds up only a `remap`.
 
 ### Settled by the owner
+- A new map may drop or rename a valve that's stuck shut, unless an open job has claimed it. The
+  record stays under the old name, so a renamed valve counts as open until it's reported again.
+- After an `init` or a `remap` is killed partway, either the old map or the new one is accepted, since
+  each was checked against the jobs. The next saved change keeps the one that it finds. Until then,
+  swapping one for the other by hand goes unnoticed.
 - A crew can't report that it had already opened a valve when it was told not to. The valve counts
   as closed until the job that needed it signs off: too high a dry count is the safe mistake.
 - Finishing isn't signing off. A crew needs time to walk its list, and another crew could close one
