@@ -1,9 +1,11 @@
 // The commands that change the ledger. Each applies one rule, and words its answer.
+import ./forecast { Booking }
 import ./ledger { Ledger }
 import ./names { Name }
 import ./network { Network }
 import ./report
 import ./site { Reply }
+import ./times { Period }
 
 pub fn plan(network: Network, edit ledger: Ledger, job: Name, crew: Name, pipes: [Name]) -> Reply {
   claim if succeeds {
@@ -17,7 +19,7 @@ pub fn plan(network: Network, edit ledger: Ledger, job: Name, crew: Name, pipes:
     }
   }
 
-  isolation = ledger.plan(network, job, crew, Set.of(pipes.map(pipe => Text(pipe))))
+  isolation = ledger.plan(network, job, crew, pipe_set(pipes))
   var text = report.approval(network, ledger, job, isolation)
 
   // With more valves closed, an exposed job may come to need one that's already on a list to open.
@@ -43,6 +45,26 @@ pub fn sign_off(network: Network, edit ledger: Ledger, job: Name, crew: Name) ->
   valves = ledger.sign_off(network, job, crew)
   Reply { text: report.sign_off(network, ledger, job), valves }
 }
+
+// A booking locks no valve, so it can't hold up a plan while it's printed.
+pub fn book(
+  network: Network,
+  edit ledger: Ledger,
+  job: Name,
+  crew: Name,
+  pipes: [Name],
+  period: Period,
+) -> Reply {
+  ledger.book(network, job, Booking { crew, pipes: pipe_set(pipes), period })
+  Reply { text: "Job {job} is booked.\n", valves: Set() }
+}
+
+pub fn unbook(edit ledger: Ledger, job: Name, crew: Name) -> Reply {
+  ledger.unbook(job, crew)
+  Reply { text: "Job {job} is no longer booked.\n", valves: Set() }
+}
+
+fn pipe_set(pipes: [Name]) -> Set<Text> { Set.of(pipes.map(pipe => Text(pipe))) }
 
 pub fn mark_broken(
   network: Network,

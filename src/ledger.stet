@@ -1,9 +1,10 @@
-// The open jobs and their claims on valves, with the rules for changing them.
+// The open jobs, their claims on valves and the bookings, with the rules for changing them.
 import json { Json }
+import ./forecast { Booking }
 import ./names { Name }
 import ./network { Network }
 
-part ledger_proofs
+part ledger_bookings, ledger_proofs
 
 pub type Stage =
   | working(isolation: Set<Text>)  // The crew was told to close these valves.
@@ -85,6 +86,7 @@ pub type Ledger {
   // The checksum of the map that these jobs go with. There's more than one while that's being
   // replaced, and none if an earlier release saved the ledger.
   pub readonly map_checksums: Set<Text> = Set(),
+  pub readonly bookings: Map<Text, Booking> = Map(),  // by the name of their job
 }
   claim every _, job in @jobs {
     match job.stage {
@@ -162,6 +164,12 @@ pub type Ledger {
   claim every method except [expect_map, expect_only_map] {
     identical(@map_checksums, old @map_checksums)
   }
+  // No plan, report or map changes a booking.
+  claim every method except [book, unbook, sign_off] { identical(@bookings, old @bookings) }
+  // A job and its booking are the same work. `Site.load_ledger` tests that too.
+  claim every method {
+    if (old self).bookings_match_jobs() { @bookings_match_jobs() }
+  }
 
 pub Ledger is Json { is_saved = true }
 
@@ -171,6 +179,8 @@ pub type Refusal =
   | unknown_job(Text)
   | other_crew(job: Text, crew: Text)
   | other_pipes(job: Text, pipes: Set<Text>)
+  | booked_on_other_pipes(job: Text, pipes: Set<Text>)
+  | not_booked(job: Text)
   | no_enclosure
   | being_opened(valve: Text, job: Text)
   | cuts_off(building: Text, other_jobs: List<Text>)
@@ -305,15 +315,12 @@ pub fn Ledger.plan(
       or @would_endanger(network, nearest)
   }
 
-  for pipe in pipes {
-    if not network.has_pipe(pipe) { fail Refusal.unknown_pipe(pipe) }
-  }
+  check_pipes(network, pipes)
+  @check_same_job(name, crew, pipes)
+  @check_same_booking(name, crew, pipes)
 
   var claims = Set<Text>()
   if @jobs.get(name) is some(earlier) {
-    if earlier.crew != crew { fail Refusal.other_crew(name, earlier.crew) }
-    if earlier.pipes != pipes { fail Refusal.other_pipes(name, earlier.pipes) }
-
     // A job that had finished doesn't take back the valves that it left for others to open.
     claims = earlier.held().union(@recalled_for(network, earlier))
   }
@@ -425,12 +432,17 @@ fn Ledger.stop_work(edit self, name: Str) {
   @jobs[name].stage = :reopening(to_open)
 }
 
-// Ends a job, once its crew has opened the valves on its list. Returns the claims that it had.
+// Ends a job and any booking for it, once its crew has opened the valves on its list. Returns the
+// claims that it had.
 pub fn Ledger.sign_off(edit self, network: Network, name: Str, crew: Str) -> ignorable Set<Text> {
   claim succeeds
     == ((old @jobs).get(name) is some(job) and job.crew == crew and job.stage is :reopening(_))
   claim if succeeds { not @jobs.has(name) } else { identical(self, old self) }
   claim if succeeds { (old @jobs).get(name) is some(job) and result == job.claims }
+  claim if succeeds {
+    not @bookings.has(name) and @keeps_other_bookings(old self, name)
+  }
+
   claim @keeps_others(old self, name)
   claim if succeeds {
     every other, job in old @jobs {
@@ -442,6 +454,7 @@ pub fn Ledger.sign_off(edit self, network: Network, name: Str, crew: Str) -> ign
   if ended.stage is :working(_) { fail Refusal.not_finished(name) }
   @claim_recalled(network)
   @jobs.retain((other, _) => other != name)
+  @bookings.retain((other, _) => other != name)
   ended.claims
 }
 
@@ -568,6 +581,26 @@ fn Ledger.job_of(self, name: Str, crew: Str) -> Job {
   job
 }
 
+fn check_pipes(network: Network, pipes: Set<Text>) {
+  claim succeeds == every pipe in pipes { network.has_pipe(pipe) }
+
+  for pipe in pipes {
+    if not network.has_pipe(pipe) { fail Refusal.unknown_pipe(pipe) }
+  }
+}
+
+fn Ledger.check_same_job(self, name: Str, crew: Str, pipes: Set<Text>) {
+  job = @jobs.get(name) else return
+  if job.crew != crew { fail Refusal.other_crew(name, job.crew) }
+  if job.pipes != pipes { fail Refusal.other_pipes(name, job.pipes) }
+}
+
+fn Ledger.check_same_booking(self, name: Str, crew: Str, pipes: Set<Text>) {
+  booking = @bookings.get(name) else return
+  if booking.crew != crew { fail Refusal.other_crew(name, booking.crew) }
+  if booking.pipes != pipes { fail Refusal.booked_on_other_pipes(name, booking.pipes) }
+}
+
 // Fails unless the open jobs can carry on under a new map. A job that it exposes, or a protected
 // building that it shows dry, is no reason to refuse: that's so whether or not it's recorded.
 pub fn Ledger.check_map(self, network: Network) {
@@ -617,9 +650,11 @@ pub spec fn Ledger.spares_protected(self, network: Network) -> Bool {
   }
 }
 
-// Whether the name is unused, or is that of this very job.
+// Whether the name is unused, or is that of this very job, open or booked.
 pub spec fn Ledger.is_free_for(self, name: Str, crew: Str, pipes: Set<Text>) -> Bool {
-  if @jobs.get(name) is some(job) { job.crew == crew and job.pipes == pipes } else { true }
+  (not @jobs.has(name) or (@jobs[name].crew == crew and @jobs[name].pipes == pipes))
+    and (not @bookings.has(name)
+      or (@bookings[name].crew == crew and @bookings[name].pipes == pipes))
 }
 
 pub spec fn Ledger.is_other_opening(self, name: Str, valves: Set<Text>) -> Bool {

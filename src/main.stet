@@ -10,6 +10,7 @@ import ./map_file { BadMap }
 import ./names { Name }
 import ./report
 import ./site { ReplyLost, Site, SiteError }
+import ./times { Period, Time }
 
 // Plans water shutoffs that overlap, and says which valves are safe to open afterward.
 data Options {
@@ -19,14 +20,16 @@ data Options {
 }
 
 type Command =
-  | init(map: cli.File)                // set up the shared folder with a pipe map
-  | remap(map: cli.File)               // replace the pipe map, and keep the jobs
+  | init(map: cli.File)  // set up the shared folder with a pipe map
+  | remap(map: cli.File)  // replace the pipe map, and keep the jobs
   | plan(job: Name, pipes: Pipes, By)  // claim the valves around some pipes, and list them
-  | finish(job: Name, By)              // end the work, and list the valves to open and to leave
-  | signoff(job: Name, By)             // report that the valves are open, and end the job's claims
-  | broken(valve: Name, Fault)         // report a valve that won't close, or won't open
-  | repaired(valve: Name)              // report that a valve works again
-  | status                             // show the jobs, the closed valves and the dry buildings
+  | finish(job: Name, By)  // end the work, and list the valves to open and to leave
+  | signoff(job: Name, By)  // report that the valves are open, and end the job's claims
+  | broken(valve: Name, Fault)  // report a valve that won't close, or won't open
+  | repaired(valve: Name)  // report that a valve works again
+  | status  // show the jobs, the closed valves and the dry buildings
+  | book(job: Name, pipes: Pipes, Slot)  // record future work, and list the outages that it adds
+  | unbook(job: Name, By)  // end a booking
 
 type Pipes = List<Name> where it.size > 0
 
@@ -34,12 +37,22 @@ data By {
   crew: Name,  // the crew whose job it is
 }
 
+data Slot {
+  crew: Name,  // the crew whose job it is
+  from: Time,  // when the work starts, such as 2027-03-01T08:00
+  to: Time,    // when it's over
+} where from < to, "--to must be after --from"
+
 data Fault {
   shut: Bool,  // the valve is stuck shut
 }
 
 Options is cli.Cli { site as "--site FOLDER", command as "COMMAND" }
 By is cli.Cli { crew as "--crew NAME" }
+
+Slot is cli.Cli {
+  crew as "--crew NAME", from as "--from TIME", to as "--to TIME"
+}
 
 const refused: u8 = 1
 const bad_input: u8 = 2
@@ -121,6 +134,13 @@ fn run(site: Site, command: Command) {
       (network, ledger) = site.read()
       io.write_stdout(report.status(network, ledger))
     }
+    :book(job, pipes, slot) => {
+      period = Period { from: slot.from, to: slot.to }
+      site.change(
+        (network, edit ledger) => commands.book(network, edit ledger, job, slot.crew, pipes, period)
+      )
+    }
+    :unbook(job, by) => site.change((_, edit ledger) => commands.unbook(edit ledger, job, by.crew))
   }
 }
 

@@ -7,7 +7,7 @@ import server/scenarios {
   CommandResult, check_all_or_nothing, check_concurrent, read_file, remove_file, run_command,
   start_command, write_file,
 }
-import ./samples { campus_map }
+import ./samples { campus_map, hour }
 
 fn with_machine(scene: fn()) {
   halls_map = campus_map.replace("building halls", "protected halls")
@@ -236,6 +236,7 @@ table Change          | arguments: Str {
   break_a_valve       | "broken V2"
   stick_a_valve       | "broken V4 --shut"
   protect_the_halls   | "remap halls.map"
+  book                | "book meter west --crew bob --from 2027-03-01T08:00 --to 2027-03-01T12:00"
 }
 
 const busy_day: [Str] = [plan_leak, "plan tap field --crew eve", "finish tap --crew eve"]
@@ -273,7 +274,7 @@ test "whatever fails, a change is recorded fully or not at all" with scenarios {
   set_time_limit(120s)
   change = each(
     Change.share_a_valve, Change.finish, Change.sign_off, Change.break_a_valve,
-    Change.stick_a_valve,
+    Change.stick_a_valve, Change.book,
   )
   with_site(busy_day, () => check_all_or_nothing(change.arguments, reads: ["status"]))
 }
@@ -773,7 +774,7 @@ fn contents_of(file: Str) -> Text {
 fn expect_every_command_to_stop() {
   before = site_files()
   for command in Change.all.map(it => it.arguments)
-      + ["status", "repaired V1", "finish j --crew c"] {
+      + ["status", "repaired V1", "finish j --crew c", "unbook j --crew c"] {
     if not command.starts_with("remap") { expect run_command(command) == failure(3, map_changed) }
   }
 
@@ -819,6 +820,7 @@ test "an older site's map is accepted, and is guarded once any change is saved" 
     "broken V3",
     "repaired V3",
     "remap halls.map",
+    Change.book.arguments,
   )
   with_site([], () => {
     write_old_ledger()
@@ -844,5 +846,115 @@ test "after a remap that was cut short, the next change guards the map that it f
     _ = output(plan_leak)
     write_file("site/map", contents_of(other))
     expect_every_command_to_stop()
+  })
+}
+
+// Returns the command that books a job between two hours of 1 March.
+fn book(job_and_pipes: Str, crew: Str, from: Int, to: Int) -> Text {
+  "book {job_and_pipes} --crew {crew} --from {hour(from)} --to {hour(to)}"
+}
+
+const unbook_leak = "unbook leak --crew ann"
+
+test "a booking claims no valve, and lasts until it's unbooked" with scenarios {
+  with_site([], () => {
+    status = output("status")
+    expect output(book("leak north", "ann", 8, 12)).starts_with("Job leak is booked.")
+    expect output("status") == status
+    expect output(plan_drain).starts_with("Job drain is approved.")
+    expect output(unbook_leak) == "Job leak is no longer booked."
+    expect run_command(unbook_leak) == failure(1, "refused: job leak isn't booked")
+  })
+}
+
+test "a booking's times have to be real, and in order" with scenarios {
+  with_site([], () => {
+    before = site_files()
+    for (times, problem) in [
+      ("--from 2027-02-29T08:00 --to 2027-03-01T12:00", "--from must be a real date and time"),
+      ("--from 2027-03-01T08:00 --to 2027-03-01T12:00:00", "--to must be a real date and time"),
+      ("--from 2027-03-01T08:00 --to 2027-03-01T08:00", "--to must be after --from"),
+      ("--from 2027-03-01T08:00 --to 2027-03-01T07:59", "--to must be after --from"),
+      ("--from 2027-03-01T08:00", "--to"),
+    ] {
+      result = run_command("book leak north --crew ann {times}")
+      expect result.exit_code == 2 and result.stdout == "" and result.stderr.contains(problem)
+    }
+
+    expect site_files() == before
+  })
+}
+
+test "each refusal about a booking says why, and changes nothing" with scenarios {
+  with_site([book("leak north", "ann", 8, 12), plan_meter], () => {
+    before = site_files()
+    for (command, reason) in [
+      (book("leak north moon", "ann", 8, 9), "the map has no pipe moon"),
+      (
+        book("leak city", "ann", 8, 9),
+        "no set of working valves keeps every source away from that work",
+      ),
+      (book("leak north", "bob", 8, 9), "job leak belongs to crew ann"),
+      (book("meter east", "ann", 8, 9), "job meter belongs to crew bob"),
+      (book("meter east field", "bob", 8, 9), "job meter is already open, on east"),
+      ("plan leak north --crew bob", "job leak belongs to crew ann"),
+      ("plan leak north field --crew ann", "job leak is booked on north"),
+      ("unbook leak --crew bob", "job leak belongs to crew ann"),
+      ("unbook meter --crew bob", "job meter isn't booked"),
+      (finish_leak, "there's no open job leak"),
+      (sign_off_leak, "there's no open job leak"),
+    ] {
+      expect run_command(command) == failure(1, "refused: {reason}")
+    }
+
+    expect site_files() == before
+  })
+}
+
+test "booking again replaces the pipes, until the job is open" with scenarios {
+  with_site([book("leak field", "ann", 8, 12), book("leak north east", "ann", 8, 12)], () => {
+    _ = output("plan leak east north east --crew ann")
+    expect run_command(book("leak field", "ann", 8, 12))
+      == failure(1, "refused: job leak is already open, on east, north")
+    _ = output(book("leak east north", "ann", 8, 14))
+  })
+}
+
+test "a sign-off ends its job's booking, and an unbook leaves the job open" with scenarios {
+  with_site([plan_leak, book("leak north", "ann", 8, 12), book("tap field", "cy", 8, 12)], () => {
+    status = output("status")
+    _ = output(unbook_leak)
+    expect output("status") == status
+
+    for command in [book("leak north", "ann", 8, 12), finish_leak, sign_off_leak] {
+      _ = output(command)
+    }
+
+    expect run_command(unbook_leak) == failure(1, "refused: job leak isn't booked")
+    expect output("unbook tap --crew cy") == "Job tap is no longer booked."
+  })
+}
+
+test "a booking that's damaged, or contradicts its job, stops the commands" with scenarios {
+  with_site([plan_leak], () => {
+    saved = contents_of("site/ledger.json")
+    booking = `"leak":{"crew":"ann","pipes":["north"],`
+      + `"period":{"from":"2027-03-01T08:00","to":"2027-03-01T12:00"}}`
+    for (from, to, problem) in [
+      ("ann", "bob", "a job and its booking have different crews or pipes"),
+      ("north", "east", "a job and its booking have different crews or pipes"),
+      ("12:00", "08:00", "the end must be after the start"),
+      ("12:00", "24:00", "must be a real date and time"),
+    ] {
+      write_file(
+        "site/ledger.json",
+        saved.replace(`"bookings": {`, `"bookings": {` + booking.replace(from, to)),
+      )
+      result = run_command(unbook_leak)
+      expect result.exit_code == 3 and result.stdout == "" and result.stderr.contains(problem)
+    }
+
+    write_file("site/ledger.json", saved.replace(`"bookings": {`, `"bookings": {` + booking))
+    expect output(unbook_leak) == "Job leak is no longer booked."
   })
 }

@@ -116,6 +116,8 @@ pub fn refusal(reason: Refusal) -> Text {
     :unknown_job(job) => "there's no open job {job}"
     :other_crew(job, crew) => "job {job} belongs to crew {crew}"
     :other_pipes(job, pipes) => "job {job} is already open, on {listed(pipes.keys())}"
+    :booked_on_other_pipes(job, pipes) => "job {job} is booked on {listed(pipes.keys())}"
+    :not_booked(job) => "job {job} isn't booked"
     :no_enclosure => "no set of working valves keeps every source away from that work"
     :being_opened(valve, job) => "job {job} is opening {valve}, so wait for its sign-off"
     :cuts_off(building, []) => "that would cut off protected building {building}"

@@ -197,6 +197,10 @@ fn Site.load_ledger(self) -> Ledger {
     fail SiteError.damaged("ledger.json", "a valve is stuck shut but isn't broken")
   }
 
+  if not ledger.bookings_match_jobs() {
+    fail SiteError.damaged("ledger.json", "a job and its booking have different crews or pipes")
+  }
+
   ledger
 }
 

@@ -35,6 +35,4 @@ pub fn Period.covers(self, moment: Time) -> Bool { @from <= moment < @to }
 
 pub fn Period.overlaps(self, other: Period) -> Bool { @from < other.to and other.from < @to }
 
-pub Period is Shown {
-  fn text(self) -> Text { "{@from} to {@to}" }
-}
+pub fn Period.text(self) -> Text { "{@from} to {@to}" }

@@ -52,7 +52,7 @@ test "a time has just one form" {
 
 test "a period covers its start, but not its end" {
   morning = hours(8, 12)
-  expect "{morning}" == "2027-03-01T08:00 to 2027-03-01T12:00"
+  expect morning.text() == "2027-03-01T08:00 to 2027-03-01T12:00"
   expect [7, 8, 11, 12].map(at => morning.covers(hour(at))) == [false, true, true, false]
   expect morning.overlaps(each(hours(7, 9), hours(9, 10), hours(11, 13), hours(7, 13)))
   expect not morning.overlaps(each(hours(7, 8), hours(12, 13)))

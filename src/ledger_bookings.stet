@@ -1,0 +1,48 @@
+// The rules for booking work ahead. A booking claims no valve.
+part of ledger
+
+// Books a job, or replaces its booking.
+pub fn Ledger.book(edit self, network: Network, name: Name, take booking: Booking) {
+  claim identical(self, Ledger { ..old self, bookings: @bookings })
+  claim if fails { identical(self, old self) } else { @keeps_other_bookings(old self, name) }
+  claim if succeeds {
+    @bookings.get(name) is some(now) and identical(now, old booking)
+  }
+
+  claim if succeeds and (old @bookings).get(name) is some(was) { was.crew == (old booking).crew }
+
+  check_pipes(network, booking.pipes)
+  if @bookings.get(name) is some(was) and was.crew != booking.crew {
+    fail Refusal.other_crew(name, was.crew)
+  }
+
+  @check_same_job(name, booking.crew, booking.pipes)
+  working = network.valves.difference(@broken)
+  if not network.isolates(working, booking.pipes) { fail Refusal.no_enclosure }
+  @bookings[name] = booking
+}
+
+// Ends a booking. Any open job of that name carries on.
+pub fn Ledger.unbook(edit self, name: Str, crew: Str) {
+  claim succeeds == ((old @bookings).get(name) is some(was) and was.crew == crew)
+  claim identical(self, Ledger { ..old self, bookings: @bookings })
+  claim if fails { identical(self, old self) } else { @keeps_other_bookings(old self, name) }
+  claim if succeeds { not @bookings.has(name) }
+
+  booking = @bookings.get(name) else fail Refusal.not_booked(name)
+  if booking.crew != crew { fail Refusal.other_crew(name, booking.crew) }
+  @bookings.retain((other, _) => other != name)
+}
+
+pub fn Ledger.bookings_match_jobs(self) -> Bool {
+  every name, booking in @bookings {
+    not (@jobs.get(name) is some(job) and (job.crew != booking.crew or job.pipes != booking.pipes))
+  }
+}
+
+// Whether no booking but `name` has been made, changed or ended.
+pub spec fn Ledger.keeps_other_bookings(self, was: Ledger, name: Str) -> Bool {
+  every other: Text {
+    other == name or identical(@bookings.get(other), was.bookings.get(other))
+  }
+}
