@@ -1,5 +1,5 @@
 // The pipes, valves and buildings of a campus, and where water can get to in them.
-part network_proofs
+part network_narrowing, network_proofs
 
 // A way out of a pipe. One with no valve is a plain joint.
 pub data Exit { to: Text, valve: Text? }

@@ -53,3 +53,20 @@ test "the defenses go past any valve that isn't sure, as far as the water" {
   expect ring().defenses(set_of("a"), set_of(""), set_of("V2 V3")) == set_of("")
   expect ring().defenses(set_of("a spur"), set_of(""), set_of("V2 V3")) == set_of("V2 V3")
 }
+
+test "narrowing settles all but the buildings that the uncertain valves decide" {
+  (certain, area) = ring().narrow(ring().unsettled(ring().buildings), set_of("V3"), set_of("V2 V3"))
+  expect certain.is_empty() and area.buildings.map(it => it.name) == ["hall"]
+  expect area.pipes == set_of("b spur")
+}
+
+test "a search that's narrowed twice finds what a search of the whole map does" {
+  // Each valve is closed in none of these sets, or in one of them and all the later ones.
+  ranks = ["V1", "V2", "V3"].map(valve => (Text(valve), each(0..=3)))
+  sets = List.filled_by(3, at => Set.of(ranks.filter(it => it.1 <= at).map(it => it.0)))
+
+  (certain, area) = ring().narrow(ring().unsettled(ring().buildings), sets[0], sets[2])
+  (found, rest) = ring().narrow(area, sets[1], sets[1])
+  expect Set.of(certain + found) == Set.of(ring().dry_buildings(sets[1]))
+  expect rest.pipes.is_empty() and rest.buildings.is_empty()
+}

@@ -1,0 +1,89 @@
+// Finds the dry buildings for many sets of closed valves, without searching the whole map for each.
+// What's wet with all of their valves closed, or dry with just those that they share, is the same
+// for every one of the sets. Only the rest has to be looked at again.
+part of network
+
+// The pipes and buildings that aren't yet known to be wet or dry.
+pub type Unsettled { pipes: Set<Text>, pub readonly buildings: List<Building> }
+
+// Whether what's outside `area` is known, so long as all of `least` and only some of `most` are
+// closed. Any way out of it leads to water, and none of its buildings gets water from outside it.
+pub spec fn Network.is_settled_around(
+  self,
+  area: Unsettled,
+  least: Set<Text>,
+  most: Set<Text>,
+) -> Bool {
+  @leads_to_water(area.pipes, least, most) and every building in area.buildings {
+    every feed in building.feeds { area.pipes.has(feed) or not @has_water(feed, least) }
+  }
+}
+
+spec fn Network.leads_to_water(self, pipes: Set<Text>, least: Set<Text>, most: Set<Text>) -> Bool {
+  every pipe in pipes {
+    every exit in @exits_of(pipe) {
+      if exit.is_open(least) { pipes.has(exit.to) or @has_water(exit.to, most) }
+    }
+  }
+}
+
+// Starts a search for which of these buildings are dry.
+pub fn Network.unsettled(self, take buildings: List<Building>) -> Unsettled {
+  claim result.buildings == old buildings
+  claim every least: Set<Text> {
+    every most: Set<Text> { @is_settled_around(result, least, most) }
+  }
+
+  Unsettled { pipes: Set.of(@exits.keys() + buildings.flat_map(it => it.feeds)), buildings }
+}
+
+// Returns the area's buildings that are dry with only `least` closed, and the part of it that has
+// water then, but not with all of `most` closed.
+pub fn Network.narrow(
+  self,
+  area: Unsettled,
+  least: Set<Text>,
+  most: Set<Text>,
+) -> (List<Building>, Unsettled) {
+  proved require most.has_all(least) and @is_settled_around(area, least, most)
+  claim @is_settled_around(result.1, least, most)
+  claim every building: Building {
+    result.0.has(building) == (area.buildings.has(building) and @is_dry(building, least))
+  }
+
+  claim every building: Building {
+    result.1.buildings.has(building)
+      == (area.buildings.has(building) and @is_dry(building, most) and not @is_dry(building, least))
+  }
+
+  wet = @supplied_among(area.pipes, most)
+  pipes = @supplied_among(area.pipes.difference(wet), least)
+  at_risk = area.buildings.filter(building => not building.is_fed_by(wet))
+  buildings = at_risk.filter(building => building.is_fed_by(pipes))
+  dry = at_risk.filter(building => not building.is_fed_by(pipes))
+  (dry, Unsettled { pipes, buildings })
+}
+
+fn Building.is_fed_by(self, pipes: Set<Text>) -> Bool { @feeds.any(feed => pipes.has(feed)) }
+
+// Returns those of `pipes` that have water, and looks at no others.
+fn Network.supplied_among(self, pipes: Set<Text>, closed: Set<Text>) -> Set<Text> {
+  proved require @leads_to_water(pipes, closed, closed)
+  claim every pipe: Text {
+    result.has(pipe) == (pipes.has(pipe) and @has_water(pipe, closed))
+  }
+
+  var wet = pipes.filter(pipe => {
+    @sources.has(pipe)
+      or @exits_of(pipe).any(exit => exit.is_open(closed) and not pipes.has(exit.to))
+  })
+
+  var waiting = wet.keys()
+  while waiting.pop() is some(pipe) {
+    for exit in @exits_of(pipe) {
+      if exit.is_open(closed) and pipes.has(exit.to) and wet.add(exit.to) { waiting.push(exit.to) }
+    }
+  }
+
+  wet
+}
