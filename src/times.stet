@@ -36,3 +36,66 @@ pub fn Period.covers(self, moment: Time) -> Bool { @from <= moment < @to }
 pub fn Period.overlaps(self, other: Period) -> Bool { @from < other.to and other.from < @to }
 
 pub fn Period.text(self) -> Text { "{@from} to {@to}" }
+
+pub const all_time = Period {
+  from: Time { minutes: time.min_millis / 60_000 },
+  to: Time { minutes: time.max_millis / 60_000 },
+}
+
+// A set of moments, kept as its longest unbroken periods, in order.
+pub type Timeline { pub readonly periods: List<Period> = [] }
+  claim every i in 0..@periods.size {
+    every j in 0..i { @periods[j].to < @periods[i].from }
+  }
+
+pub fn Timeline.new() -> Timeline { Timeline {} }
+
+pub spec fn Timeline.covers(self, moment: Time) -> Bool {
+  any period in @periods { period.covers(moment) }
+}
+
+pub fn Timeline.overlaps(self, period: Period) -> Bool {
+  claim result == any moment: Time { @covers(moment) and period.covers(moment) }
+
+  @periods.any(it => it.overlaps(period))
+}
+
+// Periods have to be added in order.
+pub fn Timeline.add(edit self, period: Period) {
+  require @periods.is_empty() or @periods[@periods.size - 1].to <= period.from
+  claim every moment: Time {
+    @covers(moment) == ((old self).covers(moment) or period.covers(moment))
+  }
+
+  if edit @periods.last() is some(last) and last.to == period.from {
+    last = Period { from: last.from, to: period.to }
+  } else {
+    @periods.push(period)
+  }
+}
+
+pub fn Timeline.without(self, other: Timeline) -> Timeline {
+  claim every moment: Time {
+    result.covers(moment) == (@covers(moment) and not other.covers(moment))
+  }
+
+  var rest = Timeline {}
+  for period in @periods { rest.add_outside(period, other) }
+  rest
+}
+
+fn Timeline.add_outside(edit self, period: Period, gaps: Timeline) {
+  claim every moment: Time {
+    @covers(moment)
+      == ((old self).covers(moment) or (period.covers(moment) and not gaps.covers(moment)))
+  }
+
+  var from = period.from
+  for gap in gaps.periods {
+    if not gap.overlaps(period) { continue }
+    if from < gap.from { @add(Period { from, to: gap.from }) }
+    from = gap.to
+  }
+
+  if from < period.to { @add(Period { from, to: period.to }) }
+}

@@ -57,3 +57,23 @@ test "a period covers its start, but not its end" {
   expect morning.overlaps(each(hours(7, 9), hours(9, 10), hours(11, 13), hours(7, 13)))
   expect not morning.overlaps(each(hours(7, 8), hours(12, 13)))
 }
+
+// Bit n says whether the timeline covers the hour from n to n + 1.
+fn timeline_of(bits: Int) -> Timeline {
+  var timeline = Timeline.new()
+  for at in 0..5 {
+    if ((bits >> at) & 1) == 1 { timeline.add(hours(at, at + 1)) }
+  }
+
+  timeline
+}
+
+test "periods that touch are joined" {
+  expect timeline_of(0b11011).periods == [hours(0, 2), hours(3, 5)]
+}
+
+test "one timeline can be taken from another, or compared with a period" {
+  (a, b) = (each(0..32), each(0..32))
+  expect timeline_of(a).without(timeline_of(b)) == timeline_of(a & ~b)
+  expect timeline_of(a).overlaps(hours(1, 3)) == ((a & 0b110) != 0)
+}
