@@ -56,7 +56,7 @@ pub fn book(
   period: Period,
 ) -> Reply {
   ledger.book(network, job, Booking { crew, pipes: pipe_set(pipes), period })
-  Reply { text: "Job {job} is booked.\n", valves: Set() }
+  Reply { text: report.booking(network, ledger, job), valves: Set() }
 }
 
 pub fn unbook(edit ledger: Ledger, job: Name, crew: Name) -> Reply {

@@ -1,8 +1,9 @@
 // The open jobs, their claims on valves and the bookings, with the rules for changing them.
 import json { Json }
-import ./forecast { Booking }
+import ./forecast { Booking, Forecast, Shutoff }
 import ./names { Name }
 import ./network { Network }
+import ./times { Period, Time }
 
 part ledger_bookings, ledger_proofs
 
@@ -185,6 +186,7 @@ pub type Refusal =
   | being_opened(valve: Text, job: Text)
   | cuts_off(building: Text, other_jobs: List<Text>)
   | already_dry(building: Text)
+  | would_be_dry(building: Text, moment: Time, other_bookings: List<Text>)
   | not_finished(job: Text)
   | still_in_use(name: Text, job: Text)
 

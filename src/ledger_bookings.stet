@@ -2,14 +2,12 @@
 part of ledger
 
 // Books a job, or replaces its booking.
-pub fn Ledger.book(edit self, network: Network, name: Name, take booking: Booking) {
+pub fn Ledger.book(edit self, network: Network, name: Name, booking: Booking) {
   claim identical(self, Ledger { ..old self, bookings: @bookings })
   claim if fails { identical(self, old self) } else { @keeps_other_bookings(old self, name) }
-  claim if succeeds {
-    @bookings.get(name) is some(now) and identical(now, old booking)
-  }
+  claim if succeeds { @bookings.get(name) is some(now) and identical(now, booking) }
 
-  claim if succeeds and (old @bookings).get(name) is some(was) { was.crew == (old booking).crew }
+  claim if succeeds and (old @bookings).get(name) is some(was) { was.crew == booking.crew }
 
   check_pipes(network, booking.pipes)
   if @bookings.get(name) is some(was) and was.crew != booking.crew {
@@ -19,7 +17,35 @@ pub fn Ledger.book(edit self, network: Network, name: Name, take booking: Bookin
   @check_same_job(name, booking.crew, booking.pipes)
   working = network.valves.difference(@broken)
   if not network.isolates(working, booking.pipes) { fail Refusal.no_enclosure }
-  @bookings[name] = booking
+
+  var next = copy self
+  next.bookings[name] = booking
+  next.check_forecast(network, name, booking.period)
+  self = next
+}
+
+// Fails if a protected building is dry at any moment of the period, and names the bookings other
+// than `asking` that cover the first.
+fn Ledger.check_forecast(self, network: Network, asking: Str, period: Period) {
+  outages = @forecast(network).outages(network, network.protected_buildings(), period).list()
+  first = outages.min_by(it => (it.period.from, it.building.name[..])) else return
+  moment = first.period.from
+  others = @bookings.filter((name, it) => name != asking and it.period.covers(moment)).keys()
+  fail Refusal.would_be_dry(first.building.name, moment, others)
+}
+
+// Works out each booking's valves afresh. One that has lost a pipe or its enclosure is left out.
+pub fn Ledger.forecast(self, network: Network) -> Forecast {
+  working = network.valves.difference(@broken)
+  var shutoffs = Map<Text, Shutoff>()
+  for name, booking in @bookings {
+    pipes = booking.pipes
+    if pipes.all(pipe => network.has_pipe(pipe)) and network.isolates(working, pipes) {
+      shutoffs[name] = Shutoff { valves: network.boundary(pipes, working), period: booking.period }
+    }
+  }
+
+  Forecast { stuck_shut: @stuck_shut, shutoffs }
 }
 
 // Ends a booking. Any open job of that name carries on.

@@ -958,3 +958,122 @@ test "a booking that's damaged, or contradicts its job, stops the commands" with
     expect output(unbook_leak) == "Job leak is no longer booked."
   })
 }
+
+// Three mains feed the core, and a lane runs off the east one.
+const mains_map = """
+  source city
+  pipe north east west core lane
+  valve V1 city north
+  valve V2 city east
+  valve V3 city west
+  valve V4 north core
+  valve V5 east core
+  valve V6 west core
+  valve V7 east lane
+  building library north
+  building labs east
+  building halls north west
+  building pavilion lane
+  protected clinic core
+  """
+
+fn with_mains(commands: [Text], scene: fn()) {
+  with_machine(() => {
+    write_file("mains.map", mains_map)
+    _ = output("init mains.map")
+    for command in commands { _ = output(command) }
+    scene()
+  })
+}
+
+test "a booking lists the outages that it adds, whatever jobs are open" with scenarios {
+  with_mains([plan_leak, "plan burst east --crew di"], () => {
+    expect output(book("leak north", "ann", 8, 12)) == """
+      Job leak is booked.
+      Outages that it adds: 1
+        library  2027-03-01T08:00 to 2027-03-01T12:00
+      """
+    expect output(book("drain west", "cy", 10, 16)) == """
+      Job drain is booked.
+      Outages that it adds: 1
+        halls  2027-03-01T10:00 to 2027-03-01T12:00
+      """
+    expect run_command(book("meter east", "bob", 9, 14)) == failure(
+      1,
+      "refused: together with drain, leak, protected building clinic would be dry at 2027-03-01T10:00",
+    )
+    expect output(book("meter east", "bob", 12, 14)) == """
+      Job meter is booked.
+      Outages that it adds: 2
+        labs  2027-03-01T12:00 to 2027-03-01T14:00
+        pavilion  2027-03-01T12:00 to 2027-03-01T14:00
+      """
+    expect output(book_tap) == """
+      Job tap is booked.
+      Outages that it adds: 1
+        pavilion  2027-03-01T14:00 to 2027-03-02T09:00
+      """
+  })
+}
+
+const book_tap = "book tap lane --crew bob --from 2027-03-01T14:00 --to 2027-03-02T09:00"
+
+test "an outage is added only where the building would otherwise have water" with scenarios {
+  with_mains([book("meter east", "bob", 10, 12), book("tap lane", "cy", 9, 11)], () => {
+    expect output(book("tap lane", "cy", 8, 14)) == """
+      Job tap is booked.
+      Outages that it adds: 2
+        pavilion  2027-03-01T08:00 to 2027-03-01T10:00
+        pavilion  2027-03-01T12:00 to 2027-03-01T14:00
+      """
+    expect output(book("joint lane", "di", 9, 13))
+      == "Job joint is booked.\nOutages that it adds: 0"
+  })
+}
+
+test "a booking that's moved doesn't clash with itself, and stands if the move is refused"
+    with scenarios {
+  with_mains([book("leak north east", "ann", 8, 12), book("drain west", "cy", 12, 16)], () => {
+    before = site_files()
+    expect run_command(book("leak north east", "ann", 8, 13)) == failure(
+      1,
+      "refused: together with drain, protected building clinic would be dry at 2027-03-01T12:00",
+    )
+    expect site_files() == before
+    _ = output(book("leak west", "ann", 8, 13))
+  })
+}
+
+test "a refusal gives the earliest moment, and the first building that's dry then" with scenarios {
+  with_mains([book("drain west", "cy", 10, 16), book("tap lane", "di", 7, 8)], () => {
+    write_file(
+      "new.map",
+      mains_map.replace("building", "protected").replace("protected pav", "building pav"),
+    )
+    _ = output("remap new.map")
+    expect run_command(book("leak north east", "ann", 8, 12))
+      == failure(1, "refused: protected building labs would be dry at 2027-03-01T08:00")
+  })
+}
+
+test "two crews that book at once can't both cut off the clinic" with scenarios {
+  with_site([], () => {
+    check_concurrent(book("meter east", "bob", 8, 12), book("drain west", "cy", 11, 16))
+  })
+}
+
+test "of many crews that book at once, those accepted leave the clinic its water" with scenarios {
+  with_site([], () => {
+    (meter, drain) = (book("meter east", "bob", 8, 12), book("drain west", "cy", 11, 16))
+    results = simulate(only: [], () => {
+      sim.set_max_delay(100ms)
+      tasks.map([meter, drain, book("leak north", "ann", 9, 13)], command => run_command(command))
+    })
+
+    codes = results.map(result => result.exit_code)
+    expect codes == [0, 1, 0] or codes == [1, 0, 1]
+    for at, unbook in ["unbook meter --crew bob", "unbook drain --crew cy", unbook_leak] {
+      expect run_command(unbook).exit_code == codes[at]
+    }
+  })
+}

@@ -100,6 +100,10 @@ pub fn Network.connect(edit self, a: Text, b: Text, valve: Text?) {
 
 pub fn Network.has_pipe(self, pipe: Str) -> Bool { @exits.has(pipe) }
 
+pub fn Network.protected_buildings(self) -> List<Building> {
+  @buildings.filter(it => it.is_protected)
+}
+
 pub fn Network.pipe_count(self) -> Size { @exits.size }
 
 fn Network.exits_of(self, pipe: Str) -> [Exit] {

@@ -1,4 +1,5 @@
 // What the crews are told.
+import ./forecast { Outages }
 import ./ledger { Ledger, Refusal }
 import ./network { Network }
 
@@ -73,6 +74,16 @@ pub fn sign_off(network: Network, ledger: Ledger, name: Str) -> Text {
   "Job {name} is signed off.\n" + dry_line(network, ledger)
 }
 
+pub fn booking(network: Network, ledger: Ledger, name: Str) -> Text {
+  added = ledger.forecast(network).added_by(network, name)
+  "Job {name} is booked.\n" + outage_lines("Outages that it adds", added)
+}
+
+fn outage_lines(title: Str, outages: Outages) -> Text {
+  lines = outages.list().map(it => "  {it.building.name}  {it.period.text()}\n")
+  "{title}: {lines.size}\n" + lines.join("")
+}
+
 pub fn valve_condition(network: Network, ledger: Ledger, valve: Str) -> Text {
   var text = "Valve {valve} is recorded as {condition_of(ledger, valve)}.\n"
   if ledger.is_relied_on(valve) {
@@ -125,6 +136,10 @@ pub fn refusal(reason: Refusal) -> Text {
       "together with {listed(jobs)}, that would cut off protected building {building}"
     }
     :already_dry(building) => "protected building {building} is already dry"
+    :would_be_dry(building, moment, []) => "protected building {building} would be dry at {moment}"
+    :would_be_dry(building, moment, jobs) => {
+      "together with {listed(jobs)}, protected building {building} would be dry at {moment}"
+    }
     :still_in_use(name, job) => "the new map has no {name}, which job {job} is using"
     :not_finished(job) => "job {job} has to be finished first, to get its list of valves to open"
   }

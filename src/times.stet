@@ -35,6 +35,8 @@ pub fn Period.covers(self, moment: Time) -> Bool { @from <= moment < @to }
 
 pub fn Period.overlaps(self, other: Period) -> Bool { @from < other.to and other.from < @to }
 
+pub fn Period.includes(self, other: Period) -> Bool { @from <= other.from and other.to <= @to }
+
 pub fn Period.text(self) -> Text { "{@from} to {@to}" }
 
 pub const all_time = Period {
