@@ -102,6 +102,10 @@ pub spec fn Outages.has(self, building: Building, moment: Time) -> Bool {
   @by_building.get(building) is some(timeline) and timeline.covers(moment)
 }
 
+pub fn Outages.overlaps(self, period: Period) -> Bool {
+  @by_building.any((_, timeline) => timeline.overlaps(period))
+}
+
 fn Outages.add(edit self, building: Building, period: Period) {
   @by_building.get_or_insert(building, Timeline.new()).add(period)
 }

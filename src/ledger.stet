@@ -3,7 +3,7 @@ import json { Json }
 import ./forecast { Booking, Forecast, Shutoff }
 import ./names { Name }
 import ./network { Network }
-import ./times { Period, Time }
+import ./times { Period, Time, all_time }
 
 part ledger_bookings, ledger_proofs
 

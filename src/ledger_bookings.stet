@@ -34,6 +34,17 @@ fn Ledger.check_forecast(self, network: Network, asking: Str, period: Period) {
   fail Refusal.would_be_dry(first.building.name, moment, others)
 }
 
+// Returns the names of the bookings that couldn't be booked again as they stand, in order.
+pub fn Ledger.failing_bookings(self, network: Network) -> List<Text> {
+  if @bookings.is_empty() { return [] }
+
+  forecast = @forecast(network)
+  danger = forecast.outages(network, network.protected_buildings(), all_time)
+  failing =
+    @bookings.filter((name, it) => not forecast.shutoffs.has(name) or danger.overlaps(it.period))
+  failing.keys().sorted()
+}
+
 // Works out each booking's valves afresh. One that has lost a pipe or its enclosure is left out.
 pub fn Ledger.forecast(self, network: Network) -> Forecast {
   working = network.valves.difference(@broken)

@@ -1077,3 +1077,74 @@ test "of many crews that book at once, those accepted leave the clinic its water
     }
   })
 }
+
+// Job leak has started, and so has burst, which isn't booked.
+fn with_four_bookings(scene: fn()) {
+  bookings = [
+    book("leak north", "ann", 8, 12),
+    book("drain west", "cy", 10, 16),
+    book("meter east", "bob", 12, 14),
+    book_tap,
+  ]
+  with_mains([Text(plan_leak), "plan burst east --crew di"] + bookings, scene)
+}
+
+const warnings_for_v1 = """
+  WARNING: leak (crew ann) is NOT ISOLATED. Stop work, and plan it again.
+  WARNING: booking drain (crew cy) would now be refused.
+  WARNING: booking leak (crew ann) would now be refused.
+  WARNING: booking meter (crew bob) would now be refused.
+  """
+
+test "each report warns of the bookings that would now be refused, until a repair" with scenarios {
+  with_four_bookings(() => {
+    expect output("broken V1 --shut") == """
+      Valve V1 is recorded as stuck shut.
+      Keep it closed if you can: it's needed by leak (crew ann).
+      {warnings_for_v1}
+      """
+    _ = happen("lose the map")
+    for command in ["init mains.map", "remap mains.map", "repaired V7", "status"] {
+      expect output(command).ends_with(warnings_for_v1)
+    }
+
+    expect run_command(book("meter east", "bob", 12, 14)).exit_code == 1
+    expect not output("repaired V1").contains("booking")
+    expect output("unbook meter --crew bob") == "Job meter is no longer booked."
+  })
+}
+
+test "a map may drop a booking's pipe, and the booking then closes nothing" with scenarios {
+  with_mains([book("leak north east", "ann", 8, 12)], () => {
+    write_file("new.map", mains_map.replace("north", "top"))
+    expect output("remap new.map") == """
+      The map has 6 pipes, 7 valves and 5 buildings (1 protected).
+      WARNING: booking leak (crew ann) would now be refused.
+      """
+    expect output(book("drain west", "cy", 8, 9)).ends_with("Outages that it adds: 0")
+    expect output("remap mains.map").ends_with("""
+      WARNING: booking drain (crew cy) would now be refused.
+      WARNING: booking leak (crew ann) would now be refused.
+      """)
+  })
+}
+
+test "while stuck valves leave the clinic dry, every booking is refused" with scenarios {
+  with_site([book("tap field", "cy", 8, 12), "broken V4 --shut"], () => {
+    expect output("broken V3 --shut").ends_with("""
+      WARNING: protected building clinic is dry.
+      WARNING: booking tap (crew cy) would now be refused.
+      """)
+    expect run_command(book("joint field", "di", 12, 13))
+      == failure(1, "refused: protected building clinic would be dry at 2027-03-01T12:00")
+  })
+}
+
+test "a plan's warnings leave out the bookings" with scenarios {
+  with_list_out(() => {
+    _ = output(book("spare c", "di", 8, 12))
+    _ = output("broken B")
+    expect output("broken D").contains("booking spare")
+    expect output("plan meter n --crew bob").ends_with("Tell tap (crew cy) not to open it.")
+  })
+}

@@ -98,7 +98,16 @@ fn condition_of(ledger: Ledger, valve: Str) -> Str {
   if ledger.broken.has(valve) { "broken" } else { "working" }
 }
 
-pub fn warnings(network: Network, ledger: Ledger) -> Text {
+fn warnings(network: Network, ledger: Ledger) -> Text {
+  var text = job_warnings(network, ledger)
+  for name in ledger.failing_bookings(network) {
+    text.add("WARNING: booking {name} (crew {ledger.bookings[name].crew}) would now be refused.\n")
+  }
+
+  text
+}
+
+pub fn job_warnings(network: Network, ledger: Ledger) -> Text {
   closed = ledger.closed_valves()
   var text = ""
   for name, job in ledger.jobs {
