@@ -1,7 +1,7 @@
 // Work that's booked ahead, and when it will leave each building dry.
 import ./names { Name }
 import ./network { Building, Network, Unsettled }
-import ./times { Period, Time, Timeline }
+import ./times { Period, Time, Timeline, all_time }
 
 pub data Booking { crew: Name, pipes: Set<Text>, period: Period }
 
@@ -87,6 +87,31 @@ pub fn Forecast.added_by(self, network: Network, job: Str) -> Outages {
   var others = copy self
   others.shutoffs.retain((name, _) => name != job)
   @outages_beyond(others, network, @shutoffs[job].period)
+}
+
+// Returns when each building is dry, leaving out those that the stuck valves alone leave dry.
+pub fn Forecast.booked_outages(self, network: Network) -> Outages {
+  @outages_beyond(Forecast { stuck_shut: @stuck_shut, shutoffs: Map() }, network, all_time)
+}
+
+// Returns those of the jobs whose shutoff, with just `closed` and whatever its time, would leave
+// water in all of the area's buildings.
+pub fn Forecast.sparing(
+  self,
+  network: Network,
+  area: Unsettled,
+  closed: Set<Text>,
+  jobs: [Text],
+) -> List<Text> {
+  var most = copy closed
+  for job in jobs { most.add_all(@shutoffs[job].valves) }
+  (dry, rest) = network.narrow(area, closed, most)
+  if not dry.is_empty() { return [] }
+  if rest.buildings.is_empty() { return jobs }
+  if jobs.size <= 1 { return [] }
+
+  half = jobs.size / 2
+  @sparing(network, rest, closed, jobs[..half]) + @sparing(network, rest, closed, jobs[half..])
 }
 
 fn Forecast.outages_beyond(self, base: Forecast, network: Network, period: Period) -> Outages {

@@ -45,6 +45,16 @@ pub fn Ledger.failing_bookings(self, network: Network) -> List<Text> {
   failing.keys().sorted()
 }
 
+// Returns the names of the bookings that have no open job, and that `plan` would approve now.
+// Trying each plan would search the whole map for every booking.
+pub fn Ledger.ready_bookings(self, network: Network) -> Set<Text> {
+  (forecast, opening) = (@forecast(network), @opening_valves())
+  waiting =
+    forecast.shutoffs.filter((name, it) => not @jobs.has(name) and not it.valves.has_any(opening))
+  protected = network.unsettled(network.protected_buildings())
+  Set.of(forecast.sparing(network, protected, @closed_valves(), waiting.keys()))
+}
+
 // Works out each booking's valves afresh. One that has lost a pipe or its enclosure is left out.
 pub fn Ledger.forecast(self, network: Network) -> Forecast {
   working = network.valves.difference(@broken)

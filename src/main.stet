@@ -30,6 +30,7 @@ type Command =
   | status  // show the jobs, the closed valves and the dry buildings
   | book(job: Name, pipes: Pipes, Slot)  // record future work, and list the outages that it adds
   | unbook(job: Name, By)  // end a booking
+  | schedule  // show the bookings, and when each building will be dry
 
 type Pipes = List<Name> where it.size > 0
 
@@ -141,6 +142,10 @@ fn run(site: Site, command: Command) {
       )
     }
     :unbook(job, by) => site.change((_, edit ledger) => commands.unbook(edit ledger, job, by.crew))
+    :schedule => {
+      (network, ledger) = site.read()
+      io.write_stdout(report.schedule(network, ledger))
+    }
   }
 }
 

@@ -177,7 +177,15 @@ fn site_files() -> List<Text?> {
 
 test "whichever file a site has lost, a command that fails leaves it as it was" with scenarios {
   lost = each("locks", "map", "ledger.json")
-  command = each("init campus.map", "remap campus.map", "status", plan_meter, finish_leak)
+  command = each(
+    "init campus.map",
+    "remap campus.map",
+    "status",
+    plan_meter,
+    finish_leak,
+    "schedule",
+    Change.book.arguments,
+  )
   with_site([plan_leak], () => {
     remove_file("site/{lost}")
     before = site_files()
@@ -244,7 +252,9 @@ const busy_day: [Str] = [plan_leak, "plan tap field --crew eve", "finish tap --c
 test "two commands at once act as if one ran after the other" with scenarios {
   set_time_limit(120s)
   (first, second) = (each(Change.all), each(Change.all))
-  with_site(busy_day, () => check_concurrent(first.arguments, second.arguments, reads: ["status"]))
+  with_site(busy_day, () => {
+    check_concurrent(first.arguments, second.arguments, reads: ["status", "schedule"])
+  })
 }
 
 test "two jobs with no valve in common can't both cut off the clinic" with scenarios {
@@ -276,7 +286,7 @@ test "whatever fails, a change is recorded fully or not at all" with scenarios {
     Change.share_a_valve, Change.finish, Change.sign_off, Change.break_a_valve,
     Change.stick_a_valve, Change.book,
   )
-  with_site(busy_day, () => check_all_or_nothing(change.arguments, reads: ["status"]))
+  with_site(busy_day, () => check_all_or_nothing(change.arguments, reads: ["status", "schedule"]))
 }
 
 test "a crew whose list was lost keeps its claims, and can ask again" with scenarios {
@@ -774,7 +784,7 @@ fn contents_of(file: Str) -> Text {
 fn expect_every_command_to_stop() {
   before = site_files()
   for command in Change.all.map(it => it.arguments)
-      + ["status", "repaired V1", "finish j --crew c", "unbook j --crew c"] {
+      + ["status", "schedule", "repaired V1", "finish j --crew c", "unbook j --crew c"] {
     if not command.starts_with("remap") { expect run_command(command) == failure(3, map_changed) }
   }
 
@@ -1146,5 +1156,94 @@ test "a plan's warnings leave out the bookings" with scenarios {
     _ = output("broken B")
     expect output("broken D").contains("booking spare")
     expect output("plan meter n --crew bob").ends_with("Tell tap (crew cy) not to open it.")
+  })
+}
+
+test "the schedule lists the bookings and all of their outages, and changes nothing"
+    with scenarios {
+  bookings = """
+    Bookings: 4
+      leak (crew ann)  2027-03-01T08:00 to 2027-03-01T12:00  on north  started
+      drain (crew cy)  2027-03-01T10:00 to 2027-03-01T16:00  on west  blocked
+      meter (crew bob)  2027-03-01T12:00 to 2027-03-01T14:00  on east  ready
+      tap (crew bob)  2027-03-01T14:00 to 2027-03-02T09:00  on lane  ready
+    """
+  with_four_bookings(() => {
+    before = site_files()
+    expect output("schedule") == """
+      {bookings}
+      Outages: 4
+        halls  2027-03-01T10:00 to 2027-03-01T12:00
+        labs  2027-03-01T12:00 to 2027-03-01T14:00
+        library  2027-03-01T08:00 to 2027-03-01T12:00
+        pavilion  2027-03-01T12:00 to 2027-03-02T09:00
+      """
+    expect site_files() == before
+
+    _ = output("broken V1 --shut")
+    expect output("schedule") == """
+      {bookings}
+      Outages: 5
+        clinic  2027-03-01T12:00 to 2027-03-01T14:00
+        halls  2027-03-01T12:00 to 2027-03-01T14:00
+        labs  2027-03-01T12:00 to 2027-03-01T14:00
+        library  2027-03-01T12:00 to 2027-03-01T14:00
+        pavilion  2027-03-01T12:00 to 2027-03-02T09:00
+      {warnings_for_v1}
+      """
+  })
+}
+
+test "an older site has no bookings" with scenarios {
+  with_site([], () => {
+    write_old_ledger()
+    expect output("schedule") == "Bookings: 0\nOutages: 0"
+  })
+}
+
+test "the schedule breaks ties by name, and leaves out what stuck valves alone leave dry"
+    with scenarios {
+  for_ever = "book b lane east --crew cy --from 0000-01-01T00:00 --to 9999-12-31T23:59"
+  with_mains(
+    [book("z lane", "ann", 8, 9), book("a lane", "bob", 8, 12), for_ever, "broken V7 --shut"],
+    () => {
+      expect output("schedule") == """
+        Bookings: 3
+          b (crew cy)  0000-01-01T00:00 to 9999-12-31T23:59  on east, lane  ready
+          a (crew bob)  2027-03-01T08:00 to 2027-03-01T12:00  on lane  ready
+          z (crew ann)  2027-03-01T08:00 to 2027-03-01T09:00  on lane  ready
+        Outages: 1
+          labs  0000-01-01T00:00 to 9999-12-31T23:59
+        """
+    },
+  )
+}
+
+test "a booking is blocked while another crew is opening one of its valves" with scenarios {
+  with_site(
+    [book("meter east", "bob", 8, 12), book("leak north", "ann", 8, 9), plan_leak, finish_leak],
+    () => {
+      expect output("schedule").contains("on north  started\n")
+      expect output("schedule").contains("on east  blocked\n")
+      _ = output(sign_off_leak)
+      expect output("schedule").starts_with("Bookings: 1\n")
+      expect output("schedule").contains("on east  ready\n")
+    },
+  )
+}
+
+test "whatever fails, a booking is replaced or ended fully or not at all" with scenarios {
+  set_time_limit(120s)
+  command = each(book("leak north", "ann", 9, 14), unbook_leak, sign_off_leak, "remap halls.map")
+  with_site([book("leak north", "ann", 8, 12), plan_leak, finish_leak], () => {
+    check_all_or_nothing(command, reads: ["repaired V3", "status", "schedule"])
+  })
+}
+
+test "a sign-off and a change to its job's booking take turns" with scenarios {
+  other = each(book("leak north", "ann", 9, 14), book("leak field", "bob", 9, 14), unbook_leak)
+  with_site([book("leak north", "ann", 8, 12), plan_leak, finish_leak], () => {
+    (first, second) = each((Text(sign_off_leak), other), (other, Text(sign_off_leak)))
+    check_concurrent(first, second, reads: ["status", "schedule"])
   })
 }

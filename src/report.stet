@@ -79,6 +79,27 @@ pub fn booking(network: Network, ledger: Ledger, name: Str) -> Text {
   "Job {name} is booked.\n" + outage_lines("Outages that it adds", added)
 }
 
+pub fn schedule(network: Network, ledger: Ledger) -> Text {
+  ready = ledger.ready_bookings(network)
+  var text = "Bookings: {ledger.bookings.size}\n"
+  for name in ledger.bookings.keys().sorted_by(it => (ledger.bookings[it].period.from, it[..])) {
+    booked = ledger.bookings[name]
+    state = if ledger.jobs.has(name) {
+      "started"
+    } else if ready.has(name) {
+      "ready"
+    } else {
+      "blocked"
+    }
+
+    pipes = listed(booked.pipes.keys())
+    text.add("  {name} (crew {booked.crew})  {booked.period.text()}  on {pipes}  {state}\n")
+  }
+
+  outages = ledger.forecast(network).booked_outages(network)
+  text + outage_lines("Outages", outages) + warnings(network, ledger)
+}
+
 fn outage_lines(title: Str, outages: Outages) -> Text {
   lines = outages.list().map(it => "  {it.building.name}  {it.period.text()}\n")
   "{title}: {lines.size}\n" + lines.join("")
