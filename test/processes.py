@@ -1,6 +1,7 @@
 #!/usr/bin/env python3
 """Runs the built program as real processes, which race, stall and are killed."""
 import contextlib
+import datetime
 import fcntl
 import json
 import os
@@ -35,6 +36,14 @@ def jobs():
         return json.load(file)["jobs"]
 
 
+def hour(count):
+    return (datetime.datetime(2027, 3, 1) + datetime.timedelta(hours=count)).isoformat()[:16]
+
+
+def book(job, pipes, start, end):
+    return f"book {job} {pipes} --crew c --from {hour(start)} --to {hour(end)}"
+
+
 def spurs(count):
     return ["source city"] + [f"pipe p{i}\nvalve V{i} city p{i}" for i in range(count)]
 
@@ -44,6 +53,14 @@ def racing_crews_leave_the_clinic_one_feed():
     crews = [start(f"--wait 100s plan j{i} p{i} --crew c{i}") for i in range(24)]
     assert sorted(crew.wait(timeout=120) for crew in crews) == [0] * 23 + [1]
     assert len(jobs()) == 23
+
+
+def racing_bookings_leave_the_clinic_one_feed():
+    new_site("book-race", spurs(24) + ["protected clinic " + " ".join(f"p{i}" for i in range(24))])
+    crews = [start("--wait 100s " + book(f"j{i}", f"p{i}", i, 24 + i)) for i in range(24)]
+    assert sorted(crew.wait(timeout=120) for crew in crews) == [0] * 23 + [1]
+    schedule = run("schedule")
+    assert schedule.startswith("Bookings: 23\n") and schedule.endswith("Outages: 0\n")
 
 
 def shared_valves_are_each_opened_once():
@@ -112,6 +129,8 @@ def a_stalled_list_holds_only_its_own_valves():
     run("plan slow p0 --crew c")
     with stalled_finish("slow"):
         run("plan other p1 --crew d")
+        run(book("later", "p0", 8, 12))
+        assert "on p0  blocked" in run("schedule")
         assert "holding one of the valves" in run("--wait 100ms plan slow p0 --crew c", code=3)
         assert "holding one of the valves" in run("--wait 100ms signoff slow --crew c", code=3)
         assert "holding the map" in run("--wait 100ms remap stall.map", code=3)
@@ -142,7 +161,8 @@ def files_stay_shared_whatever_a_crews_umask():
     assert modes == {"map": 0o664, "ledger.json": 0o664, "locks": 0o664}, modes
 
 
-def a_map_far_larger_than_a_campus():
+def new_grid(name):
+    """Sets up 40,000 pipes, and returns some that are apart, so each has four valves of its own."""
     side = 200
     cells = [(x, y) for x in range(side) for y in range(side)]
     lines = ["source city", "valve inlet city p0.0", "protected clinic p199.199"]
@@ -150,10 +170,12 @@ def a_map_far_larger_than_a_campus():
         lines += [f"pipe p{x}.{y}", f"building b{x}.{y} p{x}.{y}"]
         lines += [f"valve H{x}.{y} p{x}.{y} p{x - 1}.{y}"] if x else []
         lines += [f"valve V{x}.{y} p{x}.{y} p{x}.{y - 1}"] if y else []
-    new_site("grid", lines)
+    new_site(name, lines)
+    return [f"p{x}.{y}" for x, y in cells if x % 4 == 2 and y % 4 == 2]
 
-    # These pipes are apart, so each has four valves of its own.
-    pipes = [f"p{x}.{y}" for x, y in cells if x % 4 == 2 and y % 4 == 2]
+
+def a_map_far_larger_than_a_campus():
+    pipes = new_grid("grid")
     assert "Close 10,000 valves" in run(f"plan big {' '.join(pipes)} --crew c")
     assert "together: 2501 of 40001" in run("plan small p2.3 --crew d")
     assert "big (crew c) is NOT ISOLATED" in run("broken H2.2")
@@ -167,7 +189,40 @@ def a_map_far_larger_than_a_campus():
     assert "together: 1 of 40001" in run("signoff big --crew c")
 
 
+def a_large_map_with_many_bookings():
+    pipes = new_grid("booked")[:1200]
+
+    # Booking these one by one would take minutes. Each overlaps the next few.
+    with open("booked/ledger.json") as file:
+        ledger = json.load(file)
+    for i, pipe in enumerate(pipes):
+        period = {"from": hour(2 * i), "to": hour(2 * i + 7)}
+        ledger["bookings"][f"j{i}"] = {"crew": "c", "pipes": [pipe], "period": period}
+    with open("booked/ledger.json", "w") as file:
+        json.dump(ledger, file)
+
+    # Each of these two pairs would cut off nearly everything, if it were booked for one time.
+    for i, pipe in enumerate(["p0.1", "p1.0", "p199.198", "p198.199"]):
+        assert "adds: 1\n" in run(book(f"k{i}", pipe, 600 * i, 600 * i + 600))
+    assert f"clinic would be dry at {hour(0)}" in run(book("all", "p0.0", 0, 3000), code=1)
+
+    # It adds an outage before and after each pipe's own booking, except before the first.
+    assert "adds: 2399\n" in run(book("big", " ".join(pipes), 0, 3000))
+    run("unbook big --crew c")
+
+    run("plan k0 p0.1 --crew c")
+    schedule = run("schedule")
+    assert "Outages: 1204\n" in schedule and schedule.count("  ready\n") == 1202
+    assert "on p1.0  blocked" in schedule
+
+    # The clinic is now dry for all of k2 and k3, and 603 of the others overlap those.
+    assert run("broken V199.199 --shut").count("would now be refused") == 605
+    assert run("broken inlet --shut").count("would now be refused") == 1204
+    assert "Outages: 0\n" in run("schedule")
+
+
 racing_crews_leave_the_clinic_one_feed()
+racing_bookings_leave_the_clinic_one_feed()
 shared_valves_are_each_opened_once()
 a_kill_loses_no_claim_and_leaves_no_lock()
 a_killed_remap_leaves_a_site_that_works_and_is_guarded()
@@ -175,3 +230,4 @@ a_stalled_list_holds_only_its_own_valves()
 a_warning_waits_for_the_list_that_it_takes_back()
 files_stay_shared_whatever_a_crews_umask()
 a_map_far_larger_than_a_campus()
+a_large_map_with_many_bookings()
