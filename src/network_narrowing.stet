@@ -56,11 +56,21 @@ pub fn Network.narrow(
       == (area.buildings.has(building) and @is_dry(building, most) and not @is_dry(building, least))
   }
 
+  proof @closing_adds_no_water(least, most)
   wet = @supplied_among(area.pipes, most)
-  pipes = @supplied_among(area.pipes.difference(wet), least)
+  unsure = area.pipes.difference(wet)
+  pipes = @supplied_among(unsure, least)
+  prove @leads_to_water(pipes, least, most) by { @water_goes_on(least) }
   at_risk = area.buildings.filter(building => not building.is_fed_by(wet))
   buildings = at_risk.filter(building => building.is_fed_by(pipes))
   dry = at_risk.filter(building => not building.is_fed_by(pipes))
+  prove every building in area.buildings { building.is_fed_by(wet) == not @is_dry(building, most) }
+
+  prove every building in area.buildings {
+    (building.is_fed_by(wet) or building.is_fed_by(pipes)) == not @is_dry(building, least)
+  }
+
+  prove every building in buildings { area.buildings.has(building) and not building.is_fed_by(wet) }
   (dry, Unsettled { pipes, buildings })
 }
 
@@ -78,12 +88,33 @@ fn Network.supplied_among(self, pipes: Set<Text>, closed: Set<Text>) -> Set<Text
       or @exits_of(pipe).any(exit => exit.is_open(closed) and not pipes.has(exit.to))
   })
 
+  prove every pipe in wet { @has_water(pipe, closed) } by { @water_comes_in(closed, pipe) }
+
   var waiting = wet.keys()
+  spec inlets = wet
   while waiting.pop() is some(pipe) {
-    for exit in @exits_of(pipe) {
-      if exit.is_open(closed) and pipes.has(exit.to) and wet.add(exit.to) { waiting.push(exit.to) }
+    invariant wet.has_all(inlets) and every other in waiting { wet.has(other) }
+    invariant every other in wet { pipes.has(other) and @has_water(other, closed) }
+    invariant every other in wet { waiting.has(other) or @fills(pipes, wet, closed, other) }
+
+    for at, exit in @exits_of(pipe) {
+      invariant wet.has_all(inlets) and wet.has(pipe) and every other in waiting { wet.has(other) }
+      invariant every other in wet { pipes.has(other) and @has_water(other, closed) }
+      invariant every other in wet {
+        other == pipe or waiting.has(other) or @fills(pipes, wet, closed, other)
+      }
+
+      invariant every done in @exits_of(pipe)[..at] {
+        if done.is_open(closed) and pipes.has(done.to) { wet.has(done.to) }
+      }
+
+      if exit.is_open(closed) and pipes.has(exit.to) and wet.add(exit.to) {
+        proof @reaches_next(@sources, closed, pipe, exit)
+        waiting.push(exit.to)
+      }
     }
   }
 
+  proof @unfilled_is_dry(pipes, wet, closed)
   wet
 }

@@ -248,3 +248,86 @@ pub proof fn Network.isolation_is_enough(
     @closing_adds_no_water(sure, left)
   }
 }
+
+// Whether each open exit of this pipe that leads to one of `pipes` leads to one that's in `wet`.
+spec fn Network.fills(
+  self,
+  pipes: Set<Text>,
+  wet: Set<Text>,
+  closed: Set<Text>,
+  pipe: Text,
+) -> Bool {
+  every exit in @exits_of(pipe) {
+    if exit.is_open(closed) and pipes.has(exit.to) { wet.has(exit.to) }
+  }
+}
+
+proof fn Network.water_comes_in(self, closed: Set<Text>, pipe: Text) {
+  claim if @sources.has(pipe) { @has_water(pipe, closed) }
+  claim every exit in @exits_of(pipe) {
+    if exit.is_open(closed) and @has_water(exit.to, closed) { @has_water(pipe, closed) }
+  } by {
+    @reaches_next(@sources, closed, exit.to, Exit { to: pipe, valve: exit.valve })
+  }
+
+  if @sources.has(pipe) { @reaches_after(@sources, closed, pipe, 0) }
+}
+
+// Water that has filled all that it can from every inlet gets to no more of `pipes`.
+proof fn Network.unfilled_is_dry(self, pipes: Set<Text>, wet: Set<Text>, closed: Set<Text>) {
+  require @is_filled(pipes, wet, closed)
+  claim every pipe in pipes { wet.has(pipe) or not @has_water(pipe, closed) }
+
+  prove every steps: Steps {
+    every pipe in pipes {
+      wet.has(pipe) or not @flows(@sources, closed, pipe, steps.count)
+    }
+  } by {
+    @never_flows_to_unfilled(pipes, wet, closed, steps.count)
+  }
+}
+
+proof fn Network.never_flows_to_unfilled(
+  self,
+  pipes: Set<Text>,
+  wet: Set<Text>,
+  closed: Set<Text>,
+  steps: Int,
+) {
+  require @is_filled(pipes, wet, closed)
+  claim every pipe in pipes { wet.has(pipe) or not @flows(@sources, closed, pipe, steps) }
+
+  if steps > 0 { @never_flows_to_unfilled(pipes, wet, closed, steps - 1) }
+}
+
+spec fn Network.is_filled(self, pipes: Set<Text>, wet: Set<Text>, closed: Set<Text>) -> Bool {
+  (every pipe in wet { @fills(pipes, wet, closed, pipe) }) and every pipe in pipes {
+    wet.has(pipe) or (not @sources.has(pipe) and @stays_in(pipes, closed, pipe))
+  }
+}
+
+proof fn Network.water_goes_on(self, closed: Set<Text>) {
+  claim every pipe: Text {
+    every exit in @exits_of(pipe) {
+      if exit.is_open(closed) and @has_water(pipe, closed) { @has_water(exit.to, closed) }
+    }
+  } by {
+    @reaches_next(@sources, closed, pipe, exit)
+  }
+}
+
+// What's settled stays so as more becomes known about the valves.
+pub proof fn Network.stays_settled(
+  self,
+  area: Unsettled,
+  least: Set<Text>,
+  most: Set<Text>,
+  more: Set<Text>,
+  fewer: Set<Text>,
+) {
+  require @is_settled_around(area, least, most), more.has_all(least), most.has_all(fewer)
+  claim @is_settled_around(area, more, fewer)
+
+  @closing_adds_no_water(least, more)
+  @closing_adds_no_water(fewer, most)
+}

@@ -93,7 +93,19 @@ fn Timeline.add_outside(edit self, period: Period, gaps: Timeline) {
   }
 
   var from = period.from
-  for gap in gaps.periods {
+  for at, gap in gaps.periods {
+    invariant period.from <= from
+    invariant every done in gaps.periods[..at] { done.to <= from or period.to <= done.from }
+    invariant every i in at..gaps.periods.size {
+      from == period.from or from < gaps.periods[i].from
+    }
+
+    invariant every moment: Time {
+      @covers(moment)
+        == ((old self).covers(moment)
+          or (period.covers(moment) and moment < from and not gaps.covers(moment)))
+    }
+
     if not gap.overlaps(period) { continue }
     if from < gap.from { @add(Period { from, to: gap.from }) }
     from = gap.to
