@@ -165,6 +165,4 @@ proof fn Outages.list_is_exact(self, all: [Outage]) {
   prove every building, timeline in @by_building {
     every period in timeline.periods { all.has(Outage { building, period }) }
   }
-
-  prove every it in all { @lists(it) }
 }

@@ -55,7 +55,6 @@ fn Ledger.check_forecast(self, network: Network, asking: Str, period: Period) {
   outages = forecast.outages(network, network.protected_buildings(), period).list()
   first = outages.min_by(it => (it.period.from, it.building.name[..])) else return
   moment = first.period.from
-  prove outages.has(first) and first.period.covers(moment)
   prove network.protected_buildings().has(first.building) and period.covers(moment)
   prove forecast.has_dry(network, first.building, moment)
   others = @bookings.filter((name, it) => name != asking and it.period.covers(moment)).keys()

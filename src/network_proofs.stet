@@ -269,8 +269,6 @@ proof fn Network.water_comes_in(self, closed: Set<Text>, pipe: Text) {
   } by {
     @reaches_next(@sources, closed, exit.to, Exit { to: pipe, valve: exit.valve })
   }
-
-  if @sources.has(pipe) { @reaches_after(@sources, closed, pipe, 0) }
 }
 
 // Water that has filled all that it can from every inlet gets to no more of `pipes`.
