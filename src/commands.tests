@@ -355,6 +355,12 @@ test "a report on a valve locks all that an exposed job now needs" {
   expect mark_repaired(campus(), edit ledger, "V2").valves == set_of("V1 V2 V3 V6")
 }
 
+test "booking and unbooking lock no valve, so they hold up no plan while they print" {
+  var ledger = Ledger.new()
+  expect book(campus(), edit ledger, "leak", "ann", ["north"], hours(8, 12)).valves.is_empty()
+  expect unbook(edit ledger, "leak", "ann").valves.is_empty()
+}
+
 // Bookings are modeled from the ticket's words, an hour at a time.
 const day_hours = 8
 const protected_buildings: [Int] = [0, 2]
