@@ -3,6 +3,7 @@
 Maintenance crews plan overlapping water shutoffs through a shared folder. `valves` finds the working
 valves that enclose a job, shares those that another job has closed, and counts the buildings that
 all the jobs leave dry. When a crew finishes, it says which valves to open and which to leave, and why.
+Work can be booked ahead, to learn which buildings need notice.
 
 It runs on Linux. `stet release -o out/valves` builds it.
 
@@ -44,11 +45,14 @@ With `valves` on the PATH, and this folder's [campus.map](campus.map):
 | `init MAP` | Sets up the shared folder, with a copy of the map. |
 | `plan JOB PIPE... --crew NAME` | Claims the valves around the pipes, and lists them. |
 | `finish JOB --crew NAME` | Ends the work, and lists the valves to open and to leave. |
-| `signoff JOB --crew NAME` | Reports that those valves are open, and ends the job. Until then, they count as closed, and no other job may plan on them. |
+| `signoff JOB --crew NAME` | Reports that those valves are open, and ends the job and any booking for it. Until then, they count as closed, and no other job may plan on them. |
 | `broken VALVE`, `repaired VALVE` | Records that a valve won't close, or works again, and warns of any job that's no longer isolated. Its crew should stop, and run its `plan` again. |
 | `broken VALVE --shut` | Records that a valve won't open. It's a broken valve that also counts as closed, even if no job holds it, until it's `repaired`. |
 | `remap MAP` | Replaces the map, with the same warnings. Don't edit the folder's copy. |
 | `status` | Shows the jobs, the valves that they hold closed, those that are broken or stuck shut, the dry buildings and any warnings. |
+| `book JOB PIPE... --crew NAME --from TIME --to TIME` | Records future work, or replaces the job's booking, and lists the outages that it adds. It claims no valve. |
+| `unbook JOB --crew NAME` | Ends the booking. If the job is open, it stays so. |
+| `schedule` | Shows the bookings, when each building will be dry, and the warnings of `status`. |
 
 `--site FOLDER` overrides `VALVES_SITE`. A command waits up to 30 seconds for others, or as `--wait` says.
 
@@ -60,7 +64,7 @@ their lists again.
 If the folder's map differs at all from what `init` or `remap` last saved, every other command
 changes nothing and exits with 3. Run `remap`, or put back the exact file, and the jobs carry on. A
 site from an earlier release has its map accepted as it is, and guarded once any change is saved.
-Earlier releases can't read it after that, so give every crew the new one.
+Earlier releases can't read a site once this one has saved a change, so give every crew the new one.
 
 The count of dry buildings can be too high. A crew that's told not to open a valve can't report that
 it already has, so the valve counts as closed until the job that needed it signs off.
@@ -68,16 +72,52 @@ it already has, so the valve counts as closed until the job that needed it signs
 For crews with their own accounts, make the folder writable by their group (`chmod 2775`), and run
 `init` under `umask 002`. The files keep those permissions.
 
+## Booking ahead
+
+    $ valves book flush west --crew cy --from 2027-03-01T08:00 --to 2027-03-01T12:00
+    Job flush is booked.
+    Outages that it adds: 0
+    $ valves book tap field --crew di --from 2027-03-01T10:00 --to 2027-03-02T09:00
+    Job tap is booked.
+    Outages that it adds: 1
+      pavilion  2027-03-01T10:00 to 2027-03-02T09:00
+    $ valves book joint north --crew ann --from 2027-03-01T11:00 --to 2027-03-01T13:00
+    valves: refused: together with flush, tap, protected building clinic would be dry at 2027-03-01T11:00
+    $ valves schedule
+    Bookings: 2
+      flush (crew cy)  2027-03-01T08:00 to 2027-03-01T12:00  on west  blocked
+      tap (crew di)  2027-03-01T10:00 to 2027-03-02T09:00  on field  ready
+    Outages: 1
+      pavilion  2027-03-01T10:00 to 2027-03-02T09:00
+
+A time has exactly that form, with no zone. A booking covers its start, but not its end. The program
+never looks at the date, so a booking lasts until its crew's `unbook` or sign-off.
+
+The forecast for a moment closes the nearest working valves of every booking that covers it, and
+those that are stuck shut. **An open job counts only through its booking,** so book a job that
+overruns. A booking is refused if the forecast has a protected building dry at any moment of it.
+The schedule leaves out buildings that stuck valves alone leave dry.
+
+The crew starts with `plan`, giving the booking's name, crew and pipes. Apart from keeping its name,
+a booking never stops a plan, so an urgent job may get in its way. The schedule says `started` if
+its job is open, else `blocked` if `plan` would refuse it now, else `ready`. Above, job meter is
+still open, and blocks flush.
+
+No report or map is refused for a booking's sake. If one can no longer be booked as it stands, it
+stays, and `init`, `remap`, `broken`, `repaired`, `status` and `schedule` end with a line such as
+`WARNING: booking flush (crew cy) would now be refused.` One that has lost a pipe or its enclosure
+closes nothing in the forecast.
+
 ## When a protected building is dry
 
 A corrected map, or a valve that's stuck shut, may show that a protected building has no water. It's
-recorded all the same, and `init`, `remap`, `broken`, `repaired` and `status` then end with a line
-such as `WARNING: protected building clinic is dry.`
+recorded all the same, and `init`, `remap`, `broken`, `repaired`, `status` and `schedule` then print
+a line such as `WARNING: protected building clinic is dry.`
 
 Until it has water again, **no plan is approved, new or repeated.** So a job that's NOT ISOLATED
 can't get a wider isolation, and a crew can't have its list to close printed again. Every other
-command works. The ways out are to end a job (`finish`, then `signoff`), repair the valve, or
-correct the map.
+command works, though no booking is accepted while stuck valves alone leave it dry. The ways out are
+to end a job (`finish`, then `signoff`), repair the valve, or correct the map.
 
 ## The map
 
@@ -100,9 +140,10 @@ These are about the map and the records. The program can't see a real valve.
 **Planning**
 - The valves chosen for an approved job keep every source from its pipes, whatever other valves do.
   None is recorded as broken, or is on a list that another crew has been given to open.
-- A job on pipes of the map, new or planned again as it was, is refused only if no working valves
-  enclose it, if another crew is opening one of those chosen, or if a protected building would be
-  dry with it. That the chosen valves are the nearest is only tested.
+- A job on pipes of the map, with an unused name or just as it was planned or booked, is refused
+  only if no working valves enclose it, if another crew is opening one of those chosen, or if a
+  protected building would be dry with it, the open jobs and the stuck valves. That the chosen valves
+  are the nearest is only tested.
 - A new map is refused for the open jobs' sake just when it lacks one of their pipes or valves.
 - A plan adds no valve to those that count as closed, except the ones chosen for it.
 - A valve is recorded as broken, or as stuck shut, from that report until its own repair, and at no
@@ -124,6 +165,20 @@ These are about the map and the records. The program can't see a real valve.
   being held. Until then a job keeps its claims, except that one which goes back to work may
   give up those that it left to other jobs. A repair changes no job.
 
+**Booking**
+- The forecast closes the valves that are stuck shut, and for its period those chosen for each
+  booking that still has its pipes and an enclosure. It closes no others.
+- The outages that are worked out for the schedule cover exactly the moments at which the forecast
+  has a building dry, and stuck valves alone don't. Those for a booking cover exactly the moments of
+  it at which a building is dry, and wouldn't be without it. No two for one building touch or overlap.
+- A booking is marked for a warning just when it has lost a pipe or its enclosure, or a protected
+  building is dry at some moment of it.
+- A crew's booking is refused only for those reasons, or because its name is another crew's or is
+  that of an open job on other pipes.
+- Booking and unbooking change no job and no record of a valve. If refused, they change nothing.
+- A booking is replaced only by its crew, and ends only by that crew's `unbook` or the sign-off of
+  the job with its name. No change gives a job and its booking different crews or pipes.
+
 **The shared folder**
 - A change reads and saves the ledger under one lock, and prints its list only after that save.
 - It takes its valves' locks in one order, and then the ledger's ([src/locks.stet](src/locks.stet)).
@@ -132,8 +187,8 @@ These are about the map and the records. The program can't see a real valve.
   valve that has to come off another crew's list.
 - No command reads the map without taking its lock. None saves one without taking that lock for
   itself alone, and checking that map against the saved jobs.
-- `status` and every change go ahead only if the ledger accepts the checksum of the map that they
-  read. A ledger from an earlier release has none, and accepts any.
+- `status`, `schedule` and every change go ahead only if the ledger accepts the checksum of the map
+  that they read. A ledger from an earlier release has none, and accepts any.
 - These proofs cover the order of the calls. That the locks last and keep others out, and that the
   ledger that's saved is the changed one, are only tested.
 
@@ -142,6 +197,8 @@ These are about the map and the records. The program can't see a real valve.
 - Every plan is checked for a dry protected building, counting the valves that are stuck shut, and
   refused if there is one. That check is proved right, proved to run, and proved to refuse every
   plan while one is already dry. No other command adds to the valves that jobs hold.
+- Every booking is checked for a dry protected building at each moment that it covers, together with
+  the other bookings, and refused if there is one. That check is proved right, and proved to run.
 - Each time the ledger is read, it's checked for damage and contradictions.
 
 ## What's only tested
@@ -149,12 +206,22 @@ These are about the map and the records. The program can't see a real valve.
 - That each command applies the right rule to its arguments, and that the printed lists, reasons,
   counts and warnings match what was decided. Crews follow them on random maps, against a separate
   model of the water, while valves break, leak, stick shut and are left open after repairs.
+- Reading, comparing and printing times, the order of the lines, which moment, building and bookings
+  a refusal names, and `ready` and `blocked`. Random bookings are compared with a separate hourly
+  model, with trying each `plan`, and with the lists of a site that has no bookings.
 - That commands which run at once act as if they took turns. Network file systems aren't tested.
-- That claims survive a kill, a power cut or a failing disk, and read back as they were saved.
+- That claims and bookings survive a kill, a power cut or a failing disk, and read back as they were
+  saved.
 - That the map's checksum is saved, that an edit changes it, and that a site still works if `init`
   or `remap` is killed. Until the next change, such a site may accept both the old map and the new,
   each of which was checked against its jobs.
 - Reading the map, and building the network of pipes from it.
 
 On a map of 40,000 pipes with 1,200 open jobs, a command takes about 0.2 seconds. Each job that's
-NOT ISOLATED there adds up to about 0.15 seconds.
+NOT ISOLATED there adds up to about 0.15 seconds. With 1,200 bookings that each cut off one pipe,
+commands take under half a second.
+
+Bookings are slower if those next to each other in time would together cut off much of the map, as
+on a single ring main. With 2,000 pipes in a ring and 200 bookings, `schedule` takes 0.3 seconds.
+With 40,000 and 1,200, it takes minutes and `status` about 35 seconds. A report on a valve does that
+work twice while other changes wait, so at that size a `plan` could need a longer `--wait`.
