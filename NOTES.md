@@ -3,9 +3,13 @@
 ## Open questions
 The spec is silent on these. Each has the answer that the program gives today.
 
-- **When a job is booked again, what are the outages that it adds compared with?** With having no
-  booking of that name, and not with the old one. So the crew gets its whole list again, but isn't
-  told of outages that went with the old booking. `schedule` shows what's left.
+- **May a job be cancelled if another crew left a valve closed for it?** Not unless another job at
+  work holds that valve too. The ticket doesn't list this refusal, but the valve would stay closed,
+  count as open and be on nobody's list, against rules 5 and 6. The crew is told to finish the job
+  and sign it off, which gets the valve opened.
+- **May a job that was open before this release be cancelled?** Only if other jobs at work hold all
+  of its valves. Earlier releases kept no record of which valves were left closed, so any that was
+  held then may have been. That goes for a new job that's the last to hold one, too.
 
 ## Rules that must always hold
 1. I'm never told to open a valve that another crew's isolation relies on.
@@ -14,7 +18,8 @@ The spec is silent on these. Each has the answer that the program gives today.
 3. Jobs that together would cut off a protected building are never both approved, even if both
    crews ask at the same moment. No plan is approved that leaves one dry, counting the valves that
    are stuck shut.
-4. Once I've seen my list, my claims survive any crash, and only my sign-off ends my job.
+4. Once I've seen my list, my claims survive any crash, and only my sign-off ends my job. A
+   `cancel` is my sign-off for a job on which I've turned no valve.
 5. No valve is forgotten: each one that I closed is on my list to open, or is held by another job.
 6. The count of dry buildings is right for all the current jobs and stuck valves together.
 7. A valve that's reported broken or stuck shut stays on record as such until its own repair.
@@ -22,10 +27,12 @@ The spec is silent on these. Each has the answer that the program gives today.
 9. No booking is accepted that, together with the others, leaves a protected building dry during its
    time, even if two crews book at once.
 10. The outages show exactly when each building will be dry, for all bookings together.
-11. A booking changes no list of valves, survives any crash, and ends only by its crew's `unbook` or
-    sign-off.
+11. A booking changes no list of valves, survives any crash, and ends only by its crew's `unbook`,
+    sign-off or `cancel`.
 12. A booking and an open job with one name have the same crew and pipes. Otherwise no booking stops
     a `plan`, a report on a valve or a new map.
+13. Only my crew can cancel my job, and cancelling it takes no valve from another crew's job.
+14. A cancel that's killed leaves the job and its booking either both as they were, or both gone.
 
 ## Other rules
 - A job gets the nearest working valve in every direction, even toward a dead end, and even if
@@ -34,9 +41,15 @@ The spec is silent on these. Each has the answer that the program gives today.
 - Water passes either way through a valve, and never through a building from one feed to another.
 - A job that's open can't change its pipes. Plan a second job for more.
 - Running `plan` on a finished job puts it back to work, as when a repair leaks on refilling.
-- To cancel a job, finish it and sign it off. Claims never expire.
+- Claims never expire.
+- `cancel` gives the first of these reasons to refuse: no open job, another crew's job, a finished
+  job, a valve that may have been left closed. A job that has gone back to work isn't finished.
+- A valve counts as left closed once a finishing crew is told to leave it, or a warning takes it off
+  a list, and until no job holds it. That's so even if it's stuck shut, or that crew never closed it.
+- A NOT ISOLATED job takes over no valve from a cancelled job, whose crew closed none.
 - If a valve won't reopen, report it with `broken --shut` before signing off, or it counts as open.
-- A signed-off job leaves no record, and its name is free. Signing it off again is refused.
+- A job that's signed off or cancelled leaves no record, and its name is free. Ending it again is
+  refused.
 - A broken valve never counts toward an isolation, but cuts off buildings while it's claimed.
 - A valve that's stuck shut counts as closed for dry buildings, protected buildings and what a
   NOT ISOLATED job needs. Otherwise it's a broken valve, so a job that it isolated is NOT ISOLATED.
@@ -76,6 +89,8 @@ The spec is silent on these. Each has the answer that the program gives today.
 - `book` and `unbook` lock no valve, so one whose output is stalled holds up only a `remap`.
 
 ### Settled by the owner
+- A job that's booked again lists its outages compared with having no booking, and not with the old
+  one. So the crew gets its whole list again, but isn't told of outages that went with the old one.
 - A new map may drop or rename a valve that's stuck shut, unless an open job has claimed it. The
   record stays under the old name, so a renamed valve counts as open until it's reported again.
 - After an `init` or a `remap` is killed partway, either the old map or the new one is accepted, since
