@@ -88,6 +88,10 @@ pub type Ledger {
   // replaced, and none if an earlier release saved the ledger.
   pub readonly map_checksums: Set<Text> = Set(),
   pub readonly bookings: Map<Text, Booking> = Map(),  // by the name of their job
+  // A valve is fresh from when a plan claims it while no job holds it, until a crew leaves it
+  // closed for another job. So only a crew that still holds it can have closed it. An earlier
+  // release kept no such record, so none of the valves that were held then is fresh.
+  pub readonly fresh_valves: Set<Text> = Set(),
 }
   claim every _, job in @jobs {
     match job.stage {
@@ -336,6 +340,7 @@ pub fn Ledger.plan(
 
   var next = copy self
   next.jobs[name] = Job { crew, pipes, claims, stage: :working(isolation) }
+  next.fresh_valves.add_all(isolation.difference(@held_valves()))
   proof @endangers_by(next, network, next.closed_valves(), isolation)
   @check_plan(next, network, name)
   self = next
@@ -431,6 +436,7 @@ fn Ledger.stop_work(edit self, name: Str) {
     not @jobs.any((other, job) => other != name and job.relies_on(valve))
   })
 
+  @fresh_valves.remove_all(@jobs[name].claims.difference(to_open))
   @jobs[name].stage = :reopening(to_open)
 }
 
@@ -455,6 +461,9 @@ pub fn Ledger.sign_off(edit self, network: Network, name: Str, crew: Str) -> ign
   ended = @job_of(name, crew)
   if ended.stage is :working(_) { fail Refusal.not_finished(name) }
   @claim_recalled(network)
+
+  // Each valve on its list is now open, or was left closed because a warning took it back.
+  @fresh_valves.remove_all(ended.held())
   @jobs.retain((other, _) => other != name)
   @bookings.retain((other, _) => other != name)
   ended.claims

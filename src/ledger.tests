@@ -231,3 +231,26 @@ test "a valve that's stuck shut and has left the map stays on record until its o
   ledger.mark_repaired(Network.new(), "V1")
   expect ledger.stuck_shut == set_of("V2") and ledger.broken == set_of("V2")
 }
+
+test "a valve is fresh until it's left closed, and not again until it has been opened" {
+  var ledger = two_neighbors()
+  expect ledger.fresh_valves == set_of("V1 V2 V3 V6")
+  _ = ledger.finish(campus(), "north", "crew")
+  ledger.sign_off(campus(), "north", "crew")
+  _ = ledger.start("east")
+  expect ledger.fresh_valves == set_of("V3 V6")
+
+  _ = ledger.finish(campus(), "east", "crew")
+  ledger.sign_off(campus(), "east", "crew")
+  expect ledger.fresh_valves == set_of("")
+  _ = ledger.start("north")
+  expect ledger.fresh_valves == set_of("V1 V2")
+}
+
+test "a valve that a warning took off a list isn't fresh once that list is signed off" {
+  var ledger = two_neighbors()
+  _ = ledger.finish(campus(), "north", "crew")
+  ledger.mark_broken(campus(), "V2")
+  ledger.sign_off(campus(), "north", "crew")
+  expect ledger.jobs["east"].claims.has("V1") and ledger.fresh_valves == set_of("V3 V6")
+}
