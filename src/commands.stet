@@ -46,6 +46,11 @@ pub fn sign_off(network: Network, edit ledger: Ledger, job: Name, crew: Name) ->
   Reply { text: report.sign_off(network, ledger, job), valves }
 }
 
+pub fn cancel(network: Network, edit ledger: Ledger, job: Name, crew: Name) -> Reply {
+  valves = ledger.cancel(network, job, crew)
+  Reply { text: report.cancellation(network, ledger, job), valves }
+}
+
 // A booking locks no valve, so it can't hold up a plan while it's printed.
 pub fn book(
   network: Network,

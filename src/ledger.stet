@@ -114,9 +114,9 @@ pub type Ledger {
     }
   },
     "a job is opening a valve that isolates another"
-  // Only a sign-off ends a job or its claim on a valve that it holds, and a job's crew and pipes
-  // never change.
-  claim every method except [sign_off] {
+  // Only a sign-off or a cancel ends a job or its claim on a valve that it holds, and a job's crew
+  // and pipes never change.
+  claim every method except [sign_off, cancel] {
     every name, job in old @jobs {
       @jobs.get(name) is some(now)
         and now.claims.has_all(job.held())
@@ -125,13 +125,13 @@ pub type Ledger {
     }
   }
   // Its other claims, on valves that it left to other jobs, end only if it goes back to work.
-  claim every method except [plan, sign_off] {
+  claim every method except [plan, sign_off, cancel] {
     every name, job in old @jobs {
       @jobs.get(name) is some(now) and now.claims.has_all(job.claims)
     }
   }
-  // A valve is held until a crew signs off on having opened it.
-  claim every method except [sign_off] { (old self).holds_within(self) }
+  // A valve is held until a crew signs off on having opened it, or on never having closed it.
+  claim every method except [sign_off, cancel] { (old self).holds_within(self) }
   // A list to open stays reserved until its job is signed off, or goes back to work.
   claim every method except [plan, sign_off] {
     every name, job in old @jobs {
@@ -170,7 +170,7 @@ pub type Ledger {
     identical(@map_checksums, old @map_checksums)
   }
   // No plan, report or map changes a booking.
-  claim every method except [book, unbook, sign_off] { identical(@bookings, old @bookings) }
+  claim every method except [book, unbook, sign_off, cancel] { identical(@bookings, old @bookings) }
   // A job and its booking are the same work. `Site.load_ledger` tests that too.
   claim every method {
     if (old self).bookings_match_jobs() { @bookings_match_jobs() }
@@ -192,6 +192,8 @@ pub type Refusal =
   | already_dry(building: Text)
   | would_be_dry(building: Text, moment: Time, other_bookings: List<Text>)
   | not_finished(job: Text)
+  | already_finished(job: Text)
+  | left_closed(job: Text, valves: Set<Text>)
   | still_in_use(name: Text, job: Text)
 
 pub fn Ledger.new() -> Ledger { Ledger { jobs: Map(), broken: Set() } }
@@ -467,6 +469,31 @@ pub fn Ledger.sign_off(edit self, network: Network, name: Str, crew: Str) -> ign
   @jobs.retain((other, _) => other != name)
   @bookings.retain((other, _) => other != name)
   ended.claims
+}
+
+// Ends a job and any booking for it, on its crew's word that it has turned no valve. Returns the
+// claims that it had. An exposed job takes over none of them, since they keep no water out.
+pub fn Ledger.cancel(edit self, network: Network, name: Str, crew: Str) -> ignorable Set<Text> {
+  ended = @job_of(name, crew)
+  if ended.stage is :reopening(_) { fail Refusal.already_finished(name) }
+  stranded = @left_only_to(name, ended.claims.union(@recalled_for(network, ended)))
+  if not stranded.is_empty() { fail Refusal.left_closed(name, stranded) }
+
+  @claim_recalled(network)
+  @jobs.retain((other, _) => other != name)
+  @bookings.retain((other, _) => other != name)
+  @fresh_valves.retain_all(@held_valves())
+  ended.claims
+}
+
+// Returns those of a working job's valves that another crew may have left closed, and that no other
+// job at work would see opened. One that's on a list counts, since that crew was told to leave it.
+fn Ledger.left_only_to(self, name: Str, valves: Set<Text>) -> Set<Text> {
+  opening = @opening_valves()
+  valves.filter(valve => {
+    (not @fresh_valves.has(valve) or opening.has(valve))
+      and not @jobs.any((other, job) => other != name and job.relies_on(valve))
+  })
 }
 
 // Has each exposed job claim the valves that other crews are to be told not to open.

@@ -25,6 +25,7 @@ type Command =
   | plan(job: Name, pipes: Pipes, By)  // claim the valves around some pipes, and list them
   | finish(job: Name, By)  // end the work, and list the valves to open and to leave
   | signoff(job: Name, By)  // report that the valves are open, and end the job's claims
+  | cancel(job: Name, By)  // end a job on which the crew has turned no valve
   | broken(valve: Name, Fault)  // report a valve that won't close, or won't open
   | repaired(valve: Name)  // report that a valve works again
   | status  // show the jobs, the closed valves and the dry buildings
@@ -122,6 +123,9 @@ fn run(site: Site, command: Command) {
     }
     :signoff(job, by) => {
       site.change((network, edit ledger) => commands.sign_off(network, edit ledger, job, by.crew))
+    }
+    :cancel(job, by) => {
+      site.change((network, edit ledger) => commands.cancel(network, edit ledger, job, by.crew))
     }
     :broken(valve, fault) => {
       site.change(

@@ -75,6 +75,8 @@ const plan_meter = "plan meter east --crew bob"
 const finish_leak = "finish leak --crew ann"
 const finish_meter = "finish meter --crew bob"
 const sign_off_leak = "signoff leak --crew ann"
+const cancel_leak = "cancel leak --crew ann"
+const cancel_meter = "cancel meter --crew bob"
 
 test "two crews share a valve, and the last to finish opens it" with scenarios {
   with_site([plan_leak], () => {
@@ -128,6 +130,10 @@ test "each refusal says why, and changes nothing" with scenarios {
       ("broken V9 --shut", "the map has no valve V9"),
       ("repaired V9", "the map has no valve V9"),
       ("finish j --crew ann", "there's no open job j"),
+      ("cancel j --crew ann", "there's no open job j"),
+      ("cancel tap --crew ann", "job tap belongs to crew cy"),
+      ("cancel leak --crew bob", "job leak belongs to crew ann"),
+      (cancel_leak, "job leak is finished, so sign it off"),
       (
         "signoff tap --crew cy",
         "job tap has to be finished first, to get its list of valves to open",
@@ -735,7 +741,8 @@ test "a plan's other refusals come before a building that's already dry" with sc
 }
 
 test "ending a job, a repair or a corrected map lets plans be approved again" with scenarios {
-  way_out = each("{finish_meter}; signoff meter --crew bob", "repaired V4", "remap fed.map")
+  way_out =
+    each("{finish_meter}; signoff meter --crew bob", cancel_meter, "repaired V4", "remap fed.map")
   with_site([plan_meter, "broken V4 --shut"], () => {
     write_file("fed.map", campus_map.replace("clinic south", "clinic south west"))
     plan_tap = "plan tap field --crew cy"
@@ -1245,5 +1252,157 @@ test "a sign-off and a change to its job's booking take turns" with scenarios {
   with_site([book("leak north", "ann", 8, 12), plan_leak, finish_leak], () => {
     (first, second) = each((Text(sign_off_leak), other), (other, Text(sign_off_leak)))
     check_concurrent(first, second, reads: ["status", "schedule"])
+  })
+}
+
+// The site is as the last release saved it, with two jobs at work and two bookings.
+fn with_older_mains(scene: fn()) {
+  with_mains([], () => {
+    write_file(
+      "site/ledger.json",
+      """
+        \{"broken": [], "stuck_shut": [],
+          "map_checksums": ["{codec.hex(sha256.sha256(mains_map))}"],
+          "jobs": \{
+            "leak": \{"crew": "ann", "pipes": ["north"], "claims": ["V1", "V4"],
+              "stage": \{"working": ["V1", "V4"]}},
+            "tap": \{"crew": "di", "pipes": ["lane"], "claims": ["V7"],
+              "stage": \{"working": ["V7"]}}},
+          "bookings": \{
+            "meter": \{"crew": "bob", "pipes": ["east"],
+              "period": \{"from": "2027-03-01T08:00", "to": "2027-03-01T12:00"}},
+            "drain": \{"crew": "cy", "pipes": ["west"],
+              "period": \{"from": "2027-03-01T12:00", "to": "2027-03-01T16:00"}}}}
+        """,
+    )
+    scene()
+  })
+}
+
+test "a cancel ends the crew's own job and its booking, and nothing else" with scenarios {
+  with_older_mains(() => {
+    expect output(plan_meter) == """
+      Job meter is approved.
+      Close 3 valves before you start:
+        V2  close
+        V5  close
+        V7  check that it's closed: shared with tap (crew di)
+      Dry buildings, for all jobs together: 3 of 5 (labs, library, pavilion)
+      """
+    expect run_command("cancel meter --crew ann")
+      == failure(1, "refused: job meter belongs to crew bob")
+    expect output(cancel_meter) == """
+      Job meter is cancelled.
+      Dry buildings, for all jobs together: 2 of 5 (library, pavilion)
+      """
+    expect run_command("cancel drain --crew cy") == failure(1, "refused: there's no open job drain")
+    expect output("schedule") == """
+      Bookings: 1
+        drain (crew cy)  2027-03-01T12:00 to 2027-03-01T16:00  on west  ready
+      Outages: 0
+      """
+    expect output("finish tap --crew di") == """
+      Job tap is finished.
+      Open 1 valve:
+        V7  open: no other job needs it
+      Sign off when you've done that.
+      """
+    expect run_command("cancel tap --crew di")
+      == failure(1, "refused: job tap is finished, so sign it off")
+    expect output("status") == """
+      Open jobs: 2
+        leak (crew ann)  working on north
+        tap (crew di)  finished, but not signed off, on lane
+      Closed valves: 3
+        V1  needed by leak (crew ann)
+        V4  needed by leak (crew ann)
+        V7  being opened by tap (crew di)
+      Dry buildings, for all jobs together: 2 of 5 (library, pavilion)
+      """
+  })
+}
+
+test "a cancelled job's name and valves are free at once" with scenarios {
+  with_site([], () => {
+    before = site_files()
+    for command in [book("leak north", "ann", 8, 12), plan_leak, cancel_leak] {
+      _ = output(command)
+    }
+
+    expect site_files() == before
+    expect run_command(cancel_leak) == failure(1, "refused: there's no open job leak")
+    expect output("plan leak east --crew bob").contains("  V2  close\n")
+    expect run_command("--help").stdout.contains("cancel")
+  })
+}
+
+test "a cancel works while the clinic stays dry, and stuck valves still count" with scenarios {
+  with_site([plan_meter, "broken V3 --shut", "broken V4 --shut"], () => {
+    expect output(cancel_meter)
+      == "Job meter is cancelled.\nDry buildings, for all jobs together: 1 of 5 (clinic)"
+  })
+}
+
+test "a job that has gone back to work can be cancelled" with scenarios {
+  with_site([plan_leak, finish_leak, plan_leak], () => {
+    expect output(cancel_leak).ends_with("together: 0 of 5")
+  })
+}
+
+test "an exposed job keeps its own valves, and takes none from a cancelled job" with scenarios {
+  with_site([plan_leak, plan_meter, "broken V2"], () => {
+    expect output(cancel_meter).ends_with("together: 1 of 5 (library)")
+    expect output("status").contains("Closed valves: 2\n")
+    expect output("status").contains("leak (crew ann) is NOT ISOLATED")
+  })
+}
+
+fn expect_left_closed(job: Str, crew: Str, valves: Str) {
+  before = site_files()
+  expect run_command("cancel {job} --crew {crew}") == failure(
+    1,
+    "refused: another crew may have left {valves} closed for job {job}, so finish it and sign it off",
+  )
+  expect site_files() == before
+}
+
+test "a valve that was left closed for a job isn't forgotten by a cancel" with scenarios {
+  (first, second) = each((plan_leak, plan_meter), (plan_meter, plan_leak))
+  meanwhile = each("status", sign_off_leak, "{sign_off_leak}; {plan_meter}; remap campus.map")
+  with_site([first, second, finish_leak], () => {
+    for command in meanwhile.split_text("; ") { _ = output(command) }
+    expect_left_closed("meter", "bob", "V2")
+    expect output(finish_meter).contains("V2  open")
+  })
+}
+
+test "only the last job to hold such a valve has to see it opened" with scenarios {
+  with_site(
+    [plan_leak, plan_meter, finish_leak, sign_off_leak, "plan joint north --crew cy"],
+    () => {
+      expect output(cancel_meter).ends_with("together: 1 of 5 (library)")
+      expect_left_closed("joint", "cy", "V2")
+    },
+  )
+}
+
+test "a cancel doesn't forget a valve that any warning takes back" with scenarios {
+  (recall, relief) = (each(recalls), each("status", "signoff tap --crew cy", "repaired B"))
+  with_list_out(() => {
+    write_file("bypass.map", fork_map + "\nvalve X a b")
+    for event in recall.split_text("; ") + [relief] { _ = happen(event) }
+    expect_left_closed("leak", "ann", "C, D")
+  })
+}
+
+test "any valve that was held under an earlier release may have been left closed" with scenarios {
+  with_older_mains(() => {
+    expect_left_closed("leak", "ann", "V1, V4")
+    _ = output(plan_meter)
+    expect output("cancel tap --crew di").starts_with("Job tap is cancelled.")
+    expect_left_closed("meter", "bob", "V7")
+
+    for command in [finish_leak, sign_off_leak, plan_leak] { _ = output(command) }
+    expect output(cancel_leak).starts_with("Job leak is cancelled.")
   })
 }

@@ -74,6 +74,10 @@ pub fn sign_off(network: Network, ledger: Ledger, name: Str) -> Text {
   "Job {name} is signed off.\n" + dry_line(network, ledger)
 }
 
+pub fn cancellation(network: Network, ledger: Ledger, name: Str) -> Text {
+  "Job {name} is cancelled.\n" + dry_line(network, ledger)
+}
+
 pub fn booking(network: Network, ledger: Ledger, name: Str) -> Text {
   added = ledger.forecast(network).added_by(network, name)
   "Job {name} is booked.\n" + outage_lines("Outages that it adds", added)
@@ -172,6 +176,11 @@ pub fn refusal(reason: Refusal) -> Text {
     }
     :still_in_use(name, job) => "the new map has no {name}, which job {job} is using"
     :not_finished(job) => "job {job} has to be finished first, to get its list of valves to open"
+    :already_finished(job) => "job {job} is finished, so sign it off"
+    :left_closed(job, valves) => {
+      names = listed(valves.keys())
+      "another crew may have left {names} closed for job {job}, so finish it and sign it off"
+    }
   }
 }
 
