@@ -70,6 +70,7 @@ data Crew {
   left: Set<Text> = Set(),       // the valves that it was told to leave when it finished
   isolation: Set<Text> = Set(),  // the valves that it was last told to close, less any that broke
   has_stayed_dry: Bool = false,  // whether it began cutting with no warning, and has had no water
+  has_turned: Bool = false,      // whether it has turned any valve for this job
 }
 
 type Day {
@@ -81,6 +82,8 @@ type Day {
   broken: Set<Text> = Set(),
   leaking: Set<Text> = Set(),  // the broken valves that let water by even when they're turned off
   stuck: Set<Text> = Set(),    // the broken valves that are shut however they're turned
+  // the valves that crews were told to leave, and that are still held
+  left_closed: Set<Text> = Set(),
   // Once a claimed valve has broken, the model no longer predicts which valves a job holds, and
   // only looks for harm.
   is_exact: Bool = true,
@@ -131,7 +134,8 @@ fn Day.plan(edit self, at: Int, pipe: Int) {
 
   // After a repair the new list may be shorter, but what the crew closed before is still closed.
   list = nearest.union(@crews[at].list)
-  @crews[at] = Crew { phase: :told_to_close, pipe, list, isolation: nearest }
+  has_turned = @crews[at].has_turned
+  @crews[at] = Crew { phase: :told_to_close, pipe, list, isolation: nearest, has_turned }
   @phone_crews(reply.text)
 }
 
@@ -139,13 +143,36 @@ fn Day.finish(edit self, at: Int) {
   reply = finish(@network, edit @ledger, "job{at}", "crew")
   (to_open, had) = (valves_marked(reply.text, ["open"]), copy @crews[at].list)
   left = had.difference(to_open).union(@crews[at].left)
-  @crews[at] = Crew { phase: :told_to_open, pipe: @crews[at].pipe, list: to_open, left }
+  (pipe, has_turned) = (@crews[at].pipe, @crews[at].has_turned)
+  @crews[at] = Crew { phase: :told_to_open, pipe, list: to_open, left, has_turned }
+  @left_closed.add_all(had.difference(to_open))
   expect not @crews.any(crew => crew.isolation.has_any(to_open))
 
   needed = @lists_of([:told_to_close, :cutting])
   if @is_exact {
     expect to_open == had.difference(needed)
     expect valves_marked(reply.text, ["leave: needed by"]) == had.union(left).intersection(needed)
+  }
+}
+
+// A crew cancels only if it really has turned no valve.
+fn Day.cancel(edit self, at: Int) {
+  crew = copy @crews[at]
+  if crew.has_turned { return }
+
+  @crews[at] = Crew {}
+  only_its = crew.list.difference(@all_lists())
+  should_pass = crew.phase is :told_to_close and not only_its.has_any(@left_closed)
+  reply = cancel(@network, edit @ledger, "job{at}", "crew") catch _ {
+    expect not (@is_exact and should_pass)
+    @crews[at] = crew
+    return
+  }
+
+  if @is_exact {
+    closed = @all_lists().union(@stuck)
+    dry_count = [0, 1, 2, 3].count(building => @world.is_dry(building, closed))
+    expect should_pass and reply.text.contains("together: {dry_count} of 4")
   }
 }
 
@@ -156,18 +183,21 @@ fn Day.advance(edit self, at: Int, new_pipe: Int) {
     :told_to_close => {
       @turned_off.add_all(@crews[at].isolation)
       @crews[at].phase = :cutting
+      @crews[at].has_turned = true
       @crews[at].has_stayed_dry = not @is_exposed(@crews[at])
     }
     :cutting => @finish(at)
     :told_to_open => {
       @turned_off.remove_all(@crews[at].list)
       @crews[at].phase = :opened
+      @crews[at].has_turned = true
 
       // Even a crew that has been warned may still be in its trench.
       expect not @crews.any(crew => crew.has_stayed_dry and @has_water(crew))
     }
     :opened => {
       _ = sign_off(@network, edit @ledger, "job{at}", "crew")
+      @left_closed.remove_all(@crews[at].list)
       @crews[at] = Crew {}
     }
   }
@@ -346,6 +376,44 @@ test "the same holds when valves stick shut, and are repaired" {
   day.end()
 }
 
+test "the same holds when crews cancel jobs that they haven't started" {
+  set_time_limit(120s)
+  var rng = random.new(each(0..400))
+  world = random_world(edit rng)
+  var day = Day { world, network: map_file.parse(world.map()) }
+  may_break_claimed = rng.below(2) == 0
+
+  for _ in 0..120 {
+    at = rng.below(4)
+    phase = day.crews[at].phase
+    match rng.below(16) {
+      0 | 1 => {
+        valves = if rng.below(day.broken.size + 1) == 0 { world.valves() } else { day.broken }
+        if rng.choice(valves.keys()) is some(valve) {
+          if may_break_claimed or not day.all_lists().has(valve) {
+            if rng.below(4) == 0 {
+              day.stick(valve)
+            } else {
+              day.break_or_repair(valve, rng.below(2) == 0)
+            }
+          }
+        }
+      }
+      2 => if phase is not :idle { day.plan(at, day.crews[at].pipe) }
+      3 => if phase is :told_to_close | :told_to_open { day.finish(at) }
+      4..=7 => day.cancel(at)
+      else => day.advance(at, rng.below(pipe_count))
+    }
+
+    day.ledger.claim_recalled(day.network)
+    day.ledger = json.decode_saved<Ledger>(json.encode(day.ledger))
+    day.inspect()
+  }
+
+  day.end()
+  expect day.ledger.fresh_valves.is_empty()
+}
+
 test "a report on a valve locks all that an exposed job now needs" {
   var ledger = Ledger.new()
   _ = plan(campus(), edit ledger, "leak", "ann", ["north"])
@@ -501,6 +569,15 @@ fn Week.finish(edit self, name: Name, signs_off: Bool) {
   @diary.entries.swap_remove(name)
 }
 
+fn Week.cancel(edit self, name: Name, crew: Name) {
+  told = cancel(@network, edit @ledger, name, crew).text catch _ { "refused" }
+  expect told == (cancel(@network, edit @unbooked, name, crew).text catch _ { "refused" })
+  if told == "refused" { return }
+
+  expect @open.swap_remove(name)?.crew == Text(crew)
+  @diary.entries.swap_remove(name)
+}
+
 fn Week.break_or_repair(edit self, valve: Text, is_shut: Bool) {
   if @diary.broken.add(valve) {
     if is_shut { @diary.stuck.add(valve) }
@@ -570,7 +647,7 @@ test "bookings agree with an hourly model, and change nothing that crews are tol
   for _ in 0..60 {
     name = Name("job{rng.below(6)}")
     entry = random_entry(edit rng)
-    match rng.below(16) {
+    match rng.below(17) {
       0 => week.unbook(name, entry.crew)
       1 => week.plan(name, entry)
       2 | 3 => week.plan(name, week.diary.entries.get(name) else entry)
@@ -587,6 +664,7 @@ test "bookings agree with an hourly model, and change nothing that crews are tol
         week.remap(world, if rng.below(2) == 0 { entry.pipes[0] } else { none })
       }
       9 => week.book(name, Entry { ..entry, pipes: week.open.get(name)?.pipes else entry.pipes })
+      10 => week.cancel(name, entry.crew)
       else => week.book(name, entry)
     }
 
