@@ -189,6 +189,7 @@ test "whichever file a site has lost, a command that fails leaves it as it was" 
     "status",
     plan_meter,
     finish_leak,
+    cancel_leak,
     "schedule",
     Change.book.arguments,
   )
@@ -247,6 +248,7 @@ table Change          | arguments: Str {
   finish              | "finish leak --crew ann"
   finish_again        | "finish tap --crew eve"
   sign_off            | "signoff tap --crew eve"
+  cancel              | "cancel leak --crew ann"
   break_a_valve       | "broken V2"
   stick_a_valve       | "broken V4 --shut"
   protect_the_halls   | "remap halls.map"
@@ -1404,5 +1406,21 @@ test "any valve that was held under an earlier release may have been left closed
 
     for command in [finish_leak, sign_off_leak, plan_leak] { _ = output(command) }
     expect output(cancel_leak).starts_with("Job leak is cancelled.")
+  })
+}
+
+test "whatever fails, a cancelled job and its booking both stay or both go" with scenarios {
+  set_time_limit(120s)
+  with_site([book("leak north", "ann", 8, 12), plan_leak, plan_meter], () => {
+    check_all_or_nothing(cancel_leak, reads: ["status", "schedule"])
+  })
+}
+
+test "a cancel takes turns with a neighbor's finish or cancel, and with its booking"
+    with scenarios {
+  other = each(Text(finish_meter), cancel_meter, book("leak north", "ann", 9, 14), unbook_leak)
+  with_site([book("leak north", "ann", 8, 12), plan_leak, plan_meter], () => {
+    (first, second) = each((Text(cancel_leak), other), (other, Text(cancel_leak)))
+    check_concurrent(first, second, reads: ["status", "schedule"])
   })
 }

@@ -76,6 +76,19 @@ def shared_valves_are_each_opened_once():
         assert "".join(lists).count("  open:") == 6
 
 
+def racing_cancels_leave_one_job_to_open_a_valve():
+    new_site("cancel-race", spurs(1))
+    for i in range(13):
+        run(f"plan j{i} p0 --crew c")
+    assert "V0  leave" in run("finish j12 --crew c")
+    run("signoff j12 --crew c")
+
+    crews = [start(f"--wait 100s cancel j{i} --crew c") for i in range(12)]
+    assert sorted(crew.wait(timeout=120) for crew in crews) == [0] * 11 + [1]
+    [last] = jobs()
+    assert "V0  open" in run(f"finish {last} --crew c")
+
+
 def a_kill_loses_no_claim_and_leaves_no_lock():
     new_site("kill", spurs(40))
     for i in range(40):
@@ -86,6 +99,19 @@ def a_kill_loses_no_claim_and_leaves_no_lock():
             assert f"j{i}" in jobs()
         run(f"--wait 0s plan j{i} p{i} --crew c")
         assert len(jobs()) == i + 1
+
+
+def a_killed_cancel_ends_the_job_and_its_booking_or_neither():
+    new_site("killed-cancel", spurs(1))
+    for i in range(40):
+        run("--wait 0s " + book("j", "p0", 8, 12))
+        run("--wait 0s plan j p0 --crew c")
+        process = start("cancel j --crew c")
+        time.sleep(i * 0.0003)
+        process.kill()
+        if "cancelled" in process.communicate()[0]:
+            assert not jobs()
+        assert run("schedule").startswith(f"Bookings: {len(jobs())}\n")
 
 
 def a_killed_remap_leaves_a_site_that_works_and_is_guarded():
@@ -138,6 +164,16 @@ def a_stalled_list_holds_only_its_own_valves():
     assert "V0  open" in run("--wait 0s finish slow --crew c")
 
 
+def a_cancel_waits_for_a_list_that_names_its_valve():
+    new_site("stall-cancel", spurs(1))
+    for job in ["slow", "spare", "other"]:
+        run(f"plan {job} p0 --crew c")
+    with stalled_finish("slow"):
+        assert "holding one of the valves" in run("--wait 100ms cancel spare --crew c", code=3)
+
+    run("--wait 0s cancel spare --crew c")
+
+
 def a_warning_waits_for_the_list_that_it_takes_back():
     # The jobs share no valve, so only what the exposed job comes to need ties B to the list.
     ring = ["valve A city a", "valve B a b", "valve C b c", "valve D c city"]
@@ -176,6 +212,8 @@ def new_grid(name):
 
 def a_map_far_larger_than_a_campus():
     pipes = new_grid("grid")
+    run(f"plan big {' '.join(pipes)} --crew c")
+    assert "together: 0 of 40001" in run("cancel big --crew c")
     assert "Close 10,000 valves" in run(f"plan big {' '.join(pipes)} --crew c")
     assert "together: 2501 of 40001" in run("plan small p2.3 --crew d")
     assert "big (crew c) is NOT ISOLATED" in run("broken H2.2")
@@ -187,6 +225,7 @@ def a_map_far_larger_than_a_campus():
     run("status")
     assert "Leave 1 valve:\n  V2.3" in run("finish big --crew c")
     assert "together: 1 of 40001" in run("signoff big --crew c")
+    assert "left V2.3 closed" in run("cancel small --crew d", code=1)
 
 
 def a_large_map_with_many_bookings():
@@ -224,9 +263,12 @@ def a_large_map_with_many_bookings():
 racing_crews_leave_the_clinic_one_feed()
 racing_bookings_leave_the_clinic_one_feed()
 shared_valves_are_each_opened_once()
+racing_cancels_leave_one_job_to_open_a_valve()
 a_kill_loses_no_claim_and_leaves_no_lock()
+a_killed_cancel_ends_the_job_and_its_booking_or_neither()
 a_killed_remap_leaves_a_site_that_works_and_is_guarded()
 a_stalled_list_holds_only_its_own_valves()
+a_cancel_waits_for_a_list_that_names_its_valve()
 a_warning_waits_for_the_list_that_it_takes_back()
 files_stay_shared_whatever_a_crews_umask()
 a_map_far_larger_than_a_campus()
