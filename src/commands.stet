@@ -47,6 +47,10 @@ pub fn sign_off(network: Network, edit ledger: Ledger, job: Name, crew: Name) ->
 }
 
 pub fn cancel(network: Network, edit ledger: Ledger, job: Name, crew: Name) -> Reply {
+  claim if succeeds {
+    (old ledger).jobs.get(job) is some(was) and result.valves.has_all(was.claims)
+  }
+
   valves = ledger.cancel(network, job, crew)
   Reply { text: report.cancellation(network, ledger, job), valves }
 }

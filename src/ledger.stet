@@ -116,7 +116,7 @@ pub type Ledger {
     "a job is opening a valve that isolates another"
   // Only a sign-off or a cancel ends a job or its claim on a valve that it holds, and a job's crew
   // and pipes never change.
-  claim every method except [sign_off, cancel] {
+  claim every method except [sign_off, cancel, end_job] {
     every name, job in old @jobs {
       @jobs.get(name) is some(now)
         and now.claims.has_all(job.held())
@@ -125,15 +125,15 @@ pub type Ledger {
     }
   }
   // Its other claims, on valves that it left to other jobs, end only if it goes back to work.
-  claim every method except [plan, sign_off, cancel] {
+  claim every method except [plan, sign_off, cancel, end_job] {
     every name, job in old @jobs {
       @jobs.get(name) is some(now) and now.claims.has_all(job.claims)
     }
   }
   // A valve is held until a crew signs off on having opened it, or on never having closed it.
-  claim every method except [sign_off, cancel] { (old self).holds_within(self) }
+  claim every method except [sign_off, cancel, end_job] { (old self).holds_within(self) }
   // A list to open stays reserved until its job is signed off, or goes back to work.
-  claim every method except [plan, sign_off] {
+  claim every method except [plan, sign_off, end_job] {
     every name, job in old @jobs {
       if job.stage is :reopening(to_open) {
         every valve in to_open { @jobs.get(name) is some(now) and now.is_opening(valve) }
@@ -170,7 +170,16 @@ pub type Ledger {
     identical(@map_checksums, old @map_checksums)
   }
   // No plan, report or map changes a booking.
-  claim every method except [book, unbook, sign_off, cancel] { identical(@bookings, old @bookings) }
+  claim every method except [book, unbook, sign_off, cancel, end_job] {
+    identical(@bookings, old @bookings)
+  }
+  // Only a plan makes a valve fresh, and only one that no job holds.
+  claim every method except [plan] { (old @fresh_valves).has_all(@fresh_valves) }
+  claim every method {
+    every valve in @fresh_valves {
+      (old @fresh_valves).has(valve) or every _, job in old @jobs { not job.held().has(valve) }
+    }
+  }
   // A job and its booking are the same work. `Site.load_ledger` tests that too.
   claim every method {
     if (old self).bookings_match_jobs() { @bookings_match_jobs() }
@@ -312,6 +321,12 @@ pub fn Ledger.plan(
     every _, job in @jobs { (old self).holds_all_but(job.held(), result) }
   }
 
+  claim if succeeds {
+    every valve in result {
+      @fresh_valves.has(valve) or (old self).held_valves().has(valve)
+    }
+  }
+
   // A job on pipes of the map, new or planned again, is refused only for one of three reasons.
   claim if fails
       and @is_free_for(name, crew, pipes)
@@ -342,9 +357,9 @@ pub fn Ledger.plan(
 
   var next = copy self
   next.jobs[name] = Job { crew, pipes, claims, stage: :working(isolation) }
-  next.fresh_valves.add_all(isolation.difference(@held_valves()))
-  proof @endangers_by(next, network, next.closed_valves(), isolation)
+  proof @endangers_by(next, network, isolation)
   @check_plan(next, network, name)
+  next.fresh_valves.add_all(isolation.difference(@held_valves()))
   self = next
   isolation
 }
@@ -381,6 +396,13 @@ pub fn Ledger.finish(edit self, network: Network, name: Str, crew: Str) -> Set<T
       other != name or every valve in (old self).recalled_for(network, job) {
         result.has(valve) or @is_relied_on(valve)
       }
+    }
+  }
+
+  // Nor can a cancel forget one that this crew leaves closed.
+  claim if succeeds {
+    (old @jobs).get(name) is some(job) and every valve in job.held() {
+      @jobs[name].is_opening(valve) or not @fresh_valves.has(valve)
     }
   }
 
@@ -433,6 +455,10 @@ fn Ledger.stop_work(edit self, name: Str) {
     @jobs[name].is_opening(valve) or @is_relied_on(valve)
   }
 
+  claim every valve in (old @jobs)[name].held() {
+    @jobs[name].is_opening(valve) or not @fresh_valves.has(valve)
+  }
+
   if @jobs[name].stage is :reopening(_) { return }
   to_open = @jobs[name].claims.filter(valve => {
     not @jobs.any((other, job) => other != name and job.relies_on(valve))
@@ -460,40 +486,107 @@ pub fn Ledger.sign_off(edit self, network: Network, name: Str, crew: Str) -> ign
     }
   }
 
+  claim if succeeds {
+    (old @jobs).get(name) is some(job) and not @fresh_valves.has_any(job.held())
+  }
+
   ended = @job_of(name, crew)
   if ended.stage is :working(_) { fail Refusal.not_finished(name) }
-  @claim_recalled(network)
+  @end_job(network, name)
 
   // Each valve on its list is now open, or was left closed because a warning took it back.
   @fresh_valves.remove_all(ended.held())
-  @jobs.retain((other, _) => other != name)
-  @bookings.retain((other, _) => other != name)
   ended.claims
 }
 
 // Ends a job and any booking for it, on its crew's word that it has turned no valve. Returns the
 // claims that it had. An exposed job takes over none of them, since they keep no water out.
 pub fn Ledger.cancel(edit self, network: Network, name: Str, crew: Str) -> ignorable Set<Text> {
+  claim if succeeds {
+    (old @jobs).get(name) is some(job)
+      and job.crew == crew
+      and job.stage is :working(_)
+      and result == job.claims
+  }
+
+  claim if succeeds { not @jobs.has(name) } else { identical(self, old self) }
+  claim if succeeds {
+    not @bookings.has(name) and @keeps_other_bookings(old self, name)
+  }
+
+  claim @keeps_others(old self, name)
+  claim if succeeds {
+    every other, job in old @jobs {
+      if (old self).recalled_for(network, job) returns needed {
+        other == name or @jobs[other].claims.has_all(needed)
+      }
+    }
+  }
+
+  // No valve is forgotten: one that another crew may have left closed is still with a job at work.
+  claim if succeeds and (old @jobs).get(name) is some(job) {
+    every valve in job.claims.union((old self).recalled_for(network, job)) {
+      not (old self).may_be_left_closed(valve) or @is_relied_on(valve)
+    }
+  }
+
+  // That's the only reason to refuse a crew its own job, before it has finished.
+  claim if fails
+      and @jobs.get(name) is some(job)
+      and job.crew == crew
+      and job.stage is :working(_) {
+    @would_strand(name, job.claims.union(@recalled_for(network, job)))
+  }
+
   ended = @job_of(name, crew)
   if ended.stage is :reopening(_) { fail Refusal.already_finished(name) }
-  stranded = @left_only_to(name, ended.claims.union(@recalled_for(network, ended)))
+  valves = ended.claims.union(@recalled_for(network, ended))
+  @check_none_stranded(name, valves)
+
+  spec was = self
+  @end_job(network, name)
+  @fresh_valves.retain_all(@held_valves())
+  proof was.others_keep_them(self, name, valves)
+  ended.claims
+}
+
+// Of a valve that a job at work holds. If it's on a list too, that crew was told to leave it.
+pub spec fn Ledger.may_be_left_closed(self, valve: Text) -> Bool {
+  not @fresh_valves.has(valve) or any _, job in @jobs { job.is_opening(valve) }
+}
+
+// Whether one of a job's valves may have been left closed, with no other job at work to see it
+// opened.
+pub spec fn Ledger.would_strand(self, name: Str, valves: Set<Text>) -> Bool {
+  any valve in valves {
+    @may_be_left_closed(valve)
+      and every other, job in @jobs { other == name or not job.relies_on(valve) }
+  }
+}
+
+fn Ledger.check_none_stranded(self, name: Str, valves: Set<Text>) {
+  claim fails == @would_strand(name, valves)
+
+  opening = @opening_valves()
+  stranded = valves.filter(valve => {
+    (not @fresh_valves.has(valve) or opening.has(valve))
+      and not @jobs.any((other, job) => other != name and job.relies_on(valve))
+  })
+
   if not stranded.is_empty() { fail Refusal.left_closed(name, stranded) }
+}
+
+// Removes a job and any booking for it, once exposed jobs have claimed what's recalled for them.
+fn Ledger.end_job(edit self, network: Network, name: Str) {
+  claim not @jobs.has(name) and @keeps_others(old self, name)
+  claim not @bookings.has(name) and @keeps_other_bookings(old self, name)
+  claim every other, job in old @jobs {
+    other == name or @jobs[other].claims.has_all((old self).recalled_for(network, job))
+  }
 
   @claim_recalled(network)
   @jobs.retain((other, _) => other != name)
   @bookings.retain((other, _) => other != name)
-  @fresh_valves.retain_all(@held_valves())
-  ended.claims
-}
-
-// Returns those of a working job's valves that another crew may have left closed, and that no other
-// job at work would see opened. One that's on a list counts, since that crew was told to leave it.
-fn Ledger.left_only_to(self, name: Str, valves: Set<Text>) -> Set<Text> {
-  opening = @opening_valves()
-  valves.filter(valve => {
-    (not @fresh_valves.has(valve) or opening.has(valve))
-      and not @jobs.any((other, job) => other != name and job.relies_on(valve))
-  })
 }
 
 // Has each exposed job claim the valves that other crews are to be told not to open.
@@ -734,7 +827,11 @@ pub fn Ledger.dry_protected(self, network: Network) -> List<Text> {
 fn Ledger.check_plan(self, next: Ledger, network: Network, name: Str) {
   proved require @holds_within(next) and identical(@stuck_shut, next.stuck_shut)
   claim succeeds == next.spares_protected(network)
-  claim if succeeds { @dry_protected(network).is_empty() }
+  claim if succeeds {
+    @dry_protected(network).is_empty()
+  } else {
+    next.would_endanger(network, Set())
+  }
 
   spec was = @closed_valves()
   spec now = next.closed_valves()
@@ -749,6 +846,7 @@ fn Ledger.check_plan(self, next: Ledger, network: Network, name: Str) {
 // in it, unless the job that's asking would do it without them.
 fn Ledger.check_protected(self, network: Network, asking: Str) {
   claim succeeds == @spares_protected(network)
+  claim if fails { @would_endanger(network, Set()) }
 
   closed = @closed_valves()
   dry = network.dry_buildings(closed)

@@ -46,21 +46,19 @@ proof fn Ledger.list_spares_others(
   }
 }
 
-proof fn Ledger.endangers_by(
-  self,
-  next: Ledger,
-  network: Network,
-  closed: Set<Text>,
-  valves: Set<Text>,
-) {
-  require every valve in closed {
-    @stuck_shut.has(valve) or any _, job in next.jobs { job.held().has(valve) }
-  }
-
+proof fn Ledger.endangers_by(self, next: Ledger, network: Network, valves: Set<Text>) {
+  require identical(@stuck_shut, next.stuck_shut)
   require every _, job in next.jobs { @holds_all_but(job.held(), valves) }
-  claim every building in network.buildings {
-    if building.is_protected and network.is_dry(building, closed) {
-      @would_endanger(network, valves)
+  claim if next.would_endanger(network, Set()) { @would_endanger(network, valves) }
+}
+
+proof fn Ledger.others_keep_them(self, next: Ledger, name: Str, valves: Set<Text>) {
+  require next.keeps_others(self, name) and not @would_strand(name, valves)
+  claim every valve in valves { not @may_be_left_closed(valve) or next.is_relied_on(valve) }
+
+  prove every other, job in @jobs {
+    other == name or every valve in valves {
+      not job.relies_on(valve) or (next.jobs.has(other) and next.jobs[other].relies_on(valve))
     }
   }
 }
