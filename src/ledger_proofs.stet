@@ -55,10 +55,4 @@ proof fn Ledger.endangers_by(self, next: Ledger, network: Network, valves: Set<T
 proof fn Ledger.others_keep_them(self, next: Ledger, name: Str, valves: Set<Text>) {
   require next.keeps_others(self, name) and not @would_strand(name, valves)
   claim every valve in valves { not @may_be_left_closed(valve) or next.is_relied_on(valve) }
-
-  prove every other, job in @jobs {
-    other == name or every valve in valves {
-      not job.relies_on(valve) or (next.jobs.has(other) and next.jobs[other].relies_on(valve))
-    }
-  }
 }
