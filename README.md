@@ -46,6 +46,7 @@ With `valves` on the PATH, and this folder's [campus.map](campus.map):
 | `plan JOB PIPE... --crew NAME` | Claims the valves around the pipes, and lists them. |
 | `finish JOB --crew NAME` | Ends the work, and lists the valves to open and to leave. |
 | `signoff JOB --crew NAME` | Reports that those valves are open, and ends the job and any booking for it. Until then, they count as closed, and no other job may plan on them. |
+| `cancel JOB --crew NAME` | Ends an unfinished job on which the crew has turned no valve, and any booking for it. There's no list, and its valves are free at once. |
 | `broken VALVE`, `repaired VALVE` | Records that a valve won't close, or works again, and warns of any job that's no longer isolated. Its crew should stop, and run its `plan` again. |
 | `broken VALVE --shut` | Records that a valve won't open. It's a broken valve that also counts as closed, even if no job holds it, until it's `repaired`. |
 | `remap MAP` | Replaces the map, with the same warnings. Don't edit the folder's copy. |
@@ -72,6 +73,27 @@ it already has, so the valve counts as closed until the job that needed it signs
 For crews with their own accounts, make the folder writable by their group (`chmod 2775`), and run
 `init` under `umask 002`. The files keep those permissions.
 
+## Cancelling a job
+
+    $ valves plan spare field --crew di
+    Job spare is approved.
+    Close 1 valve before you start:
+      V6  check that it's closed: shared with meter (crew bob)
+    Dry buildings, for all jobs together: 2 of 5 (labs, pavilion)
+    $ valves cancel spare --crew di
+    Job spare is cancelled.
+    Dry buildings, for all jobs together: 2 of 5 (labs, pavilion)
+    $ valves cancel meter --crew bob
+    valves: refused: another crew may have left V2 closed for job meter, so finish it and sign it off
+
+The program takes the crew's word that it has turned no valve since it first planned the job. A
+valve that another job holds, or that's stuck shut, still counts as closed.
+
+Above, Ann was told to leave V2 closed for job meter, so it's Bob's to open even if he never
+started. **The last job at work that holds such a valve can't be cancelled,** and ends by `finish`
+and `signoff`. Earlier releases kept no record of those valves, so every valve that was held when
+the site moved to this release counts as one, until its last job is signed off.
+
 ## Booking ahead
 
     $ valves book flush west --crew cy --from 2027-03-01T08:00 --to 2027-03-01T12:00
@@ -91,7 +113,7 @@ For crews with their own accounts, make the folder writable by their group (`chm
       pavilion  2027-03-01T10:00 to 2027-03-02T09:00
 
 A time has exactly that form, with no zone. A booking covers its start, but not its end. The program
-never looks at the date, so a booking lasts until its crew's `unbook` or sign-off.
+never looks at the date, so a booking lasts until its crew's `unbook`, sign-off or `cancel`.
 
 The forecast for a moment closes the nearest working valves of every booking that covers it, and
 those that are stuck shut. **An open job counts only through its booking,** so book a job that
@@ -117,7 +139,7 @@ a line such as `WARNING: protected building clinic is dry.`
 Until it has water again, **no plan is approved, new or repeated.** So a job that's NOT ISOLATED
 can't get a wider isolation, and a crew can't have its list to close printed again. Every other
 command works, though no booking is accepted while stuck valves alone leave it dry. The ways out are
-to end a job (`finish`, then `signoff`), repair the valve, or correct the map.
+to end a job (`finish` and then `signoff`, or `cancel`), repair the valve, or correct the map.
 
 ## The map
 
@@ -161,9 +183,19 @@ These are about the map and the records. The program can't see a real valve.
 - Each valve that a finishing job holds is either chosen for opening, or claimed by a job at work.
 - If a job that's NOT ISOLATED needs a valve on another crew's list, planning it again, finishing it
   or that crew's sign-off doesn't lose the valve. That a new map doesn't is only tested.
-- Only a sign-off, by the job's crew and after it has finished, removes a job or stops a valve from
-  being held. Until then a job keeps its claims, except that one which goes back to work may
-  give up those that it left to other jobs. A repair changes no job.
+- Only the job's crew removes a job or stops a valve from being held, by a sign-off after it has
+  finished or a cancel while it's at work. Until then a job keeps its claims, except that one which
+  goes back to work may give up those that it left to other jobs. A repair changes no job.
+
+**Cancelling**
+- A cancel removes the job and its booking. Every other job keeps its claims and its list, and every
+  other booking stays. If it's refused, it changes nothing.
+- Each of the job's valves that's recorded as left closed, or is on another crew's list, is still
+  claimed by a job at work afterward. That's the only reason to refuse a crew its own unfinished
+  job.
+- A valve is recorded as left closed when a finishing job leaves it to another, or when a list that
+  has it is signed off, and stays so while any job holds it. That this catches every valve that's
+  really closed, and few others, is only tested.
 
 **Booking**
 - The forecast closes the valves that are stuck shut, and for its period those chosen for each
@@ -176,8 +208,8 @@ These are about the map and the records. The program can't see a real valve.
 - A crew's booking is refused only for those reasons, or because its name is another crew's or is
   that of an open job on other pipes.
 - Booking and unbooking change no job and no record of a valve. If refused, they change nothing.
-- A booking is replaced only by its crew, and ends only by that crew's `unbook` or the sign-off of
-  the job with its name. No change gives a job and its booking different crews or pipes.
+- A booking is replaced only by its crew, and ends only by that crew's `unbook`, or the sign-off or
+  cancel of the job with its name. No change gives a job and its booking different crews or pipes.
 
 **The shared folder**
 - A change reads and saves the ledger under one lock, and prints its list only after that save.
@@ -205,13 +237,14 @@ These are about the map and the records. The program can't see a real valve.
 
 - That each command applies the right rule to its arguments, and that the printed lists, reasons,
   counts and warnings match what was decided. Crews follow them on random maps, against a separate
-  model of the water, while valves break, leak, stick shut and are left open after repairs.
+  model of the water, while jobs are cancelled, and valves break, leak, stick shut and are left open
+  after repairs.
 - Reading, comparing and printing times, the order of the lines, which moment, building and bookings
   a refusal names, and `ready` and `blocked`. Random bookings are compared with a separate hourly
   model, with trying each `plan`, and with the lists of a site that has no bookings.
 - That commands which run at once act as if they took turns. Network file systems aren't tested.
 - That claims and bookings survive a kill, a power cut or a failing disk, and read back as they were
-  saved.
+  saved. That a cancel that's cut short ends both the job and its booking, or neither.
 - That the map's checksum is saved, that an edit changes it, and that a site still works if `init`
   or `remap` is killed. Until the next change, such a site may accept both the old map and the new,
   each of which was checked against its jobs.
