@@ -157,15 +157,19 @@ refused if it has a `#` inside a word, or a line break other than LF or CR LF.
 
 ## What's proved
 
-These are about the map and the records. The program can't see a real valve.
+These are about the map and the records. The program can't see a real valve, and it knows each one
+by name, so a faulty valve that a new map renames counts as working and open.
+
+A job is *at work* from its `plan` until its `finish`. It *holds* all the valves that it has claimed
+while it's at work, and after that just those on its list to open. The valves *chosen* for a job or
+a booking are meant to be the nearest working ones, but that they're the nearest is only tested.
 
 **Planning**
 - The valves chosen for an approved job keep every source from its pipes, whatever other valves do.
   None is recorded as broken, or is on a list that another crew has been given to open.
-- A job on pipes of the map, with an unused name or just as it was planned or booked, is refused
-  only if no working valves enclose it, if another crew is opening one of those chosen, or if a
-  protected building would be dry with it, the open jobs and the stuck valves. That the chosen valves
-  are the nearest is only tested.
+- A plan is refused only if a pipe isn't on the map, its name is taken by another crew or for other
+  pipes, no working valves enclose it, another crew is opening one of those chosen, or a protected
+  building would be dry with it, the open jobs and the stuck valves.
 - A new map is refused for the open jobs' sake just when it lacks one of their pipes or valves.
 - A plan adds no valve to those that count as closed, except the ones chosen for it.
 - A valve is recorded as broken, or as stuck shut, from that report until its own repair, and at no
@@ -174,32 +178,35 @@ These are about the map and the records. The program can't see a real valve.
   The dry buildings are exactly those that no source reaches with all of them closed.
 
 **Finishing**
-- No valve that's chosen for opening is claimed by a job that's still at work.
-- Opening them all lets no water into a dry pipe of such a job, even one that's NOT ISOLATED, and
-  whichever of the other valves that count as closed are really holding. This takes it that the
-  job's own crew closed its valves, that those not reported broken since still hold, and that any
-  valve that doesn't count as closed is open. It's about the moment when the list is made: after
-  that, the program can only warn.
-- Each valve that a finishing job holds is either chosen for opening, or claimed by a job at work.
-- If a job that's NOT ISOLATED needs a valve on another crew's list, planning it again, finishing it
-  or that crew's sign-off doesn't lose the valve. That a new map doesn't is only tested.
-- Only the job's crew removes a job or stops a valve from being held, by a sign-off after it has
-  finished or a cancel while it's at work. Until then a job keeps its claims, except that one which
-  goes back to work may give up those that it left to other jobs. A repair changes no job.
+- When a list to open is made, no job at work holds a valve on it. If a job comes to need one later,
+  the program can only warn.
+- At that moment, opening the whole list lets no water into a dry pipe of a job at work, even one
+  that's NOT ISOLATED. This assumes that the job's crew closed its valves, that those not reported
+  broken since still seal, and that any valve that doesn't count as closed is open. Other closed
+  valves may leak.
+- Each valve that a finishing job holds goes on its list to open, or is held by a job at work.
+- If a job that's NOT ISOLATED needs a valve on another crew's list, the valve isn't forgotten when
+  the job is planned again or finished, or when that crew signs off. That it isn't forgotten after a
+  repair or a new map is only tested.
+- Only a job's crew ends it, by a sign-off once it has finished or a cancel while it's at work.
+  Nothing else stops a valve from being held.
+- Until then a job keeps its claims, except that one which goes back to work may give up those that
+  it left to other jobs. A repair changes no job.
 
 **Cancelling**
 - A cancel removes the job and its booking. Every other job keeps its claims and its list, and every
   other booking stays. If it's refused, it changes nothing.
-- Each of the job's valves that's recorded as left closed, or is on another crew's list, is still
-  claimed by a job at work afterward. That's the only reason to refuse a crew its own unfinished
-  job.
 - A valve is recorded as left closed when a finishing job leaves it to another, or when a list that
-  has it is signed off, and stays so while any job holds it. That this catches every valve that's
-  really closed, and few others, is only tested.
+  has it is signed off. It stays so while any job holds it.
+- A crew can cancel its own unfinished job unless it's the last job at work to hold a valve that's
+  recorded as left closed, or that's on another crew's list to open. Then it's always refused.
+- It isn't proved that this record matches the real valves, and **it misses a valve that someone
+  keeps closed because `broken` or `repaired` said to.** A cancel can leave that valve closed but
+  counted as open, so end such a job by `finish` and `signoff` ([REVIEWS.md](REVIEWS.md)).
 
 **Booking**
-- The forecast closes the valves that are stuck shut, and for its period those chosen for each
-  booking that still has its pipes and an enclosure. It closes no others.
+- The forecast closes the valves that are stuck shut and, during each booking, those chosen for it,
+  unless it has lost a pipe or its enclosure. It closes no others, not even those of open jobs.
 - The outages that are worked out for the schedule cover exactly the moments at which the forecast
   has a building dry, and stuck valves alone don't. Those for a booking cover exactly the moments of
   it at which a building is dry, and wouldn't be without it. No two for one building touch or overlap.
@@ -214,13 +221,13 @@ These are about the map and the records. The program can't see a real valve.
 **The shared folder**
 - A change reads and saves the ledger under one lock, and prints its list only after that save.
 - It takes its valves' locks in one order, and then the ledger's ([src/locks.stet](src/locks.stet)).
-  By the time it prints, it has locked all of its job's valves. `broken` and `repaired` have locked
-  that valve, and every other that a job may need beyond its own isolation. `plan` has locked each
-  valve that has to come off another crew's list.
+- Before they print, `plan`, `finish`, `signoff` and `cancel` lock all of their job's valves, and
+  `plan` also locks any that has to come off another crew's list. `broken` and `repaired` lock their
+  valve, and every other that a NOT ISOLATED job may need beyond its own.
 - No command reads the map without taking its lock. None saves one without taking that lock for
   itself alone, and checking that map against the saved jobs.
-- `status`, `schedule` and every change go ahead only if the ledger accepts the checksum of the map
-  that they read. A ledger from an earlier release has none, and accepts any.
+- Apart from `init` and `remap`, a command goes ahead only if the ledger accepts the checksum of the
+  map that it read. A ledger from an earlier release has none, and accepts any.
 - These proofs cover the order of the calls. That the locks last and keep others out, and that the
   ledger that's saved is the changed one, are only tested.
 
@@ -231,7 +238,8 @@ These are about the map and the records. The program can't see a real valve.
   plan while one is already dry. No other command adds to the valves that jobs hold.
 - Every booking is checked for a dry protected building at each moment that it covers, together with
   the other bookings, and refused if there is one. That check is proved right, and proved to run.
-- Each time the ledger is read, it's checked for damage and contradictions.
+- Each time the ledger is read, it's checked that it's well formed and doesn't contradict itself.
+  That misses an older copy, or an altered name, even of a pipe that the map doesn't have.
 
 ## What's only tested
 
