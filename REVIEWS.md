@@ -76,3 +76,72 @@ first.
 - Maps with `#`, odd spaces, byte order marks, CR, keywords as names and doubled links. Names that
   look like JSON or options, the first and last times, leap days, malformed times and a huge `--wait`.
 - Branching maps, with 40,000 pipes and 1,200 bookings, or 2,000 and 5,000: about 0.3 seconds at most.
+
+## 2027-01-09, at f5b1ddf
+
+This second review looked where the first didn't, and found no new bug. **The bug above is still
+open.** Each example starts from `valves init campus.map`, unless it gives another map.
+
+### For the owner to decide
+
+Each of these follows a rule in a ticket, README.md or NOTES.md, or is left open by them, but could
+hurt a user. Each was tried, and the worst come first.
+
+1. **Repairing a valve that was stuck shut can free the valves that keep a NOT ISOLATED job dry.**
+   Plan `leak north` and `tap field`, and report `broken V3 --shut` and `broken V6`. Now V2 and V3
+   keep water from tap, and `finish leak` would leave V1 and V2 closed for it. But `repaired V3`
+   doesn't say to keep V3 closed, and after it `finish leak` says to open V1 and V2, since "no other
+   job needs it". Opening V3 floods tap, and if the fitter leaves it shut, that list does. Tap's crew
+   has been told only to stop work.
+2. **Planning a NOT ISOLATED job again frees those valves before its new ones are closed.** Take the
+   map `city -V1- a -V2- b -V3- c -V4- d`, with Ann at work on `a` and Bob on `d`. After `broken V4`,
+   Ann's `finish` would leave V1 and V2 for Bob. Once he plans again and is told to close V3, it says
+   to open both. If she gets there first, water reaches the pipe that he has already cut.
+3. **`remap` takes a map that was cut short, with no warning.** Given campus.map less its last line,
+   it exits with 0, and the only sign is "4 buildings (0 protected)". `plan x south` is then approved
+   with "0 of 4" dry, and cuts off the clinic. Likewise a map that has lost a last line of `valve V7
+   city field` is taken, and a job on `field` is told to close V6 alone.
+4. **Replacing `locks` while a command runs loses an approved job.** With `plan leak north` held up in
+   its save by a slow disk, a copy of `locks` was renamed over it, as a restore or a tool that syncs
+   folders might do. `plan drain west` then ran. Both were approved with exit 0, though together they
+   cut off the clinic, and `status` had no job drain. Only a lost `locks` is noticed.
+5. **The schedule can leave out buildings that a started job has dry.** Report `broken V2`, and then
+   plan and book `leak north`, which closes V1, V3 and V6. After `repaired V2`, `schedule` shows only
+   the library's outage, while `status` has labs, library and pavilion dry until the job ends.
+6. **A booking's outages can grow without a word.** Book `north`, which lists the library. After
+   `broken V2` it cuts off labs and the pavilion too, but only `schedule` shows that. And of two
+   bookings of `field` for one time, the second adds 0 outages, and nobody is told when `unbook` of
+   the first leaves the pavilion's outage to it.
+7. **`cancel` takes a job that has finished once and gone back to work.** Ann closes V1 and V2,
+   finishes, runs `plan` again before opening them, and cancels to undo that. Both then count as
+   open, and `plan drain west` is approved. README.md says that her word covers the time since she
+   first planned the job, but neither the help nor the reply does.
+8. **A sign-off silently ends a booking for a later date.** Finish job tap, book it for next month,
+   and sign off. The reply doesn't mention the booking, and `schedule` has none.
+9. **A stalled list keeps a fault from being recorded.** While the output of `plan leak north` is
+   blocked, `broken V2` gives up with exit 3. The list then prints with V2 on it, and no warning.
+10. **A refusal can name a job that makes no difference.** With `leak north` and `tap field` open,
+    `plan drain west` is refused "together with leak, tap". It's refused just the same without tap.
+11. **A new folder that already has a file named `map` can't be set up.** `init` says that it's
+    "already set up", and `status` and `remap` that ledger.json is missing. None says to move the map.
+
+### What else was tried, and held
+
+- A search of every order of steps by two or three crews on four small maps, with the built program
+  giving each answer. Crews closed and opened their lists at any later time, went back to work and
+  cancelled, while valves broke, stuck shut and were repaired. One map was searched in full (2.2
+  million states), and the others to 9 to 14 steps. No valve was forgotten, and no list flooded a
+  crew that had closed its valves. Fitters opened each valve that had been stuck shut, and a crew
+  didn't count as at work until it had closed its latest list, so this leaves out 1 and 2. Letting
+  fitters leave such a valve shut found the first review's bug.
+- 6,440 runs of every kind of change but `book` and `repaired`, and of `status`, with one system call
+  made to fail (EIO, ENOSPC, EACCES, ESTALE or EINTR) or to bring SIGINT, SIGTERM or SIGKILL. The
+  jobs were always the old ones or the new, and no list was printed that hadn't been saved.
+- Sites made by five earlier releases, built from the history. Each opened with its jobs, and each of
+  those releases refused the site after this one had changed it.
+- Every Unicode character in the names of a job and a crew: each was refused, or read back as given.
+  Also 24 odd names for the folder, and repeated, misplaced and misspelled options.
+- A job with 40,001 valves, a job on 40,000 pipes and a building with 40,000 feeds, each under half
+  a second, and a run of 300,000 joints, under 3 seconds. On a grid of 40,000 pipes with 1,200 jobs,
+  100 plans at once were all approved in 15 seconds, and `remap` got past four loops of `status`.
+  With 100 of those jobs NOT ISOLATED, commands took 3 to 11 seconds, within README.md's figure.
