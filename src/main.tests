@@ -1397,6 +1397,21 @@ test "a cancel doesn't forget a valve that any warning takes back" with scenario
   })
 }
 
+test "a cancel doesn't forget the list to open of a job that went back to work" with scenarios {
+  with_site([plan_leak, finish_leak], () => {
+    expect output(plan_leak) == """
+      Job leak is approved.
+      Close 2 valves before you start:
+        V1  close
+        V2  close
+      Dry buildings, for all jobs together: 1 of 5 (library)
+      """
+    expect_left_closed("leak", "ann", "V1, V2")
+    expect run_command(plan_drain)
+      == failure(1, "refused: together with leak, that would cut off protected building clinic")
+  })
+}
+
 test "any valve that was held under an earlier release may have been left closed" with scenarios {
   with_older_mains(() => {
     expect_left_closed("leak", "ann", "V1, V4")
