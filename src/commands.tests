@@ -70,7 +70,7 @@ data Crew {
   left: Set<Text> = Set(),       // the valves that it was told to leave when it finished
   isolation: Set<Text> = Set(),  // the valves that it was last told to close, less any that broke
   has_stayed_dry: Bool = false,  // whether it began cutting with no warning, and has had no water
-  has_turned: Bool = false,      // whether it has turned any valve for this job
+  has_turned: Bool = false,      // whether it has turned any valve since it last went to work
 }
 
 type Day {
@@ -82,7 +82,7 @@ type Day {
   broken: Set<Text> = Set(),
   leaking: Set<Text> = Set(),  // the broken valves that let water by even when they're turned off
   stuck: Set<Text> = Set(),    // the broken valves that are shut however they're turned
-  // the valves that crews were told to leave, and that are still held
+  // the valves that crews were told to leave or to open, and that are still held
   left_closed: Set<Text> = Set(),
   // Once a claimed valve has broken, the model no longer predicts which valves a job holds, and
   // only looks for harm.
@@ -134,7 +134,7 @@ fn Day.plan(edit self, at: Int, pipe: Int) {
 
   // After a repair the new list may be shorter, but what the crew closed before is still closed.
   list = nearest.union(@crews[at].list)
-  has_turned = @crews[at].has_turned
+  has_turned = @crews[at].has_turned and @crews[at].phase is :told_to_close | :cutting
   @crews[at] = Crew { phase: :told_to_close, pipe, list, isolation: nearest, has_turned }
   @phone_crews(reply.text)
 }
@@ -145,7 +145,7 @@ fn Day.finish(edit self, at: Int) {
   left = had.difference(to_open).union(@crews[at].left)
   (pipe, has_turned) = (@crews[at].pipe, @crews[at].has_turned)
   @crews[at] = Crew { phase: :told_to_open, pipe, list: to_open, left, has_turned }
-  @left_closed.add_all(had.difference(to_open))
+  @left_closed.add_all(had)
   expect not @crews.any(crew => crew.isolation.has_any(to_open))
 
   needed = @lists_of([:told_to_close, :cutting])
@@ -155,7 +155,7 @@ fn Day.finish(edit self, at: Int) {
   }
 }
 
-// A crew cancels only if it really has turned no valve.
+// A crew cancels only if it really has turned no valve since the plan that put it to work.
 fn Day.cancel(edit self, at: Int) {
   crew = copy @crews[at]
   if crew.has_turned { return }

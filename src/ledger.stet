@@ -180,6 +180,14 @@ pub type Ledger {
       (old @fresh_valves).has(valve) or every _, job in old @jobs { not job.held().has(valve) }
     }
   }
+  // Once a valve that's held may have been left closed, no change loses that.
+  claim every method except [end_job] {
+    every _, job in old @jobs {
+      every valve in job.held() {
+        if (old self).may_be_left_closed(valve) { @may_be_left_closed(valve) }
+      }
+    }
+  }
   // A job and its booking are the same work. `Site.load_ledger` tests that too.
   claim every method {
     if (old self).bookings_match_jobs() { @bookings_match_jobs() }
