@@ -1,15 +1,7 @@
 # Notes
 
 ## Open questions
-The spec is silent on these. Each has the answer that the program gives today.
-
-- **May a job be cancelled if another crew left a valve closed for it?** Not unless another job at
-  work holds that valve too. The ticket doesn't list this refusal, but the valve would stay closed,
-  count as open and be on nobody's list, against rules 5 and 6. The crew is told to finish the job
-  and sign it off, which gets the valve opened.
-- **May a job that was open before this release be cancelled?** Only if other jobs at work hold all
-  of its valves. Earlier releases kept no record of which valves were left closed, so any that was
-  held then may have been. That goes for a new job that's the last to hold one, too.
+None.
 
 ## Rules that must always hold
 1. I'm never told to open a valve that another crew's isolation relies on.
@@ -33,6 +25,7 @@ The spec is silent on these. Each has the answer that the program gives today.
     a `plan`, a report on a valve or a new map.
 13. Only my crew can cancel my job, and cancelling it takes no valve from another crew's job.
 14. A cancel that's killed leaves the job and its booking either both as they were, or both gone.
+15. No cancel forgets a valve that was on my list to open.
 
 ## Other rules
 - A job gets the nearest working valve in every direction, even toward a dead end, and even if
@@ -44,8 +37,9 @@ The spec is silent on these. Each has the answer that the program gives today.
 - Claims never expire.
 - `cancel` gives the first of these reasons to refuse: no open job, another crew's job, a finished
   job, a valve that may have been left closed. A job that has gone back to work isn't finished.
-- A valve counts as left closed once a finishing crew is told to leave it, or a warning takes it off
-  a list, and until no job holds it. That's so even if it's stuck shut, or that crew never closed it.
+- A valve counts as left closed once a finishing crew is told to leave it, a warning takes it off a
+  list, or a job that has it on its list goes back to work, and until no job holds it. That's so even
+  if it's stuck shut, or nobody ever closed it.
 - A NOT ISOLATED job takes over no valve from a cancelled job, whose crew closed none.
 - If a valve won't reopen, report it with `broken --shut` before signing off, or it counts as open.
 - A job that's signed off or cancelled leaves no record, and its name is free. Ending it again is
@@ -89,6 +83,11 @@ The spec is silent on these. Each has the answer that the program gives today.
 - `book` and `unbook` lock no valve, so one whose output is stalled holds up only a `remap`.
 
 ### Settled by the owner
+- A job can't be cancelled if a valve was left closed for it, unless another job at work holds that
+  valve too. Its crew is told to finish the job and sign it off, which gets the valve opened.
+- A job that was open before the release that added `cancel` can be cancelled only if other jobs at
+  work hold all of its valves, since any that was held then may have been left closed. That goes for
+  a new job that's the last to hold one, too.
 - A job that's booked again lists its outages compared with having no booking, and not with the old
   one. So the crew gets its whole list again, but isn't told of outages that went with the old one.
 - A new map may drop or rename a valve that's stuck shut, unless an open job has claimed it. The

@@ -88,9 +88,9 @@ pub type Ledger {
   // replaced, and none if an earlier release saved the ledger.
   pub readonly map_checksums: Set<Text> = Set(),
   pub readonly bookings: Map<Text, Booking> = Map(),  // by the name of their job
-  // A valve is fresh from when a plan claims it while no job holds it, until a crew leaves it
-  // closed for another job. So only a crew that still holds it can have closed it. An earlier
-  // release kept no such record, so none of the valves that were held then is fresh.
+  // A valve is fresh from when a plan claims it while no job holds it, until it may have been left
+  // closed. So only a crew that's still at work behind it can have closed it. The releases before
+  // `cancel` kept no such record, so none of the valves that were held then is fresh.
   pub readonly fresh_valves: Set<Text> = Set(),
 }
   claim every _, job in @jobs {
@@ -368,6 +368,12 @@ pub fn Ledger.plan(
   proof @endangers_by(next, network, isolation)
   @check_plan(next, network, name)
   next.fresh_valves.add_all(isolation.difference(@held_valves()))
+
+  // A job that goes back to work ends its list to open, and those valves may still be closed.
+  if @jobs.get(name) is some(earlier) and earlier.stage is :reopening(to_open) {
+    next.fresh_valves.remove_all(to_open)
+  }
+
   self = next
   isolation
 }
@@ -531,7 +537,7 @@ pub fn Ledger.cancel(edit self, network: Network, name: Str, crew: Str) -> ignor
     }
   }
 
-  // No valve is forgotten: one that another crew may have left closed is still with a job at work.
+  // No valve is forgotten: one that may have been left closed is still with a job at work.
   claim if succeeds and (old @jobs).get(name) is some(job) {
     every valve in job.claims.union((old self).recalled_for(network, job)) {
       not (old self).may_be_left_closed(valve) or @is_relied_on(valve)
@@ -558,7 +564,7 @@ pub fn Ledger.cancel(edit self, network: Network, name: Str, crew: Str) -> ignor
   ended.claims
 }
 
-// Of a valve that a job at work holds. If it's on a list too, that crew was told to leave it.
+// Of a valve that a job holds. One that's on a list to open may not have been opened.
 pub spec fn Ledger.may_be_left_closed(self, valve: Text) -> Bool {
   not @fresh_valves.has(valve) or any _, job in @jobs { job.is_opening(valve) }
 }

@@ -1345,9 +1345,10 @@ test "a cancel works while the clinic stays dry, and stuck valves still count" w
   })
 }
 
-test "a job that has gone back to work can be cancelled" with scenarios {
-  with_site([plan_leak, finish_leak, plan_leak], () => {
-    expect output(cancel_leak).ends_with("together: 0 of 5")
+test "a job that has gone back to work can be cancelled if another holds its list" with scenarios {
+  with_site([plan_leak, finish_leak, plan_leak, "plan joint north --crew cy"], () => {
+    expect output(cancel_leak).ends_with("together: 1 of 5 (library)")
+    expect_left_closed("joint", "cy", "V1, V2")
   })
 }
 
@@ -1363,7 +1364,7 @@ fn expect_left_closed(job: Str, crew: Str, valves: Str) {
   before = site_files()
   expect run_command("cancel {job} --crew {crew}") == failure(
     1,
-    "refused: another crew may have left {valves} closed for job {job}, so finish it and sign it off",
+    "refused: {valves} may have been left closed for job {job}, so finish it and sign it off",
   )
   expect site_files() == before
 }

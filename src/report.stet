@@ -179,7 +179,7 @@ pub fn refusal(reason: Refusal) -> Text {
     :already_finished(job) => "job {job} is finished, so sign it off"
     :left_closed(job, valves) => {
       names = listed(valves.keys())
-      "another crew may have left {names} closed for job {job}, so finish it and sign it off"
+      "{names} may have been left closed for job {job}, so finish it and sign it off"
     }
   }
 }

@@ -225,7 +225,7 @@ def a_map_far_larger_than_a_campus():
     run("status")
     assert "Leave 1 valve:\n  V2.3" in run("finish big --crew c")
     assert "together: 1 of 40001" in run("signoff big --crew c")
-    assert "left V2.3 closed" in run("cancel small --crew d", code=1)
+    assert "V2.3 may have been left closed" in run("cancel small --crew d", code=1)
 
 
 def a_large_map_with_many_bookings():
