@@ -1413,6 +1413,19 @@ test "a cancel doesn't forget the list to open of a job that went back to work" 
   })
 }
 
+test "a cancel doesn't forget a repaired valve that was to be kept closed" with scenarios {
+  with_site([plan_leak, "broken V1 --shut"], () => {
+    expect output("repaired V1") == """
+      Valve V1 is recorded as working.
+      Keep it closed if you can: it's needed by leak (crew ann).
+      WARNING: leak (crew ann) is NOT ISOLATED. Stop work, and plan it again.
+      """
+    expect_left_closed("leak", "ann", "V1")
+    expect run_command(plan_drain)
+      == failure(1, "refused: together with leak, that would cut off protected building clinic")
+  })
+}
+
 test "any valve that was held under an earlier release may have been left closed" with scenarios {
   with_older_mains(() => {
     expect_left_closed("leak", "ann", "V1, V4")
