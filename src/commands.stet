@@ -85,6 +85,9 @@ pub fn mark_broken(
     result.valves.has(valve) and covers_every_job(result, network, ledger)
   }
 
+  // If the reply says to keep the valve closed, no cancel can forget it.
+  claim if succeeds and ledger.is_relied_on(valve) { ledger.may_be_left_closed(valve) }
+
   if is_shut { ledger.mark_stuck_shut(network, valve) } else { ledger.mark_broken(network, valve) }
   condition_reply(network, ledger, valve)
 }
@@ -93,6 +96,9 @@ pub fn mark_repaired(network: Network, edit ledger: Ledger, valve: Name) -> Repl
   claim if succeeds {
     result.valves.has(valve) and covers_every_job(result, network, ledger)
   }
+
+  // If the reply says to keep the valve closed, no cancel can forget it.
+  claim if succeeds and ledger.is_relied_on(valve) { ledger.may_be_left_closed(valve) }
 
   ledger.mark_repaired(network, valve)
   condition_reply(network, ledger, valve)

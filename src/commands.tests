@@ -79,6 +79,7 @@ type Day {
   ledger: Ledger = Ledger.new(),
   crews: List<Crew> = List.filled(4, Crew {}),
   turned_off: Set<Text> = Set(),  // where the valves really are
+  kept_shut: Set<Text> = Set(),   // those that are closed only because a report's reply said so
   broken: Set<Text> = Set(),
   leaking: Set<Text> = Set(),  // the broken valves that let water by even when they're turned off
   stuck: Set<Text> = Set(),    // the broken valves that are shut however they're turned
@@ -189,6 +190,7 @@ fn Day.advance(edit self, at: Int, new_pipe: Int) {
     :cutting => @finish(at)
     :told_to_open => {
       @turned_off.remove_all(@crews[at].list)
+      @kept_shut.remove_all(@crews[at].list)
       @crews[at].phase = :opened
       @crews[at].has_turned = true
 
@@ -207,7 +209,9 @@ fn Day.is_exposed(self, crew: Crew) -> Bool {
   crew.phase is :told_to_close | :cutting and @world.is_wet(crew.pipe, crew.isolation)
 }
 
-fn Day.really_shut(self) -> Set<Text> { @turned_off.difference(@leaking).union(@stuck) }
+fn Day.really_shut(self) -> Set<Text> {
+  @turned_off.union(@kept_shut).difference(@leaking).union(@stuck)
+}
 
 fn Day.has_water(self, crew: Crew) -> Bool { @world.is_wet(crew.pipe, @really_shut()) }
 
@@ -217,13 +221,16 @@ fn Day.break_or_repair(edit self, valve: Text, lets_water_by: Bool) {
   if @broken.swap_remove(valve) {
     @leaking.swap_remove(valve)
     @stuck.swap_remove(valve)
-    if lets_water_by { @turned_off.swap_remove(valve) }
-    @phone_crews(mark_repaired(@network, edit @ledger, valve).text)
+    @obey(valve, mark_repaired(@network, edit @ledger, valve).text)
+    if lets_water_by {
+      @turned_off.swap_remove(valve)
+      @kept_shut.swap_remove(valve)
+    }
   } else {
     @broken.add(valve)
     if lets_water_by { @leaking.add(valve) }
     for edit crew in @crews { crew.isolation.swap_remove(valve) }
-    @phone_crews(mark_broken(@network, edit @ledger, valve).text)
+    @obey(valve, mark_broken(@network, edit @ledger, valve).text)
   }
 }
 
@@ -233,7 +240,13 @@ fn Day.stick(edit self, valve: Text) {
   @broken.add(valve)
   @stuck.add(valve)
   for edit crew in @crews { crew.isolation.swap_remove(valve) }
-  @phone_crews(mark_broken(@network, edit @ledger, valve, is_shut: true).text)
+  @obey(valve, mark_broken(@network, edit @ledger, valve, is_shut: true).text)
+}
+
+// Whoever reported on a valve does what the reply says.
+fn Day.obey(edit self, valve: Text, reply: Str) {
+  if reply.contains("Keep it closed") { @kept_shut.add(valve) }
+  @phone_crews(reply)
 }
 
 // Tells the crews that a warning names not to open a valve.
@@ -266,6 +279,7 @@ fn Day.inspect(edit self) {
 
   closed = valves_marked(status, ["needed by", "being opened by"])
   expect closed.has_all(@turned_off) and (closed == @all_lists() or not @is_exact)
+  expect closed.has_all(@kept_shut)
   shut = closed.union(@stuck)
   dry = [0, 1, 2, 3].filter(building => @world.is_dry(building, shut)).map(it => "b{it}")
   names = if dry.is_empty() { "" } else { " ({dry.join(", ")})" }
@@ -285,7 +299,7 @@ fn Day.end(edit self) {
     }
   }
 
-  expect @turned_off.is_empty() and @ledger.jobs.is_empty()
+  expect @turned_off.is_empty() and @kept_shut.is_empty() and @ledger.jobs.is_empty()
 }
 
 test "crews that follow their lists flood nobody, and leave every valve open" {

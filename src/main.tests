@@ -1426,6 +1426,22 @@ test "a cancel doesn't forget a repaired valve that was to be kept closed" with 
   })
 }
 
+test "whatever reports are made, a cancel is refused just if one said to keep a valve closed"
+    with scenarios {
+  set_time_limit(120s)
+  reports: [Str] = ["broken V1", "broken V1 --shut", "repaired V1", "broken V5", "repaired V5"]
+  (first, second) = (each(reports), each(reports))
+  with_site([plan_leak], () => {
+    replies = output(first) + output(second)
+    if each(false, true) { _ = run_command(plan_leak) }
+    if replies.contains("Keep it closed") {
+      expect_left_closed("leak", "ann", "V1")
+    } else {
+      expect output(cancel_leak).starts_with("Job leak is cancelled.")
+    }
+  })
+}
+
 test "any valve that was held under an earlier release may have been left closed" with scenarios {
   with_older_mains(() => {
     expect_left_closed("leak", "ann", "V1, V4")
