@@ -25,7 +25,7 @@ None.
     a `plan`, a report on a valve or a new map.
 13. Only my crew can cancel my job, and cancelling it takes no valve from another crew's job.
 14. A cancel that's killed leaves the job and its booking either both as they were, or both gone.
-15. No cancel forgets a valve that was on my list to open.
+15. No cancel forgets a valve that anyone was told to keep closed, or that was on my list to open.
 
 ## Other rules
 - A job gets the nearest working valve in every direction, even toward a dead end, and even if
@@ -38,8 +38,8 @@ None.
 - `cancel` gives the first of these reasons to refuse: no open job, another crew's job, a finished
   job, a valve that may have been left closed. A job that has gone back to work isn't finished.
 - A valve counts as left closed once a finishing crew is told to leave it, a warning takes it off a
-  list, or a job that has it on its list goes back to work, and until no job holds it. That's so even
-  if it's stuck shut, or nobody ever closed it.
+  list, `broken` or `repaired` says to keep it closed, or a job that has it on its list goes back to
+  work, and until no job holds it. That's so even if it's stuck shut, or nobody ever closed it.
 - A NOT ISOLATED job takes over no valve from a cancelled job, whose crew closed none.
 - If a valve won't reopen, report it with `broken --shut` before signing off, or it counts as open.
 - A job that's signed off or cancelled leaves no record, and its name is free. Ending it again is

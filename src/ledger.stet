@@ -88,9 +88,10 @@ pub type Ledger {
   // replaced, and none if an earlier release saved the ledger.
   pub readonly map_checksums: Set<Text> = Set(),
   pub readonly bookings: Map<Text, Booking> = Map(),  // by the name of their job
-  // A valve is fresh from when a plan claims it while no job holds it, until it may have been left
-  // closed. So only a crew that's still at work behind it can have closed it. The releases before
-  // `cancel` kept no such record, so none of the valves that were held then is fresh.
+  // A valve is fresh from when a plan claims it while no job holds it, until a crew leaves it
+  // closed or it's repaired. So unless it's broken or on a list to open, only a crew that's at work
+  // behind it can have closed it. The releases before `cancel` kept no such record, so none of the
+  // valves that were held then is fresh.
   pub readonly fresh_valves: Set<Text> = Set(),
 }
   claim every _, job in @jobs {
@@ -564,9 +565,12 @@ pub fn Ledger.cancel(edit self, network: Network, name: Str, crew: Str) -> ignor
   ended.claims
 }
 
-// Of a valve that a job holds. One that's on a list to open may not have been opened.
+// Of a valve that a job holds. Whoever reported a broken one was told to keep it closed, and one
+// that's on a list to open may not have been opened.
 pub spec fn Ledger.may_be_left_closed(self, valve: Text) -> Bool {
-  not @fresh_valves.has(valve) or any _, job in @jobs { job.is_opening(valve) }
+  not @fresh_valves.has(valve)
+    or @broken.has(valve)
+    or any _, job in @jobs { job.is_opening(valve) }
 }
 
 // Whether one of a job's valves may have been left closed, with no other job at work to see it
@@ -583,7 +587,7 @@ fn Ledger.check_none_stranded(self, name: Str, valves: Set<Text>) {
 
   opening = @opening_valves()
   stranded = valves.filter(valve => {
-    (not @fresh_valves.has(valve) or opening.has(valve))
+    (not @fresh_valves.has(valve) or @broken.has(valve) or opening.has(valve))
       and not @jobs.any((other, job) => other != name and job.relies_on(valve))
   })
 
@@ -716,6 +720,7 @@ pub fn Ledger.mark_repaired(edit self, network: Network, valve: Str) {
   if not network.valves.has(valve) and not @broken.has(valve) { fail Refusal.unknown_valve(valve) }
   @stuck_shut.retain(it => it != valve)
   @broken.retain(it => it != valve)
+  @fresh_valves.retain(it => it != valve)  // If a job needs it, the reply says to keep it closed.
 }
 
 pub fn Ledger.is_relied_on(self, valve: Str) -> Bool { @jobs.any((_, job) => job.relies_on(valve)) }

@@ -1339,9 +1339,9 @@ test "a cancelled job's name and valves are free at once" with scenarios {
 }
 
 test "a cancel works while the clinic stays dry, and stuck valves still count" with scenarios {
-  with_site([plan_meter, "broken V3 --shut", "broken V4 --shut"], () => {
-    expect output(cancel_meter)
-      == "Job meter is cancelled.\nDry buildings, for all jobs together: 1 of 5 (clinic)"
+  with_site([plan_leak, "broken V3 --shut", "broken V4 --shut"], () => {
+    expect output(cancel_leak)
+      == "Job leak is cancelled.\nDry buildings, for all jobs together: 1 of 5 (clinic)"
   })
 }
 
@@ -1394,7 +1394,8 @@ test "a cancel doesn't forget a valve that any warning takes back" with scenario
   with_list_out(() => {
     write_file("bypass.map", fork_map + "\nvalve X a b")
     for event in recall.split_text("; ") + [relief] { _ = happen(event) }
-    expect_left_closed("leak", "ann", "C, D")
+    is_b_reported = recall.contains("broken B") or relief == "repaired B"
+    expect_left_closed("leak", "ann", if is_b_reported { "B, C, D" } else { "C, D" })
   })
 }
 
@@ -1439,6 +1440,21 @@ test "whatever reports are made, a cancel is refused just if one said to keep a 
     } else {
       expect output(cancel_leak).starts_with("Job leak is cancelled.")
     }
+  })
+}
+
+test "a valve that the last release said to keep closed counts as left closed" with scenarios {
+  with_site([], () => {
+    write_file(
+      "site/ledger.json",
+      """
+        \{"broken": ["V1"], "stuck_shut": ["V1"], "fresh_valves": ["V1", "V2"], "jobs": \{
+          "leak": \{"crew": "ann", "pipes": ["north"], "claims": ["V1", "V2"],
+            "stage": \{"working": ["V2"]}}}}
+        """,
+    )
+    if each(false, true) { _ = output("repaired V1") }
+    expect_left_closed("leak", "ann", "V1")
   })
 }
 
