@@ -348,6 +348,51 @@ test "a repair doesn't free the valves that keep an exposed job dry" with scenar
   })
 }
 
+const line_map = """
+  source city
+  pipe a b c d
+  valve V1 city a
+  valve V2 a b
+  valve V3 b c
+  valve V4 c d
+  building library a
+  building labs d
+  """
+
+test "planning an exposed job again doesn't free the valves that keep it dry" with scenarios {
+  with_machine(() => {
+    write_file("line.map", line_map)
+    for command in [
+      "init line.map",
+      "plan one a --crew ann",
+      "plan two d --crew bob",
+      "broken V4",
+    ] {
+      _ = output(command)
+    }
+
+    expect output("plan two d --crew bob") == """
+      Job two is approved.
+      Close 1 valve before you start:
+        V3  close
+      Leave 3 valves:
+        V1  leave: this job still holds it from earlier
+        V2  leave: this job still holds it from earlier
+        V4  leave: this job still holds it from earlier
+      Dry buildings, for all jobs together: 2 of 2 (labs, library)
+      """
+    expect output("finish one --crew ann") == """
+      Job one is finished.
+      Open 0 valves:
+      Leave 2 valves:
+        V1  leave: needed by two (crew bob)
+        V2  leave: needed by two (crew bob)
+      Sign off when you've done that.
+      """
+    expect output("finish two --crew bob").contains("Open 4 valves:")
+  })
+}
+
 test "a valve comes off a list if a break makes another job need it" with scenarios {
   with_site([plan_leak, plan_meter, finish_leak], () => {
     expect output("broken V2").ends_with("meter now needs V1. Tell leak (crew ann) not to open it.")
