@@ -136,7 +136,17 @@ fn Day.plan(edit self, at: Int, pipe: Int) {
   // After a repair the new list may be shorter, but what the crew closed before is still closed.
   list = nearest.union(@crews[at].list)
   has_turned = @crews[at].has_turned and @crews[at].phase is :told_to_close | :cutting
-  @crews[at] = Crew { phase: :told_to_close, pipe, list, isolation: nearest, has_turned }
+
+  // Its pipe stays cut while it walks to the new valves.
+  @crews[at] = Crew {
+    phase: :told_to_close,
+    pipe,
+    list,
+    isolation: nearest,
+    has_stayed_dry: @crews[at].has_stayed_dry,
+    has_turned,
+  }
+
   @phone_crews(reply.text)
 }
 
@@ -185,7 +195,7 @@ fn Day.advance(edit self, at: Int, new_pipe: Int) {
       @turned_off.add_all(@crews[at].isolation)
       @crews[at].phase = :cutting
       @crews[at].has_turned = true
-      @crews[at].has_stayed_dry = not @is_exposed(@crews[at])
+      if not @is_exposed(@crews[at]) { @crews[at].has_stayed_dry = true }
     }
     :cutting => @finish(at)
     :told_to_open => {
@@ -426,6 +436,35 @@ test "the same holds when crews cancel jobs that they haven't started" {
 
   day.end()
   expect day.ledger.fresh_valves.is_empty()
+}
+
+test "a crew whose valves fail isn't flooded by its neighbors, even if it closes no others" {
+  set_time_limit(120s)
+  var rng = random.new(each(0..1000))
+  world = random_world(edit rng)
+  var day = Day { world, network: map_file.parse(world.map()) }
+
+  // The last crew gets to work first, and stays in its trench until the others have signed off.
+  for at in reverse 0..4 {
+    for _ in 0..6 {
+      if day.crews[at].phase is not :cutting { day.advance(at, rng.below(pipe_count)) }
+    }
+  }
+
+  for _ in 0..1 + rng.below(2) {
+    if rng.below(2) == 0 and rng.choice(world.valves().keys()) is some(valve) { day.stick(valve) }
+    if rng.choice(day.crews[3].isolation.keys()) is some(valve) { day.break_or_repair(valve, true) }
+    day.inspect()
+
+    if rng.below(2) == 0 and rng.choice(day.broken.keys()) is some(valve) {
+      day.break_or_repair(valve, rng.below(4) == 0)
+    }
+
+    if rng.below(2) == 0 and day.crews[3].phase is not :idle { day.plan(3, day.crews[3].pipe) }
+    day.inspect()
+  }
+
+  day.end()
 }
 
 test "a report on a valve locks all that an exposed job now needs" {

@@ -325,6 +325,12 @@ pub fn Ledger.plan(
     @jobs[name].claims.has_all((old self).recalled_for(network, earlier))
   }
 
+  // Until its crew has closed the new valves, the job is as safe behind its claims as it was
+  // before.
+  claim if succeeds and (old @jobs).get(name) is some(earlier) {
+    earlier.is_defended_by(network, (old self).closed_valves(), @jobs[name].claims)
+  }
+
   // No valve comes to be held unless the crew is told to close it.
   claim if succeeds {
     every _, job in @jobs { (old self).holds_all_but(job.held(), result) }
