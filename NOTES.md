@@ -26,6 +26,7 @@ None.
 13. Only my crew can cancel my job, and cancelling it takes no valve from another crew's job.
 14. A cancel that's killed leaves the job and its booking either both as they were, or both gone.
 15. No cancel forgets a valve that anyone was told to keep closed, or that was on my list to open.
+16. Planning my NOT ISOLATED job again never frees a valve that was keeping it dry.
 
 ## Other rules
 - A job gets the nearest working valve in every direction, even toward a dead end, and even if
@@ -103,6 +104,6 @@ None.
 - No job may cut off a protected building, even alone and on purpose. There's no override.
 - Whoever gives a job's crew name may finish it or sign it off. That catches a mistyped job, but it
   isn't a password: anyone who can write the shared folder is trusted.
-- A repaired valve may be open or closed. Until a job that it exposed is planned again, that job
-  keeps its neighbors' valves closed, even if a neighbor has been told to close the repaired one.
-  That can leave buildings dry for longer than was needed.
+- A repaired valve may be open or closed. So a job that it exposed keeps its neighbors' valves
+  closed, even if a crew has been told to close the repaired one. That can leave buildings dry for
+  longer than was needed.

@@ -322,7 +322,7 @@ pub fn Ledger.plan(
   // No plan is approved while a protected building is dry.
   claim if succeeds { (old self).dry_protected(network).is_empty() }
   claim if succeeds and (old @jobs).get(name) is some(earlier) {
-    @jobs[name].claims.has_all((old self).recalled_for(network, earlier))
+    @jobs[name].claims.has_all(earlier.last_defense(network, (old self).closed_valves()))
   }
 
   // Until its crew has closed the new valves, the job is as safe behind its claims as it was
@@ -331,9 +331,11 @@ pub fn Ledger.plan(
     earlier.is_defended_by(network, (old self).closed_valves(), @jobs[name].claims)
   }
 
-  // No valve comes to be held unless the crew is told to close it.
+  // No valve comes to be held unless the crew is told to close it, or it's stuck shut.
   claim if succeeds {
-    every _, job in @jobs { (old self).holds_all_but(job.held(), result) }
+    every _, job in @jobs {
+      (old self).holds_all_but(job.held(), result.union(@stuck_shut))
+    }
   }
 
   claim if succeeds {
@@ -357,10 +359,11 @@ pub fn Ledger.plan(
   @check_same_job(name, crew, pipes)
   @check_same_booking(name, crew, pipes)
 
-  var claims = Set<Text>()
+  var claims = Set<Text>(), needed = Set<Text>()
   if @jobs.get(name) is some(earlier) {
     // A job that had finished doesn't take back the valves that it left for others to open.
-    claims = earlier.held().union(@recalled_for(network, earlier))
+    claims = earlier.held()
+    needed = earlier.last_defense(network, @closed_valves())
   }
 
   working = network.valves.difference(@broken)
@@ -374,6 +377,10 @@ pub fn Ledger.plan(
   next.jobs[name] = Job { crew, pipes, claims, stage: :working(isolation) }
   proof @endangers_by(next, network, isolation)
   @check_plan(next, network, name)
+
+  // These keep an exposed job dry until its crew gets to the new valves. They already count as
+  // closed, and come after the check so that a refusal names the other jobs that hold them.
+  next.jobs[name].claims.add_all(needed)
   next.fresh_valves.add_all(isolation.difference(@held_valves()))
 
   // A job that goes back to work ends its list to open, and those valves may still be closed.

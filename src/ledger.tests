@@ -174,15 +174,29 @@ test "a valve that's broken or only repaired doesn't stand in for the valves bey
   expect ledger.finish(campus(), "north", "crew") == set_of("V1 V2 V3 V6")
 }
 
-test "a repaired valve is trusted only once the exposed job itself is told to close it" {
+test "a repaired valve isn't trusted just because a crew has been told to close it" {
   var ledger = two_neighbors()
   ledger.mark_broken(campus(), "V2")
   ledger.mark_repaired(campus(), "V2")
 
-  // The neighbor may finish without ever getting to it.
-  (replanned, to_open) = each(("east", ""), ("north", "V3 V6"))
-  _ = ledger.start(replanned)
-  expect ledger.finish(campus(), "east", "crew") == set_of(to_open)
+  // The neighbor may finish before either crew gets to it.
+  _ = ledger.start(each("east", "north"))
+  expect ledger.finish(campus(), "east", "crew") == set_of("")
+}
+
+test "an exposed job that's planned again keeps a stuck valve that it needed, until it ends" {
+  var ledger = Ledger.new()
+  _ = ledger.start("north")
+  _ = ledger.start("field")
+  ledger.mark_stuck_shut(campus(), "V3")
+  ledger.mark_broken(campus(), "V6")
+  ledger.mark_repaired(campus(), "V6")
+  for _ in 0..2 { expect ledger.start("field") == set_of("V6") }
+  expect ledger.jobs["field"].claims == set_of("V1 V2 V3 V6")
+
+  ledger.mark_repaired(campus(), "V3")
+  expect ledger.finish(campus(), "north", "crew") == set_of("")
+  expect ledger.finish(campus(), "field", "crew") == set_of("V1 V2 V3 V6")
 }
 
 test "a broken valve is left closed if it may be all that's holding the water back" {

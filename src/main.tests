@@ -359,18 +359,20 @@ const line_map = """
   building labs d
   """
 
-test "planning an exposed job again doesn't free the valves that keep it dry" with scenarios {
+// Ann is at work on a, and Bob on d.
+fn with_line(map: Str, scene: fn()) {
   with_machine(() => {
-    write_file("line.map", line_map)
-    for command in [
-      "init line.map",
-      "plan one a --crew ann",
-      "plan two d --crew bob",
-      "broken V4",
-    ] {
-      _ = output(command)
-    }
+    write_file("line.map", map)
+    _ = output("init line.map")
+    _ = output("plan one a --crew ann")
+    _ = output("plan two d --crew bob")
+    scene()
+  })
+}
 
+test "planning an exposed job again doesn't free the valves that keep it dry" with scenarios {
+  with_line(line_map, () => {
+    _ = output("broken V4")
     expect output("plan two d --crew bob") == """
       Job two is approved.
       Close 1 valve before you start:
@@ -390,6 +392,14 @@ test "planning an exposed job again doesn't free the valves that keep it dry" wi
       Sign off when you've done that.
       """
     expect output("finish two --crew bob").contains("Open 4 valves:")
+  })
+}
+
+test "if that's refused, it names the neighbor whose valves it would have kept" with scenarios {
+  with_line(line_map + "\npipe e\nvalve V5 d e\nvalve V6 e city\nprotected clinic a e", () => {
+    for command in ["broken V4", "broken V5"] { _ = output(command) }
+    expect run_command("plan two d --crew bob")
+      == failure(1, "refused: together with one, that would cut off protected building clinic")
   })
 }
 
