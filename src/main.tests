@@ -701,6 +701,31 @@ test "a job's own valve that sticks shut exposes it, and is still held after the
   })
 }
 
+// Only V2 and V3 keep the water from job tap.
+const behind_v3: [Str] = [plan_leak, "plan tap field --crew di", "broken V3 --shut", "broken V6"]
+const tap_is_exposed = "WARNING: tap (crew di) is NOT ISOLATED. Stop work, and plan it again."
+
+test "repairing a stuck valve doesn't free the valves that keep an exposed job dry" with scenarios {
+  with_site(behind_v3, () => {
+    expect output("repaired V3") == """
+      Valve V3 is recorded as working.
+      Keep it closed if you can: it's needed by tap (crew di).
+      {tap_is_exposed}
+      """
+    expect output("status").contains("  V3  needed by tap (crew di)\n")
+    expect output(finish_leak) == """
+      Job leak is finished.
+      Open 0 valves:
+      Leave 2 valves:
+        V1  leave: needed by tap (crew di)
+        V2  leave: needed by tap (crew di)
+      Sign off when you've done that.
+      """
+    expect_left_closed("tap", "di", "V1, V2, V3, V6")
+    expect output("finish tap --crew di").contains("Open 4 valves:")
+  })
+}
+
 const library_is_dry = "WARNING: protected building library is dry."
 
 // The corrected map shows that the library is protected, and that east has a bypass.
