@@ -228,10 +228,8 @@ fn Day.has_water(self, crew: Crew) -> Bool { @world.is_wet(crew.pipe, @really_sh
 // A broken valve may leak or hold, and a repaired one may be left open or as it was.
 fn Day.break_or_repair(edit self, valve: Text, lets_water_by: Bool) {
   if @all_lists().has(valve) { @is_exact = false }
-  if @broken.swap_remove(valve) {
-    @leaking.swap_remove(valve)
-    @stuck.swap_remove(valve)
-    @obey(valve, mark_repaired(@network, edit @ledger, valve).text)
+  if @broken.has(valve) {
+    @repair(valve)
     if lets_water_by {
       @turned_off.swap_remove(valve)
       @kept_shut.swap_remove(valve)
@@ -241,6 +239,25 @@ fn Day.break_or_repair(edit self, valve: Text, lets_water_by: Bool) {
     if lets_water_by { @leaking.add(valve) }
     for edit crew in @crews { crew.isolation.swap_remove(valve) }
     @obey(valve, mark_broken(@network, edit @ledger, valve).text)
+  }
+}
+
+// A fitter who does as the reply says floods nobody, unless the protected building needs the valve.
+fn Day.repair(edit self, valve: Text) {
+  held = valves_marked(report.status(@network, @ledger), ["needed by", "being opened by"])
+  dry_crews = @crews.filter(crew => crew.has_stayed_dry and not @has_water(crew))
+  was_cut_off = @world.is_dry(0, held.union(@stuck))
+
+  @broken.swap_remove(valve)
+  @leaking.swap_remove(valve)
+  @stuck.swap_remove(valve)
+  reply = mark_repaired(@network, edit @ledger, valve).text
+  @obey(valve, reply)
+
+  if was_cut_off and not @world.is_dry(0, held.union(@stuck)) {
+    expect not reply.contains("Keep it closed") and not reply.contains("b0 is dry")
+  } else {
+    expect not dry_crews.any(crew => @has_water(crew))
   }
 }
 
@@ -453,7 +470,17 @@ test "a crew whose valves fail isn't flooded by its neighbors, even if it closes
 
   for _ in 0..1 + rng.below(2) {
     if rng.below(2) == 0 and rng.choice(world.valves().keys()) is some(valve) { day.stick(valve) }
-    if rng.choice(day.crews[3].isolation.keys()) is some(valve) { day.break_or_repair(valve, true) }
+    crew = copy day.crews[3]
+    if rng.choice(crew.isolation.keys()) is some(valve) {
+      // The valves beyond it may be stuck shut.
+      working = world.valves().filter(it => it != valve and not day.broken.has(it))
+      for other in world.nearest(crew.pipe, working).difference(crew.isolation) {
+        if rng.below(2) == 0 { day.stick(other) }
+      }
+
+      day.break_or_repair(valve, true)
+    }
+
     day.inspect()
 
     if rng.below(2) == 0 and rng.choice(day.broken.keys()) is some(valve) {

@@ -727,6 +727,13 @@ pub fn Ledger.mark_repaired(edit self, network: Network, valve: Str) {
     }
   }
 
+  // Whatever no longer counts as closed can be opened without flooding a job.
+  claim if succeeds and not (old self).withholds_from_protected(network, valve) {
+    every _, job in old @jobs {
+      job.is_defended_by(network, (old self).closed_valves(), @closed_valves())
+    }
+  }
+
   // So a job that it exposed is still warned, and still takes over its neighbors' valves.
   claim identical(@jobs, old @jobs)
 
@@ -734,6 +741,15 @@ pub fn Ledger.mark_repaired(edit self, network: Network, valve: Str) {
   @stuck_shut.retain(it => it != valve)
   @broken.retain(it => it != valve)
   @fresh_valves.retain(it => it != valve)  // If a job needs it, the reply says to keep it closed.
+}
+
+// Whether no job holds the valve, and opening it alone would give a dry protected building water.
+pub spec fn Ledger.withholds_from_protected(self, network: Network, valve: Text) -> Bool {
+  not @held_valves().has(valve) and any building in network.buildings {
+    building.is_protected
+      and network.is_dry(building, @closed_valves())
+      and not network.is_dry(building, @closed_valves().difference(Set.of([valve])))
+  }
 }
 
 pub fn Ledger.is_relied_on(self, valve: Str) -> Bool { @jobs.any((_, job) => job.relies_on(valve)) }
