@@ -26,7 +26,8 @@ None.
 13. Only my crew can cancel my job, and cancelling it takes no valve from another crew's job.
 14. A cancel that's killed leaves the job and its booking either both as they were, or both gone.
 15. No cancel forgets a valve that anyone was told to keep closed, or that was on my list to open.
-16. Planning my NOT ISOLATED job again never frees a valve that was keeping it dry.
+16. Planning my NOT ISOLATED job again never frees a valve that was keeping it dry. Nor does a
+    repair, unless no job holds the valve and opening it alone gives a dry protected building water.
 
 ## Other rules
 - A job gets the nearest working valve in every direction, even toward a dead end, and even if
@@ -48,7 +49,8 @@ None.
 - A broken valve never counts toward an isolation, but cuts off buildings while it's claimed.
 - A valve that's stuck shut counts as closed for dry buildings, protected buildings and what a
   NOT ISOLATED job needs. Otherwise it's a broken valve, so a job that it isolated is NOT ISOLATED.
-  A plain `broken` leaves it stuck shut. After its repair it counts as open, unless a job holds it.
+  A plain `broken` leaves it stuck shut. After its repair it counts as open, unless a job holds it
+  or takes it over.
 - A refusal for a protected building doesn't name a job whose only part in it is a stuck valve.
 - A job is NOT ISOLATED when a source can get past its own working valves. A repair doesn't clear
   that: only planning it again does, which may be refused like any plan.

@@ -151,8 +151,9 @@ pub type Ledger {
       }
     }
   }
-  // Only a plan, which checks the protected buildings, adds to the valves that jobs hold.
-  claim every method except [plan] { @holds_within(old self) }
+  // Only a plan, which checks the protected buildings, adds to the valves that jobs hold. A repair
+  // may too, but only one that already counted as closed.
+  claim every method except [plan, mark_repaired] { @holds_within(old self) }
   // A valve stays recorded as broken until a repair, and only a report records it so.
   claim every method except [mark_broken, mark_stuck_shut, mark_repaired] {
     identical(@broken, old @broken)
@@ -713,6 +714,8 @@ fn Job.distrust(edit self, valve: Str) {
   if edit @stage is :working(isolation) { isolation.retain(it => it != valve) }
 }
 
+// A valve that was stuck shut passes to each exposed job that needed it, unless no job holds it and
+// a protected building needs it open.
 pub fn Ledger.mark_repaired(edit self, network: Network, valve: Str) {
   claim succeeds == (network.valves.has(valve) or (old @broken).has(valve))
   claim every other: Text {
@@ -734,10 +737,29 @@ pub fn Ledger.mark_repaired(edit self, network: Network, valve: Str) {
     }
   }
 
-  // So a job that it exposed is still warned, and still takes over its neighbors' valves.
-  claim identical(@jobs, old @jobs)
+  // Nothing comes to count as closed, and the valve that a protected building needs counts as open.
+  claim (old self).closed_valves().has_all(@closed_valves())
+  claim if succeeds and (old self).withholds_from_protected(network, valve) {
+    not @closed_valves().has(valve)
+  }
+
+  // A job gains at most this valve, if it was stuck shut and the job needed it. So one that it
+  // exposed is still warned, and still takes over its neighbors' valves.
+  claim every name, now in @jobs {
+    (old @jobs).get(name) is some(was) and now.carries_on(was) and every other in now.claims {
+      was.claims.has(other)
+        or (other == valve
+          and (old @stuck_shut).has(valve)
+          and was.last_defense(network, (old self).closed_valves()).has(valve))
+    }
+  }
 
   if not network.valves.has(valve) and not @broken.has(valve) { fail Refusal.unknown_valve(valve) }
+  if @stuck_shut.has(valve) and not @has_to_open(network, valve) {
+    (closed, repaired) = (@closed_valves(), Set.of([Text(valve)]))
+    for _, edit job in @jobs { job.take_over(network, closed, repaired) }
+  }
+
   @stuck_shut.retain(it => it != valve)
   @broken.retain(it => it != valve)
   @fresh_valves.retain(it => it != valve)  // If a job needs it, the reply says to keep it closed.
@@ -750,6 +772,15 @@ pub spec fn Ledger.withholds_from_protected(self, network: Network, valve: Text)
       and network.is_dry(building, @closed_valves())
       and not network.is_dry(building, @closed_valves().difference(Set.of([valve])))
   }
+}
+
+fn Ledger.has_to_open(self, network: Network, valve: Text) -> Bool {
+  claim result == @withholds_from_protected(network, valve)
+
+  if @held_valves().has(valve) { return false }
+  closed = @closed_valves()
+  supplied = network.spread(network.sources, closed.difference(Set.of([valve])))
+  network.dry_buildings(closed).any(it => it.is_protected and it.is_fed_by(supplied))
 }
 
 pub fn Ledger.is_relied_on(self, valve: Str) -> Bool { @jobs.any((_, job) => job.relies_on(valve)) }

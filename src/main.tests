@@ -726,6 +726,32 @@ test "repairing a stuck valve doesn't free the valves that keep an exposed job d
   })
 }
 
+test "but a repaired valve counts as open if that alone gives the clinic its water" with scenarios {
+  with_site(behind_v3 + ["broken V4 --shut"], () => {
+    expect output("repaired V4") == "Valve V4 is recorded as working.\n{tap_is_exposed}"
+    expect output("status").contains("Closed valves: 3\n")
+  })
+}
+
+test "it's still taken over if the clinic would stay dry without it" with scenarios {
+  with_site(behind_v3 + ["broken V4 --shut"], () => {
+    expect output("repaired V3") == """
+      Valve V3 is recorded as working.
+      Keep it closed if you can: it's needed by tap (crew di).
+      {tap_is_exposed}
+      WARNING: protected building clinic is dry.
+      """
+  })
+}
+
+test "or if another job holds it, though it would give a protected building water" with scenarios {
+  with_site([plan_meter, "plan tap field --crew di", "broken V3 --shut", "broken V6"], () => {
+    write_file("new.map", campus_map.replace("building labs", "protected labs"))
+    _ = output("remap new.map")
+    expect output("repaired V3").contains("it's needed by meter (crew bob), tap (crew di).")
+  })
+}
+
 const library_is_dry = "WARNING: protected building library is dry."
 
 // The corrected map shows that the library is protected, and that east has a bypass.

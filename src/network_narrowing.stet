@@ -74,7 +74,7 @@ pub fn Network.narrow(
   (dry, Unsettled { pipes, buildings })
 }
 
-fn Building.is_fed_by(self, pipes: Set<Text>) -> Bool { @feeds.any(feed => pipes.has(feed)) }
+pub fn Building.is_fed_by(self, pipes: Set<Text>) -> Bool { @feeds.any(feed => pipes.has(feed)) }
 
 // Returns those of `pipes` that have water, and looks at no others.
 fn Network.supplied_among(self, pipes: Set<Text>, closed: Set<Text>) -> Set<Text> {
