@@ -656,6 +656,19 @@ test "a map that's put back warns of a job that it exposes" with scenarios {
   })
 }
 
+test "a map that renames faulty valves is taken, with a warning for each" with scenarios {
+  with_site(["plan tap field --crew di", "broken V4 --shut", "broken V2", "broken V6"], () => {
+    renamed = campus_map.replace("V2 north", "V2a north").replace("V4 south", "V4a south")
+    write_file("renamed.map", renamed)
+    expect output("remap renamed.map") == """
+      The map has 7 pipes, 6 valves and 5 buildings (1 protected).
+      {tap_is_exposed}
+      WARNING: faulty valve V2 isn't on the map. Report it under any new name, then run `repaired V2`.
+      WARNING: faulty valve V4 isn't on the map. Report it under any new name, then run `repaired V4`.
+      """
+  })
+}
+
 const plan_drain = "plan drain west --crew cy"
 const finish_drain = "finish drain --crew cy"
 const sign_off_drain = "signoff drain --crew cy"
