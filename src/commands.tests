@@ -3,7 +3,7 @@
 import json
 import random
 import ./map_file
-import ./samples { campus, hour, hours, set_of }
+import ./samples { campus, hour, hours, lost_fault_warning, set_of }
 
 const pipe_count = 9  // Pipes 0 and 1 are sources.
 
@@ -701,11 +701,14 @@ fn Week.inspect(self) {
     )
   }
 
+  lost = @diary.broken.difference(@diary.world.valves()).keys().sorted()
+  faults = lost.map(valve => lost_fault_warning(valve)).join("")
   schedule.add(
     @diary.outage_lines("Outages", _ => false) + report.job_warnings(@network, @unbooked)
   )
-  expect report.schedule(@network, @ledger) == schedule + warnings
-  expect report.status(@network, @ledger) == report.status(@network, @unbooked) + warnings
+  expect report.schedule(@network, @ledger) == schedule + warnings + faults
+  expect report.status(@network, @ledger)
+    == report.status(@network, @unbooked).trim_suffix(faults) + warnings + faults
 }
 
 fn random_entry(edit rng: random.Rng) -> Entry {

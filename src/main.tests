@@ -7,7 +7,7 @@ import server/scenarios {
   CommandResult, check_all_or_nothing, check_concurrent, read_file, remove_file, run_command,
   start_command, write_file,
 }
-import ./samples { campus_map, hour }
+import ./samples { campus_map, hour, lost_fault_warning }
 
 fn with_machine(scene: fn()) {
   halls_map = campus_map.replace("building halls", "protected halls")
@@ -666,6 +666,37 @@ test "a map that renames faulty valves is taken, with a warning for each" with s
       WARNING: faulty valve V2 isn't on the map. Report it under any new name, then run `repaired V2`.
       WARNING: faulty valve V4 isn't on the map. Report it under any new name, then run `repaired V4`.
       """
+  })
+}
+
+test "whichever faulty valves a map lacks, each report ends with them until they're repaired"
+    with scenarios {
+  set_time_limit(120s)
+  by_name: [Str] = ["V2", "V4", "V6"]
+  renamed = by_name.filter(_ => each(false, true))
+  arrival = each("remap new.map", "lose the map; init new.map")
+  with_site(["broken V6", "broken V2 --shut", "broken V4"], () => {
+    var map = campus_map.replace("valve V5", "valve V5a"), lost = copy renamed
+    for valve in renamed { map = map.replace("valve {valve}", "valve {valve}a") }
+    write_file("new.map", map)
+
+    for events in [
+      arrival,
+      "status",
+      "schedule",
+      "broken V3",
+      "repaired V3",
+      "repaired V4",
+      "status",
+    ] {
+      if events == "repaired V4" { lost.retain(valve => valve != "V4") }
+      replies = events.split_text("; ").map(event => happen(event))
+      reply = replies[replies.size - 1] + "\n"
+      expect reply.ends_with(lost.map(valve => lost_fault_warning(valve)).join(""))
+      expect reply.count("WARNING") == lost.size
+    }
+
+    expect not output(plan_leak).contains("WARNING")
   })
 }
 
