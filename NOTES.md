@@ -28,6 +28,7 @@ None.
 15. No cancel forgets a valve that anyone was told to keep closed, or that was on my list to open.
 16. Planning my NOT ISOLATED job again never frees a valve that was keeping it dry. Nor does a
     repair, unless no job holds the valve and opening it alone gives a dry protected building water.
+17. No faulty valve leaves the map without a warning.
 
 ## Other rules
 - A job gets the nearest working valve in every direction, even toward a dead end, and even if
@@ -82,7 +83,8 @@ None.
 - A booking is refused for a protected building that's dry in its time even if it has no part in
   that. The refusal names every other booking that covers the moment, even one that closes nothing.
 - A job that's finished but not signed off is still open, so its booking shows as `started`.
-- A `plan` that ends with warnings leaves out those about bookings.
+- A `plan` that ends with warnings leaves out those about bookings, and about faulty valves that
+  the map lacks.
 - `book` and `unbook` lock no valve, so one whose output is stalled holds up only a `remap`.
 
 ### Settled by the owner
@@ -93,8 +95,8 @@ None.
   a new job that's the last to hold one, too.
 - A job that's booked again lists its outages compared with having no booking, and not with the old
   one. So the crew gets its whole list again, but isn't told of outages that went with the old one.
-- A new map may drop or rename a valve that's stuck shut, unless an open job has claimed it. The
-  record stays under the old name, so a renamed valve counts as open until it's reported again.
+- A new map may drop or rename a faulty valve, unless an open job has claimed it. The record stays
+  under the old name, with a warning, so a renamed valve counts as working until it's reported again.
 - After an `init` or a `remap` is killed partway, either the old map or the new one is accepted, since
   each was checked against the jobs. The next saved change keeps the one that it finds. Until then,
   swapping one for the other by hand goes unnoticed.

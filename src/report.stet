@@ -129,6 +129,11 @@ fn warnings(network: Network, ledger: Ledger) -> Text {
     text.add("WARNING: booking {name} (crew {ledger.bookings[name].crew}) would now be refused.\n")
   }
 
+  for valve in ledger.broken.difference(network.valves).keys().sorted() {
+    text.add("WARNING: faulty valve {valve} isn't on the map. ")
+    text.add("Report it under any new name, then run `repaired {valve}`.\n")
+  }
+
   text
 }
 
