@@ -153,7 +153,7 @@ pub type Ledger {
   }
   // Only a plan, which checks the protected buildings, adds to the valves that jobs hold. A repair
   // may too, but only one that already counted as closed.
-  claim every method except [plan, mark_repaired] { @holds_within(old self) }
+  claim every method except [plan, mark_repaired, pass_on] { @holds_within(old self) }
   // A valve stays recorded as broken until a repair, and only a report records it so.
   claim every method except [mark_broken, mark_stuck_shut, mark_repaired] {
     identical(@broken, old @broken)
@@ -296,6 +296,13 @@ pub spec fn Job.carries_on(self, was: Job) -> Bool {
   identical(self, Job { ..was, claims: @claims }) and @claims.has_all(was.claims)
 }
 
+// Whether the job is as it was, apart from having claimed this valve if it's one of those `needed`.
+pub spec fn Job.gains_if_needed(self, was: Job, needed: Set<Text>, valve: Text) -> Bool {
+  @carries_on(was) and (@claims.has(valve) or not needed.has(valve)) and every other in @claims {
+    was.claims.has(other) or (other == valve and needed.has(valve))
+  }
+}
+
 // Approves a job, and claims the valves around its pipes. Returns those valves. Planning a job
 // again is safe, and is how a crew gets its list after a crash, or goes back to work after
 // finishing.
@@ -334,9 +341,7 @@ pub fn Ledger.plan(
 
   // No valve comes to be held unless the crew is told to close it, or it's stuck shut.
   claim if succeeds {
-    every _, job in @jobs {
-      (old self).holds_all_but(job.held(), result.union(@stuck_shut))
-    }
+    every _, job in @jobs { (old self).closes_all_but(job.held(), result) }
   }
 
   claim if succeeds {
@@ -360,10 +365,12 @@ pub fn Ledger.plan(
   @check_same_job(name, crew, pipes)
   @check_same_booking(name, crew, pipes)
 
-  var claims = Set<Text>(), needed = Set<Text>()
+  var own = Set<Text>(), needed = Set<Text>()
   if @jobs.get(name) is some(earlier) {
     // A job that had finished doesn't take back the valves that it left for others to open.
-    claims = earlier.held()
+    own = earlier.held()
+
+    // These keep an exposed job dry until its crew gets to the new valves.
     needed = earlier.last_defense(network, @closed_valves())
   }
 
@@ -371,26 +378,37 @@ pub fn Ledger.plan(
   if not network.isolates(working, pipes) { fail Refusal.no_enclosure }
   isolation = network.boundary(pipes, working)
   @check_not_opening(name, isolation)
-  claims.add_all(isolation)
-  prove @holds_all_but(claims, isolation)
+  own.add_all(isolation)
+  claims = own.union(needed)
+  prove if @jobs.get(name) is some(earlier) {
+    earlier.is_defended_by(network, @closed_valves(), claims)
+  }
+
+  prove @closes_all_but(claims, isolation)
 
   var next = copy self
   next.jobs[name] = Job { crew, pipes, claims, stage: :working(isolation) }
+  prove every _, job in next.jobs { @closes_all_but(job.held(), isolation) }
   proof @endangers_by(next, network, isolation)
-  @check_plan(next, network, name)
-
-  // These keep an exposed job dry until its crew gets to the new valves. They already count as
-  // closed, and come after the check so that a refusal names the other jobs that hold them.
-  next.jobs[name].claims.add_all(needed)
-  next.fresh_valves.add_all(isolation.difference(@held_valves()))
-
-  // A job that goes back to work ends its list to open, and those valves may still be closed.
-  if @jobs.get(name) is some(earlier) and earlier.stage is :reopening(to_open) {
-    next.fresh_valves.remove_all(to_open)
-  }
-
+  @check_plan(next, network, name, own)
+  next.fresh_valves = @fresh_after_plan(name, isolation)
+  proof @left_closed_stays(next, name)
   self = next
   isolation
+}
+
+// A job that goes back to work ends its list to open, and those valves may still be closed.
+fn Ledger.fresh_after_plan(self, name: Str, isolation: Set<Text>) -> Set<Text> {
+  claim every valve in result {
+    @fresh_valves.has(valve) or every _, job in @jobs { not job.held().has(valve) }
+  }
+
+  claim every valve in isolation { result.has(valve) or @held_valves().has(valve) }
+  claim every valve in result { not (@jobs.get(name) is some(job) and job.is_opening(valve)) }
+
+  var fresh = copy @fresh_valves
+  if @jobs.get(name) is some(job) and job.stage is :reopening(to_open) { fresh.remove_all(to_open) }
+  fresh.union(isolation.difference(@held_valves()))
 }
 
 // Ends a job's work, and returns the valves that its crew should open. They stay reserved until the
@@ -658,6 +676,10 @@ fn Job.take_over(edit self, network: Network, closed: Set<Text>, valves: Set<Tex
     @claims.has(valve) or not valves.has(valve)
   }
 
+  claim every valve in @claims {
+    (old @claims).has(valve) or (old self).last_defense(network, closed).has(valve)
+  }
+
   @claims.add_all(@last_defense(network, closed).intersection(valves))
 }
 
@@ -730,52 +752,78 @@ pub fn Ledger.mark_repaired(edit self, network: Network, valve: Str) {
     }
   }
 
-  // Whatever no longer counts as closed can be opened without flooding a job.
-  claim if succeeds and not (old self).withholds_from_protected(network, valve) {
+  // Only this valve can stop counting as closed, and none comes to.
+  claim (old self).closed_valves().has_all(@closed_valves())
+  claim every other in (old self).closed_valves() { other == valve or @closed_valves().has(other) }
+
+  // If it does, it can be opened without flooding a job, unless a protected building needs it.
+  claim if (old self).closed_valves().has(valve)
+      and not @closed_valves().has(valve)
+      and not (old self).withholds_from_protected(network, valve) {
     every _, job in old @jobs {
-      job.is_defended_by(network, (old self).closed_valves(), @closed_valves())
+      job.is_spared_by(network, (old self).closed_valves(), Set.of([Text(valve)]))
     }
   }
 
-  // Nothing comes to count as closed, and the valve that a protected building needs counts as open.
-  claim (old self).closed_valves().has_all(@closed_valves())
-  claim if succeeds and (old self).withholds_from_protected(network, valve) {
-    not @closed_valves().has(valve)
-  }
-
-  // A job gains at most this valve, if it was stuck shut and the job needed it. So one that it
-  // exposed is still warned, and still takes over its neighbors' valves.
-  claim every name, now in @jobs {
-    (old @jobs).get(name) is some(was) and now.carries_on(was) and every other in now.claims {
-      was.claims.has(other)
-        or (other == valve
-          and (old @stuck_shut).has(valve)
-          and was.last_defense(network, (old self).closed_valves()).has(valve))
+  // Each job that needed a stuck valve gains it, and that's all. So one that it exposed is still
+  // warned, and still takes over its neighbors' valves.
+  claim if succeeds {
+    if (old @stuck_shut).has(valve) and not (old self).withholds_from_protected(network, valve) {
+      (every name, _ in @jobs { (old @jobs).has(name) }) and every name, job in old @jobs {
+        if job.last_defense(network, (old self).closed_valves()) returns needed {
+          @jobs[name].gains_if_needed(job, needed, valve)
+        }
+      }
+    } else {
+      identical(@jobs, old @jobs)
     }
   }
 
   if not network.valves.has(valve) and not @broken.has(valve) { fail Refusal.unknown_valve(valve) }
-  if @stuck_shut.has(valve) and not @has_to_open(network, valve) {
-    (closed, repaired) = (@closed_valves(), Set.of([Text(valve)]))
-    for _, edit job in @jobs { job.take_over(network, closed, repaired) }
+  spec was = self
+  if @stuck_shut.has(valve) and not @withholds_from_protected(network, valve) {
+    @pass_on(network, @closed_valves(), valve)
   }
 
   @stuck_shut.retain(it => it != valve)
   @broken.retain(it => it != valve)
   @fresh_valves.retain(it => it != valve)  // If a job needs it, the reply says to keep it closed.
+  prove every _, job in @jobs { was.closes_all_but(job.held(), Set()) }
+  prove was.holds_within(self)
 }
 
-// Whether no job holds the valve, and opening it alone would give a dry protected building water.
-pub spec fn Ledger.withholds_from_protected(self, network: Network, valve: Text) -> Bool {
-  not @held_valves().has(valve) and any building in network.buildings {
-    building.is_protected
-      and network.is_dry(building, @closed_valves())
-      and not network.is_dry(building, @closed_valves().difference(Set.of([valve])))
+// Has each exposed job that needs a valve that's stuck shut claim it.
+fn Ledger.pass_on(edit self, network: Network, closed: Set<Text>, valve: Text) {
+  proved require @stuck_shut.has(valve)
+  claim identical(self, Ledger { ..old self, jobs: @jobs })
+  claim every name, _ in @jobs { (old @jobs).has(name) }
+  claim every name, job in old @jobs {
+    if job.last_defense(network, closed) returns needed {
+      @jobs[name].gains_if_needed(job, needed, valve)
+    }
+  }
+
+  claim every _, job in @jobs { (old self).closes_all_but(job.held(), Set()) }
+  claim (any _, job in @jobs { job.held().has(valve) })
+    or every _, job in old @jobs { job.is_spared_by(network, closed, Set.of([valve])) }
+
+  spec was = self
+  valves = Set.of([valve])
+  for _, edit job in @jobs { job.take_over(network, closed, valves) }
+  prove every name, job in was.jobs { @jobs[name].has_taken_over(job, network, closed, valves) }
+  prove every name, job in was.jobs {
+    @jobs[name].held().has(valve) or job.is_spared_by(network, closed, valves)
   }
 }
 
-fn Ledger.has_to_open(self, network: Network, valve: Text) -> Bool {
-  claim result == @withholds_from_protected(network, valve)
+// Whether no job holds the valve, and opening it alone would give a dry protected building water.
+pub fn Ledger.withholds_from_protected(self, network: Network, valve: Text) -> Bool {
+  claim result
+    == (not @held_valves().has(valve) and any building in network.buildings {
+      building.is_protected
+        and network.is_dry(building, @closed_valves())
+        and not network.is_dry(building, @closed_valves().difference(Set.of([valve])))
+    })
 
   if @held_valves().has(valve) { return false }
   closed = @closed_valves()
@@ -873,10 +921,10 @@ pub spec fn Ledger.is_other_opening(self, name: Str, valves: Set<Text>) -> Bool 
   }
 }
 
-// Whether each of `valves` is held by a job, or is one of `extra`.
-pub spec fn Ledger.holds_all_but(self, valves: Set<Text>, extra: Set<Text>) -> Bool {
+// Whether each of `valves` counts as closed, or is one of `extra`.
+pub spec fn Ledger.closes_all_but(self, valves: Set<Text>, extra: Set<Text>) -> Bool {
   every valve in valves {
-    extra.has(valve) or any _, job in @jobs { job.held().has(valve) }
+    extra.has(valve) or @stuck_shut.has(valve) or any _, job in @jobs { job.held().has(valve) }
   }
 }
 
@@ -903,7 +951,7 @@ pub fn Ledger.dry_protected(self, network: Network) -> List<Text> {
 
 // Fails if a protected building is dry in `next`, which has the job's plan, and says so if one was
 // dry already. That takes another search, so it's only asked of a plan that's refused.
-fn Ledger.check_plan(self, next: Ledger, network: Network, name: Str) {
+fn Ledger.check_plan(self, next: Ledger, network: Network, name: Str, own: Set<Text>) {
   proved require @holds_within(next) and identical(@stuck_shut, next.stuck_shut)
   claim succeeds == next.spares_protected(network)
   claim if succeeds {
@@ -915,15 +963,16 @@ fn Ledger.check_plan(self, next: Ledger, network: Network, name: Str) {
   spec was = @closed_valves()
   spec now = next.closed_valves()
   proof network.closing_adds_no_water(was, now)
-  next.check_protected(network, name) catch reason {
+  next.check_protected(network, name, own) catch reason {
     if @dry_protected(network).first() is some(building) { fail Refusal.already_dry(building) }
     fail reason
   }
 }
 
 // Fails if the jobs together leave a protected building dry, and names the others that have a part
-// in it, unless the job that's asking would do it without them.
-fn Ledger.check_protected(self, network: Network, asking: Str) {
+// in it, unless the job that's asking would do it with just its `own` valves. Those leave out any
+// that it's taking over.
+fn Ledger.check_protected(self, network: Network, asking: Str, own: Set<Text>) {
   claim succeeds == @spares_protected(network)
   claim if fails { @would_endanger(network, Set()) }
 
@@ -931,9 +980,7 @@ fn Ledger.check_protected(self, network: Network, asking: Str) {
   dry = network.dry_buildings(closed)
   building = dry.first_where(it => it.is_protected) else return
   feeds = Set.of(building.feeds)
-  if network.isolates(@jobs[asking].held().union(@stuck_shut), feeds) {
-    fail Refusal.cuts_off(building.name, [])
-  }
+  if network.isolates(own.union(@stuck_shut), feeds) { fail Refusal.cuts_off(building.name, []) }
 
   around = network.valves_around(network.spread(feeds, closed)).difference(@stuck_shut)
   others = @names_where((other, job) => other != asking and job.held().has_any(around))

@@ -48,11 +48,28 @@ proof fn Ledger.list_spares_others(
 
 proof fn Ledger.endangers_by(self, next: Ledger, network: Network, valves: Set<Text>) {
   require identical(@stuck_shut, next.stuck_shut)
-  require every _, job in next.jobs { @holds_all_but(job.held(), valves) }
+  require every _, job in next.jobs { @closes_all_but(job.held(), valves) }
   claim if next.would_endanger(network, Set()) { @would_endanger(network, valves) }
 }
 
 proof fn Ledger.others_keep_them(self, next: Ledger, name: Str, valves: Set<Text>) {
   require next.keeps_others(self, name) and not @would_strand(name, valves)
   claim every valve in valves { not @may_be_left_closed(valve) or next.is_relied_on(valve) }
+}
+
+proof fn Ledger.left_closed_stays(self, next: Ledger, name: Str) {
+  require next.keeps_others(self, name) and identical(@broken, next.broken)
+  require every _, job in @jobs {
+    every valve in job.held() { @fresh_valves.has(valve) or not next.fresh_valves.has(valve) }
+  }
+
+  require every valve in next.fresh_valves {
+    not (@jobs.get(name) is some(job) and job.is_opening(valve))
+  }
+
+  claim every _, job in @jobs {
+    every valve in job.held() {
+      if @may_be_left_closed(valve) { next.may_be_left_closed(valve) }
+    }
+  }
 }
