@@ -487,6 +487,10 @@ fn Ledger.offer_valves(edit self, network: Network, name: Str) -> Set<Text> {
   spec was = @jobs[name]
   spec defense = was.last_defense(network, closed)
   prove defense.has_all(recalled) and held.has_all(recalled)
+  prove every valve in recalled {
+    any _, job in @jobs { job.held().has(valve) }
+  }
+
   @hand_over(network, closed, held)
   prove @jobs[name].carries_on(was)
   prove every valve in defense { @jobs[name].claims.has(valve) or not held.has(valve) }
