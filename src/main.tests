@@ -796,6 +796,19 @@ test "or if another job holds it, though it would give a protected building wate
   })
 }
 
+test "taking over a valve takes turns with a neighbor's finish or cancel" with scenarios {
+  set_time_limit(120s)
+  takeover = each("repaired V3", "plan tap field --crew di")
+  other = each(finish_leak, cancel_leak, "cancel tap --crew di")
+  with_site(behind_v3 + ["repaired V6"], () => check_concurrent(takeover, other, reads: ["status"]))
+}
+
+test "whatever fails, a valve is taken over with its repair or its job's new plan" with scenarios {
+  set_time_limit(120s)
+  takeover = each("repaired V3", "plan tap field --crew di")
+  with_site(behind_v3 + ["repaired V6"], () => check_all_or_nothing(takeover, reads: ["status"]))
+}
+
 const library_is_dry = "WARNING: protected building library is dry."
 
 // The corrected map shows that the library is protected, and that east has a bypass.

@@ -228,6 +228,31 @@ def a_map_far_larger_than_a_campus():
     assert "V2.3 may have been left closed" in run("cancel small --crew d", code=1)
 
 
+def a_large_job_takes_over_what_keeps_it_dry():
+    pipes = " ".join(new_grid("takeover"))
+    run(f"plan big {pipes} --crew c")
+    run("plan small p2.3 --crew d")
+    for valve in ["H6.7", "H7.7", "V6.8"]:
+        run(f"broken {valve} --shut")
+    run("broken V6.7")
+    assert "Keep it closed if you can: it's needed by big" in run("repaired V6.8")
+
+    run("broken V2.3")
+    run("repaired V2.3")
+    lines = run(f"plan big {pipes} --crew c").splitlines()
+    left = [line.split()[0] for line in lines if "  leave: " in line]
+    assert left == ["H2.3", "H3.3", "H6.7", "H7.7", "V2.4", "V6.7"], left
+    assert "Open 0 valves" in run("finish small --crew d")
+    assert "may have been left closed" in run("cancel big --crew c", code=1)
+
+    run("broken inlet")
+    with open("takeover.map") as file:
+        renamed = file.read().replace("valve inlet", "valve main")
+    with open("takeover.map", "w") as file:
+        file.write(renamed)
+    assert run("remap takeover.map").endswith("then run `repaired inlet`.\n")
+
+
 def a_large_map_with_many_bookings():
     pipes = new_grid("booked")[:1200]
 
@@ -272,4 +297,5 @@ a_cancel_waits_for_a_list_that_names_its_valve()
 a_warning_waits_for_the_list_that_it_takes_back()
 files_stay_shared_whatever_a_crews_umask()
 a_map_far_larger_than_a_campus()
+a_large_job_takes_over_what_keeps_it_dry()
 a_large_map_with_many_bookings()
