@@ -1,7 +1,10 @@
 # Notes
 
 ## Open questions
-None.
+- **May a job be cancelled if the last release told someone to keep its valve closed, or put it back
+  to work?** It's refused while that valve is still broken. That release recorded neither a repair
+  nor going back to work, so otherwise it's accepted, and can forget the valve, against rule 15. The
+  only way to stop that is to refuse every job that it planned, most of which are safe to cancel.
 
 ## Rules that must always hold
 1. I'm never told to open a valve that another crew's isolation relies on.
@@ -43,7 +46,9 @@ None.
 - A valve counts as left closed once a finishing crew is told to leave it, a warning takes it off a
   list, `broken` or `repaired` says to keep it closed, or a job that has it on its list goes back to
   work, and until no job holds it. That's so even if it's stuck shut, or nobody ever closed it.
-- A NOT ISOLATED job takes over no valve from a cancelled job, whose crew closed none.
+- A valve that a job took over while it was stuck shut counts as left closed too.
+- A NOT ISOLATED job takes over no valve from a cancelled job, whose crew closed none. It keeps any
+  that it has already taken over.
 - If a valve won't reopen, report it with `broken --shut` before signing off, or it counts as open.
 - A job that's signed off or cancelled leaves no record, and its name is free. Ending it again is
   refused.
@@ -52,7 +57,8 @@ None.
   NOT ISOLATED job needs. Otherwise it's a broken valve, so a job that it isolated is NOT ISOLATED.
   A plain `broken` leaves it stuck shut. After its repair it counts as open, unless a job holds it
   or takes it over.
-- A refusal for a protected building doesn't name a job whose only part in it is a stuck valve.
+- A refusal for a protected building doesn't name a job whose only part in it is a stuck valve. It
+  does name one whose valves the plan would have taken over.
 - A job is NOT ISOLATED when a source can get past its own working valves. A repair doesn't clear
   that: only planning it again does, which may be refused like any plan.
 - Such a job trusts only the valves that its own crew was told to close, and that haven't broken
@@ -96,7 +102,7 @@ None.
 - A job that's booked again lists its outages compared with having no booking, and not with the old
   one. So the crew gets its whole list again, but isn't told of outages that went with the old one.
 - A new map may drop or rename a faulty valve, unless an open job has claimed it. The record stays
-  under the old name, with a warning, so a renamed valve counts as working until it's reported again.
+  under the old name, with a warning. A renamed valve counts as working until it's reported again.
 - After an `init` or a `remap` is killed partway, either the old map or the new one is accepted, since
   each was checked against the jobs. The next saved change keeps the one that it finds. Until then,
   swapping one for the other by hand goes unnoticed.

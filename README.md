@@ -65,13 +65,36 @@ their lists again.
 If the folder's map differs at all from what `init` or `remap` last saved, every other command
 changes nothing and exits with 3. Run `remap`, or put back the exact file, and the jobs carry on. A
 site from an earlier release has its map accepted as it is, and guarded once any change is saved.
-Earlier releases can't read a site once this one has saved a change, so give every crew the new one.
+Give every crew this release. The last one can still use a site, but frees valves that this one
+keeps, and those before it can't read a site once this one has saved a change.
 
 The count of dry buildings can be too high. A crew that's told not to open a valve can't report that
 it already has, so the valve counts as closed until the job that needed it signs off.
 
 For crews with their own accounts, make the folder writable by their group (`chmod 2775`), and run
 `init` under `umask 002`. The files keep those permissions.
+
+## When a valve fails
+
+A job that's NOT ISOLATED may be dry only thanks to its neighbors' valves, or to one that's stuck
+shut. It takes over those that it needs as their jobs finish, and also in two other cases:
+
+- **When it's planned again,** it takes over every closed valve that it needed just before, since
+  its crew has yet to close the new ones. Those outside its new isolation are listed under `Leave`.
+- **When a valve that was stuck shut is repaired,** each such job that needed it takes it over, and
+  the reply says to keep it closed. There's one exception: if no job holds the valve, and opening it
+  alone would give a dry protected building its water back, it counts as open. **Opening it can then
+  flood the job,** and its neighbors may be told to open their valves, so get its crew out first.
+
+A job keeps those valves until it ends, so **buildings may stay dry for longer** than they had to.
+
+The program knows a valve by its name, and doesn't guess at renames. For each broken or stuck valve
+that the map lacks, `init`, `remap`, `broken`, `repaired`, `status` and `schedule` end with:
+
+    WARNING: faulty valve V2 isn't on the map. Report it under any new name, then run `repaired V2`.
+
+**No plan is refused for that,** and `plan` doesn't print it. Until the valve is reported under its
+new name, it counts as working and open, so a crew can be told to work behind it.
 
 ## Cancelling a job
 
@@ -84,15 +107,20 @@ For crews with their own accounts, make the folder writable by their group (`chm
     Job spare is cancelled.
     Dry buildings, for all jobs together: 2 of 5 (labs, pavilion)
     $ valves cancel meter --crew bob
-    valves: refused: another crew may have left V2 closed for job meter, so finish it and sign it off
+    valves: refused: V2 may have been left closed for job meter, so finish it and sign it off
 
 The program takes the crew's word that it has turned no valve since it first planned the job. A
 valve that another job holds, or that's stuck shut, still counts as closed.
 
 Above, Ann was told to leave V2 closed for job meter, so it's Bob's to open even if he never
-started. **The last job at work that holds such a valve can't be cancelled,** and ends by `finish`
-and `signoff`. Earlier releases kept no record of those valves, so every valve that was held when
-the site moved to this release counts as one, until its last job is signed off.
+started. A valve also counts as left closed once `broken` or `repaired` says to keep it closed, or a
+job that has it on its list to open goes back to work. **The last job at work that holds such a
+valve can't be cancelled,** and ends by `finish` and `signoff`.
+
+The releases before `cancel` kept no record of those valves, so every valve that was held under one
+of them counts as left closed, until its last job is signed off. The last release didn't record that
+a job went back to work, or that a valve was repaired. If either happened to a job under that
+release, end it by `finish` and `signoff`, since a cancel may be accepted and forget the valve.
 
 ## Booking ahead
 
@@ -126,7 +154,7 @@ its job is open, else `blocked` if `plan` would refuse it now, else `ready`. Abo
 still open, and blocks flush.
 
 No report or map is refused for a booking's sake. If one can no longer be booked as it stands, it
-stays, and `init`, `remap`, `broken`, `repaired`, `status` and `schedule` end with a line such as
+stays, and `init`, `remap`, `broken`, `repaired`, `status` and `schedule` print a line such as
 `WARNING: booking flush (crew cy) would now be refused.` One that has lost a pipe or its enclosure
 closes nothing in the forecast.
 
@@ -139,7 +167,8 @@ a line such as `WARNING: protected building clinic is dry.`
 Until it has water again, **no plan is approved, new or repeated.** So a job that's NOT ISOLATED
 can't get a wider isolation, and a crew can't have its list to close printed again. Every other
 command works, though no booking is accepted while stuck valves alone leave it dry. The ways out are
-to end a job (`finish` and then `signoff`, or `cancel`), repair the valve, or correct the map.
+to end a job (`finish` and then `signoff`, or `cancel`), repair the valve, or correct the map. If
+one repair isn't enough, a NOT ISOLATED job may take that valve over, and then has to end too.
 
 ## The map
 
@@ -157,8 +186,7 @@ refused if it has a `#` inside a word, or a line break other than LF or CR LF.
 
 ## What's proved
 
-These are about the map and the records. The program can't see a real valve, and it knows each one
-by name, so a faulty valve that a new map renames counts as working and open.
+These are about the map and the records. The program can't see a real valve.
 
 A job is *at work* from its `plan` until its `finish`. It *holds* all the valves that it has claimed
 while it's at work, and after that just those on its list to open. The valves *chosen* for a job or
@@ -191,18 +219,29 @@ a booking are meant to be the nearest working ones, but that they're the nearest
 - Only a job's crew ends it, by a sign-off once it has finished or a cancel while it's at work.
   Nothing else stops a valve from being held.
 - Until then a job keeps its claims, except that one which goes back to work may give up those that
-  it left to other jobs. A repair changes no job.
+  it left to other jobs.
+
+**Planning again, and repairs**
+
+The first two make the same assumptions as for a list to open.
+- When a job at work is planned again, opening all the valves that it doesn't then hold would let no
+  water into a dry pipe of its, even if its crew has closed none of the new ones.
+- If a repaired valve stops counting as closed, opening it lets no water into a dry pipe of a job at
+  work, apart from the one exception for a dry protected building. No other valve stops or starts
+  counting as closed.
+- A repair changes a job only by having it take over that valve. That happens just if the valve was
+  stuck shut, is among those found to be needed by the job, and isn't the exception.
 
 **Cancelling**
 - A cancel removes the job and its booking. Every other job keeps its claims and its list, and every
   other booking stays. If it's refused, it changes nothing.
-- A valve is recorded as left closed when a finishing job leaves it to another, or when a list that
-  has it is signed off. It stays so while any job holds it.
+- A valve is recorded as left closed when a finishing job leaves it to another, when a job that has
+  it on its list to open signs off or goes back to work, or when it's reported broken, stuck shut or
+  repaired while a job at work holds it. It stays so while any job holds it.
 - A crew can cancel its own unfinished job unless it's the last job at work to hold a valve that's
   recorded as left closed, or that's on another crew's list to open. Then it's always refused.
-- It isn't proved that this record matches the real valves, and **it misses a valve that someone
-  keeps closed because `broken` or `repaired` said to.** A cancel can leave that valve closed but
-  counted as open, so end such a job by `finish` and `signoff` ([REVIEWS.md](REVIEWS.md)).
+- That this record has every valve that anyone was told to keep closed, and no needless ones, is
+  only tested.
 
 **Booking**
 - The forecast closes the valves that are stuck shut and, during each booking, those chosen for it,
@@ -235,7 +274,8 @@ a booking are meant to be the nearest working ones, but that they're the nearest
 
 - Every plan is checked for a dry protected building, counting the valves that are stuck shut, and
   refused if there is one. That check is proved right, proved to run, and proved to refuse every
-  plan while one is already dry. No other command adds to the valves that jobs hold.
+  plan while one is already dry. No other command adds to the valves that jobs hold, except a
+  repair, and its valve already counted as closed.
 - Every booking is checked for a dry protected building at each moment that it covers, together with
   the other bookings, and refused if there is one. That check is proved right, and proved to run.
 - Each time the ledger is read, it's checked that it's well formed and doesn't contradict itself.
@@ -245,8 +285,9 @@ a booking are meant to be the nearest working ones, but that they're the nearest
 
 - That each command applies the right rule to its arguments, and that the printed lists, reasons,
   counts and warnings match what was decided. Crews follow them on random maps, against a separate
-  model of the water, while jobs are cancelled, and valves break, leak, stick shut and are left open
-  after repairs.
+  model of the water, while jobs are cancelled, and valves break, leak, stick shut and are kept
+  closed or left open after repairs. A crew stays in its trench while it plans again.
+- That each faulty valve that the map lacks is warned of.
 - Reading, comparing and printing times, the order of the lines, which moment, building and bookings
   a refusal names, and `ready` and `blocked`. Random bookings are compared with a separate hourly
   model, with trying each `plan`, and with the lists of a site that has no bookings.

@@ -1,5 +1,8 @@
 # Reviews
 
+Each review describes the program at the commit that it names. The first one's bug has since been
+fixed, as have gaps 1, 2 and 7 of the second. Gap 1 of the first now gets a warning.
+
 ## 2027-01-09, at 1b9eb87
 
 One bug was found. Each example starts from `valves init campus.map`.

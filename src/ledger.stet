@@ -333,8 +333,7 @@ pub fn Ledger.plan(
     @jobs[name].claims.has_all(earlier.last_defense(network, (old self).closed_valves()))
   }
 
-  // Until its crew has closed the new valves, the job is as safe behind its claims as it was
-  // before.
+  // Even before its crew closes the new valves, the job is as safe behind its claims as it was.
   claim if succeeds and (old @jobs).get(name) is some(earlier) {
     earlier.is_defended_by(network, (old self).closed_valves(), @jobs[name].claims)
   }
