@@ -1648,3 +1648,57 @@ test "a cancel takes turns with a neighbor's finish or cancel, and with its book
     check_concurrent(first, second, reads: ["status", "schedule"])
   })
 }
+
+test "a map is refused if one of its pipes is connected to nothing" with scenarios {
+  with_machine(() => {
+    write_file("bad.map", "source city\npipe north east\nvalve V1 city north\n")
+    expect run_command("init bad.map")
+      == failure(2, "the map can't be used: line 2: pipe east isn't connected to any source")
+  })
+}
+
+test "a valve that a break takes off a list is opened by the job that needed it" with scenarios {
+  with_site([plan_leak, plan_meter, finish_leak], () => {
+    expect output("broken V2") == """
+      Valve V2 is recorded as broken.
+      Keep it closed if you can: it's needed by meter (crew bob).
+      WARNING: meter (crew bob) is NOT ISOLATED. Stop work, and plan it again.
+      WARNING: meter now needs V1. Tell leak (crew ann) not to open it.
+      """
+    expect run_command(plan_meter)
+      == failure(1, "refused: job leak is opening V1, so wait for its sign-off")
+    expect output(sign_off_leak) == """
+      Job leak is signed off.
+      Dry buildings, for all jobs together: 3 of 5 (labs, library, pavilion)
+      """
+    expect output(finish_meter) == """
+      Job meter is finished.
+      Open 4 valves:
+        V1  open: no other job needs it
+        V2  open: no other job needs it, but it was reported broken
+        V3  open: no other job needs it
+        V6  open: no other job needs it
+      Sign off when you've done that.
+      """
+  })
+}
+
+test "a job that's at work can be unbooked" with scenarios {
+  with_site([plan_leak, book("leak north", "ann", 8, 12)], () => {
+    expect output(unbook_leak) == "Job leak is no longer booked."
+  })
+}
+
+test "a job that the first release planned can't be cancelled" with scenarios {
+  with_site([], () => {
+    write_file(
+      "site/ledger.json",
+      """
+        \{"broken": [], "jobs": \{
+          "leak": \{"crew": "ann", "pipes": ["north"], "claims": ["V1", "V2"],
+            "stage": \{"working": ["V1", "V2"]}}}}
+        """,
+    )
+    expect_left_closed("leak", "ann", "V1, V2")
+  })
+}
