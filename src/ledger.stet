@@ -5,75 +5,11 @@ import ./names { Name }
 import ./network { Network }
 import ./times { Period, Time, all_time }
 
-part ledger_bookings, ledger_proofs
-
-pub type Stage =
-  | working(isolation: Set<Text>)  // The crew was told to close these valves.
-  | reopening(to_open: Set<Text>)  // The work is over, and the crew was told to open these.
-
-pub data Job {
-  crew: Name,
-  pipes: Set<Text>,
-  claims: Set<Text>,  // every valve that the job has taken on
-  stage: Stage,
-}
-
-pub fn Job.isolates_with(self, valve: Str) -> Bool {
-  @stage is :working(isolation) and isolation.has(valve)
-}
-
-pub fn Job.relies_on(self, valve: Str) -> Bool { @stage is :working(_) and @claims.has(valve) }
-
-pub fn Job.is_opening(self, valve: Str) -> Bool {
-  @stage is :reopening(to_open) and to_open.has(valve)
-}
-
-// Returns the valves that count as closed for this job. One that's being opened does until the
-// sign-off, since nobody knows when the crew will get to it.
-pub fn Job.held(self) -> Set<Text> {
-  match @stage {
-    :working(_) => @claims
-    :reopening(to_open) => to_open
-  }
-}
-
-// Whether a crew is at work on pipes that its own valves no longer cut off.
-pub fn Job.is_exposed(self, network: Network) -> Bool {
-  claim result == (@stage is :working(isolation) and not network.are_cut_off(@pipes, isolation))
-
-  @stage is :working(isolation) and not network.isolates(isolation, @pipes)
-}
-
-// Whether opening these valves can't let water into the pipes of a crew that's at work, whichever
-// of the `closed` valves beyond its own isolation are really holding.
-pub spec fn Job.is_spared_by(self, network: Network, closed: Set<Text>, opened: Set<Text>) -> Bool {
-  match @stage {
-    :working(isolation) => network.is_safe_to_open(opened, @pipes, isolation, closed)
-    :reopening(_) => true
-  }
-}
-
-// Whether the job is spared so long as these valves and its own isolation are left alone.
-pub spec fn Job.is_defended_by(self, network: Network, closed: Set<Text>, kept: Set<Text>) -> Bool {
-  every opened: Set<Text> {
-    if every valve in opened { not kept.has(valve) and not @isolates_with(valve) } {
-      @is_spared_by(network, closed, opened)
-    }
-  }
-}
-
-// Returns the valves that may be all that keeps water from an exposed job. They may be other jobs'.
-// None outside its isolation is trusted to be enough: a broken one may leak, a repaired one may
-// have been left open, and another crew may never have closed its own.
-pub fn Job.last_defense(self, network: Network, closed: Set<Text>) -> Set<Text> {
-  claim closed.has_all(result) and (@stage is :working(_) or result.is_empty())
-  claim @is_defended_by(network, closed, result)
-
-  :working(isolation) = @stage else return Set()
-  if @is_exposed(network) { return network.defenses(@pipes, isolation, closed) }
-  proof network.isolation_is_enough(@pipes, isolation, closed)
-  Set()
-}
+part ledger/jobs
+part ledger/refusals
+part ledger/bookings
+part ledger/maps
+part ledger/proofs
 
 // Only the fields that an earlier release didn't save have defaults, so that a file that lacks
 // another is refused.
@@ -197,24 +133,6 @@ pub type Ledger {
 
 pub Ledger is Json { is_saved = true }
 
-pub type Refusal =
-  | unknown_pipe(Text)
-  | unknown_valve(Text)
-  | unknown_job(Text)
-  | other_crew(job: Text, crew: Text)
-  | other_pipes(job: Text, pipes: Set<Text>)
-  | booked_on_other_pipes(job: Text, pipes: Set<Text>)
-  | not_booked(job: Text)
-  | no_enclosure
-  | being_opened(valve: Text, job: Text)
-  | cuts_off(building: Text, other_jobs: List<Text>)
-  | already_dry(building: Text)
-  | would_be_dry(building: Text, moment: Time, other_bookings: List<Text>)
-  | not_finished(job: Text)
-  | already_finished(job: Text)
-  | left_closed(job: Text, valves: Set<Text>)
-  | still_in_use(name: Text, job: Text)
-
 pub fn Ledger.new() -> Ledger { Ledger { jobs: Map(), broken: Set() } }
 
 // Returns the valves that may be closed for any job.
@@ -290,10 +208,6 @@ pub spec fn Ledger.keeps_others(self, was: Ledger, name: Str) -> Bool {
   every other, job in was.jobs {
     other == name or (@jobs.get(other) is some(now) and now.carries_on(job))
   }
-}
-
-pub spec fn Job.carries_on(self, was: Job) -> Bool {
-  identical(self, Job { ..was, claims: @claims }) and @claims.has_all(was.claims)
 }
 
 // Whether the job is as it was, apart from having claimed this valve if it's one of those `needed`.
@@ -836,60 +750,10 @@ pub fn Ledger.withholds_from_protected(self, network: Network, valve: Text) -> B
 
 pub fn Ledger.is_relied_on(self, valve: Str) -> Bool { @jobs.any((_, job) => job.relies_on(valve)) }
 
-fn Ledger.job_of(self, name: Str, crew: Str) -> Job {
-  job = @jobs.get(name) else fail Refusal.unknown_job(name)
-  if job.crew != crew { fail Refusal.other_crew(name, job.crew) }
-  job
-}
-
-fn check_pipes(network: Network, pipes: Set<Text>) {
-  claim succeeds == every pipe in pipes { network.has_pipe(pipe) }
-
-  for pipe in pipes {
-    if not network.has_pipe(pipe) { fail Refusal.unknown_pipe(pipe) }
-  }
-}
-
-fn Ledger.check_same_job(self, name: Str, crew: Str, pipes: Set<Text>) {
-  job = @jobs.get(name) else return
-  if job.crew != crew { fail Refusal.other_crew(name, job.crew) }
-  if job.pipes != pipes { fail Refusal.other_pipes(name, job.pipes) }
-}
-
 fn Ledger.check_same_booking(self, name: Str, crew: Str, pipes: Set<Text>) {
   booking = @bookings.get(name) else return
   if booking.crew != crew { fail Refusal.other_crew(name, booking.crew) }
   if booking.pipes != pipes { fail Refusal.booked_on_other_pipes(name, booking.pipes) }
-}
-
-// Fails unless the open jobs can carry on under a new map. A job that it exposes, or a protected
-// building that it shows dry, is no reason to refuse: that's so whether or not it's recorded.
-pub fn Ledger.check_map(self, network: Network) {
-  claim succeeds == every _, job in @jobs {
-    (every pipe in job.pipes { network.has_pipe(pipe) }) and network.valves.has_all(job.claims)
-  }
-
-  for name, job in @jobs {
-    for pipe in job.pipes {
-      if not network.has_pipe(pipe) { fail Refusal.still_in_use(pipe, name) }
-    }
-
-    for valve in job.claims {
-      if not network.valves.has(valve) { fail Refusal.still_in_use(valve, name) }
-    }
-  }
-}
-
-pub fn Ledger.accepts_map(self, checksum: Str) -> Bool {
-  @map_checksums.is_empty() or @map_checksums.has(checksum)
-}
-
-pub fn Ledger.expect_map(edit self, checksum: Text) { @map_checksums.add(checksum) }
-
-pub fn Ledger.expect_only_map(edit self, checksum: Text) {
-  claim every other: Text { @accepts_map(other) == (other == checksum) }
-
-  @map_checksums = Set.of([checksum])
 }
 
 // Fails if a job other than `name` is opening one of these valves.
