@@ -7,6 +7,8 @@ import ./times { Period, Time, all_time }
 
 part ledger/jobs
 part ledger/refusals
+part ledger/planning
+part ledger/protected
 part ledger/bookings
 part ledger/maps
 part ledger/proofs
@@ -215,99 +217,6 @@ pub spec fn Job.gains_if_needed(self, was: Job, needed: Set<Text>, valve: Text) 
   @carries_on(was) and (@claims.has(valve) or not needed.has(valve)) and every other in @claims {
     was.claims.has(other) or (other == valve and needed.has(valve))
   }
-}
-
-// Approves a job, and claims the valves around its pipes. Returns those valves. Planning a job
-// again is safe, and is how a crew gets its list after a crash, or goes back to work after
-// finishing.
-pub fn Ledger.plan(
-  edit self,
-  network: Network,
-  name: Name,
-  crew: Name,
-  pipes: Set<Text>,
-) -> Set<Text> {
-  claim if fails { identical(self, old self) } else { @keeps_others(old self, name) }
-  claim if succeeds {
-    network.are_cut_off(pipes, result) and not result.has_any(@broken)
-  }
-
-  claim if succeeds {
-    @jobs.get(name) is some(job)
-      and job.crew == crew
-      and job.pipes == pipes
-      and job.stage == :working(result)
-  }
-
-  claim if succeeds { @spares_protected(network) }
-
-  // No plan is approved while a protected building is dry.
-  claim if succeeds { (old self).dry_protected(network).is_empty() }
-  claim if succeeds and (old @jobs).get(name) is some(earlier) {
-    @jobs[name].claims.has_all(earlier.last_defense(network, (old self).closed_valves()))
-  }
-
-  // Even before its crew closes the new valves, the job is as safe behind its claims as it was.
-  claim if succeeds and (old @jobs).get(name) is some(earlier) {
-    earlier.is_defended_by(network, (old self).closed_valves(), @jobs[name].claims)
-  }
-
-  // No valve comes to be held unless the crew is told to close it, or it's stuck shut.
-  claim if succeeds {
-    every _, job in @jobs { (old self).closes_all_but(job.held(), result) }
-  }
-
-  claim if succeeds {
-    every valve in result {
-      @fresh_valves.has(valve) or (old self).held_valves().has(valve)
-    }
-  }
-
-  // A job on pipes of the map, new or planned again, is refused only for one of three reasons.
-  claim if fails
-      and @is_free_for(name, crew, pipes)
-      and every pipe in pipes { network.has_pipe(pipe) } {
-    usable = network.valves.difference(@broken)
-    nearest = network.boundary(pipes, usable)
-    not network.are_cut_off(pipes, usable)
-      or @is_other_opening(name, nearest)
-      or @would_endanger(network, nearest)
-  }
-
-  check_pipes(network, pipes)
-  @check_same_job(name, crew, pipes)
-  @check_same_booking(name, crew, pipes)
-
-  var own = Set<Text>(), needed = Set<Text>()
-  if @jobs.get(name) is some(earlier) {
-    // A job that had finished doesn't take back the valves that it left for others to open.
-    own = earlier.held()
-
-    // These keep an exposed job dry until its crew gets to the new valves.
-    needed = earlier.last_defense(network, @closed_valves())
-  }
-
-  working = network.valves.difference(@broken)
-  if not network.isolates(working, pipes) { fail Refusal.no_enclosure }
-  isolation = network.boundary(pipes, working)
-  @check_not_opening(name, isolation)
-  own.add_all(isolation)
-  claims = own.union(needed)
-  prove if @jobs.get(name) is some(earlier) {
-    earlier.is_defended_by(network, @closed_valves(), claims)
-  }
-
-  prove @closes_all_but(claims, isolation)
-
-  var next = copy self
-  next.jobs[name] = Job { crew, pipes, claims, stage: :working(isolation) }
-  prove every _, job in next.jobs { @closes_all_but(job.held(), isolation) }
-  proof @endangers_by(next, network, isolation)
-  @check_plan(next, network, name, own)
-  next.fresh_valves = @fresh_after_plan(name, isolation)
-  proof @left_closed_stays(next, name)
-  self = next
-  isolation
 }
 
 // A job that goes back to work ends its list to open, and those valves may still be closed.
@@ -733,125 +642,13 @@ fn Ledger.pass_on(edit self, network: Network, closed: Set<Text>, valve: Text) {
   }
 }
 
-// Whether no job holds the valve, and opening it alone would give a dry protected building water.
-pub fn Ledger.withholds_from_protected(self, network: Network, valve: Text) -> Bool {
-  claim result
-    == (not @held_valves().has(valve) and any building in network.buildings {
-      building.is_protected
-        and network.is_dry(building, @closed_valves())
-        and not network.is_dry(building, @closed_valves().difference(Set.of([valve])))
-    })
-
-  if @held_valves().has(valve) { return false }
-  closed = @closed_valves()
-  supplied = network.spread(network.sources, closed.difference(Set.of([valve])))
-  network.dry_buildings(closed).any(it => it.is_protected and it.is_fed_by(supplied))
-}
-
 pub fn Ledger.is_relied_on(self, valve: Str) -> Bool { @jobs.any((_, job) => job.relies_on(valve)) }
-
-fn Ledger.check_same_booking(self, name: Str, crew: Str, pipes: Set<Text>) {
-  booking = @bookings.get(name) else return
-  if booking.crew != crew { fail Refusal.other_crew(name, booking.crew) }
-  if booking.pipes != pipes { fail Refusal.booked_on_other_pipes(name, booking.pipes) }
-}
-
-// Fails if a job other than `name` is opening one of these valves.
-fn Ledger.check_not_opening(self, name: Str, valves: Set<Text>) {
-  claim succeeds == every other, job in @jobs {
-    other == name or every valve in valves { not job.is_opening(valve) }
-  }
-
-  for other, job in @jobs {
-    if other != name and valves.keys().first_where(it => job.is_opening(it)) is some(valve) {
-      fail Refusal.being_opened(valve, other)
-    }
-  }
-}
-
-pub spec fn Ledger.spares_protected(self, network: Network) -> Bool {
-  every building in network.buildings {
-    if building.is_protected { not network.is_dry(building, @closed_valves()) }
-  }
-}
-
-// Whether the name is unused, or is that of this very job, open or booked.
-pub spec fn Ledger.is_free_for(self, name: Str, crew: Str, pipes: Set<Text>) -> Bool {
-  (not @jobs.has(name) or (@jobs[name].crew == crew and @jobs[name].pipes == pipes))
-    and (not @bookings.has(name)
-      or (@bookings[name].crew == crew and @bookings[name].pipes == pipes))
-}
-
-pub spec fn Ledger.is_other_opening(self, name: Str, valves: Set<Text>) -> Bool {
-  any other, job in @jobs {
-    other != name and any valve in valves { job.is_opening(valve) }
-  }
-}
 
 // Whether each of `valves` counts as closed, or is one of `extra`.
 pub spec fn Ledger.closes_all_but(self, valves: Set<Text>, extra: Set<Text>) -> Bool {
   every valve in valves {
     extra.has(valve) or @stuck_shut.has(valve) or any _, job in @jobs { job.held().has(valve) }
   }
-}
-
-// Whether closing these valves, as well as the jobs' own and those that are stuck shut, could leave
-// a protected building dry.
-pub spec fn Ledger.would_endanger(self, network: Network, valves: Set<Text>) -> Bool {
-  any closed: Set<Text> {
-    (every valve in closed {
-      valves.has(valve) or @stuck_shut.has(valve) or any _, job in @jobs { job.held().has(valve) }
-    })
-      and any building in network.buildings {
-        building.is_protected and network.is_dry(building, closed)
-      }
-  }
-}
-
-// Returns the names of the protected buildings that are dry, in order.
-pub fn Ledger.dry_protected(self, network: Network) -> List<Text> {
-  claim result.is_sorted() and result.is_empty() == @spares_protected(network)
-
-  dry = network.dry_buildings(@closed_valves())
-  dry.filter(it => it.is_protected).map(it => it.name).sorted()
-}
-
-// Fails if a protected building is dry in `next`, which has the job's plan, and says so if one was
-// dry already. That takes another search, so it's only asked of a plan that's refused.
-fn Ledger.check_plan(self, next: Ledger, network: Network, name: Str, own: Set<Text>) {
-  proved require @holds_within(next) and identical(@stuck_shut, next.stuck_shut)
-  claim succeeds == next.spares_protected(network)
-  claim if succeeds {
-    @dry_protected(network).is_empty()
-  } else {
-    next.would_endanger(network, Set())
-  }
-
-  spec was = @closed_valves()
-  spec now = next.closed_valves()
-  proof network.closing_adds_no_water(was, now)
-  next.check_protected(network, name, own) catch reason {
-    if @dry_protected(network).first() is some(building) { fail Refusal.already_dry(building) }
-    fail reason
-  }
-}
-
-// Fails if the jobs together leave a protected building dry, and names the others that have a part
-// in it, unless the job that's asking would do it with just its `own` valves. Those leave out any
-// that it's taking over.
-fn Ledger.check_protected(self, network: Network, asking: Str, own: Set<Text>) {
-  claim succeeds == @spares_protected(network)
-  claim if fails { @would_endanger(network, Set()) }
-
-  closed = @closed_valves()
-  dry = network.dry_buildings(closed)
-  building = dry.first_where(it => it.is_protected) else return
-  feeds = Set.of(building.feeds)
-  if network.isolates(own.union(@stuck_shut), feeds) { fail Refusal.cuts_off(building.name, []) }
-
-  around = network.valves_around(network.spread(feeds, closed)).difference(@stuck_shut)
-  others = @names_where((other, job) => other != asking and job.held().has_any(around))
-  fail Refusal.cuts_off(building.name, others)
 }
 
 pub fn Ledger.names_where(self, is_wanted: fn(Str, Job) -> Bool) -> List<Text> {

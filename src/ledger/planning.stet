@@ -1,0 +1,127 @@
+// Approving a job, and claiming the valves around its pipes.
+part of ledger
+
+// Approves a job, and claims the valves around its pipes. Returns those valves. Planning a job
+// again is safe, and is how a crew gets its list after a crash, or goes back to work after
+// finishing.
+pub fn Ledger.plan(
+  edit self,
+  network: Network,
+  name: Name,
+  crew: Name,
+  pipes: Set<Text>,
+) -> Set<Text> {
+  claim if fails { identical(self, old self) } else { @keeps_others(old self, name) }
+  claim if succeeds {
+    network.are_cut_off(pipes, result) and not result.has_any(@broken)
+  }
+
+  claim if succeeds {
+    @jobs.get(name) is some(job)
+      and job.crew == crew
+      and job.pipes == pipes
+      and job.stage == :working(result)
+  }
+
+  claim if succeeds { @spares_protected(network) }
+
+  // No plan is approved while a protected building is dry.
+  claim if succeeds { (old self).dry_protected(network).is_empty() }
+  claim if succeeds and (old @jobs).get(name) is some(earlier) {
+    @jobs[name].claims.has_all(earlier.last_defense(network, (old self).closed_valves()))
+  }
+
+  // Even before its crew closes the new valves, the job is as safe behind its claims as it was.
+  claim if succeeds and (old @jobs).get(name) is some(earlier) {
+    earlier.is_defended_by(network, (old self).closed_valves(), @jobs[name].claims)
+  }
+
+  // No valve comes to be held unless the crew is told to close it, or it's stuck shut.
+  claim if succeeds {
+    every _, job in @jobs { (old self).closes_all_but(job.held(), result) }
+  }
+
+  claim if succeeds {
+    every valve in result {
+      @fresh_valves.has(valve) or (old self).held_valves().has(valve)
+    }
+  }
+
+  // A job on pipes of the map, new or planned again, is refused only for one of three reasons.
+  claim if fails
+      and @is_free_for(name, crew, pipes)
+      and every pipe in pipes { network.has_pipe(pipe) } {
+    usable = network.valves.difference(@broken)
+    nearest = network.boundary(pipes, usable)
+    not network.are_cut_off(pipes, usable)
+      or @is_other_opening(name, nearest)
+      or @would_endanger(network, nearest)
+  }
+
+  check_pipes(network, pipes)
+  @check_same_job(name, crew, pipes)
+  @check_same_booking(name, crew, pipes)
+
+  var own = Set<Text>(), needed = Set<Text>()
+  if @jobs.get(name) is some(earlier) {
+    // A job that had finished doesn't take back the valves that it left for others to open.
+    own = earlier.held()
+
+    // These keep an exposed job dry until its crew gets to the new valves.
+    needed = earlier.last_defense(network, @closed_valves())
+  }
+
+  working = network.valves.difference(@broken)
+  if not network.isolates(working, pipes) { fail Refusal.no_enclosure }
+  isolation = network.boundary(pipes, working)
+  @check_not_opening(name, isolation)
+  own.add_all(isolation)
+  claims = own.union(needed)
+  prove if @jobs.get(name) is some(earlier) {
+    earlier.is_defended_by(network, @closed_valves(), claims)
+  }
+
+  prove @closes_all_but(claims, isolation)
+
+  var next = copy self
+  next.jobs[name] = Job { crew, pipes, claims, stage: :working(isolation) }
+  prove every _, job in next.jobs { @closes_all_but(job.held(), isolation) }
+  proof @endangers_by(next, network, isolation)
+  @check_plan(next, network, name, own)
+  next.fresh_valves = @fresh_after_plan(name, isolation)
+  proof @left_closed_stays(next, name)
+  self = next
+  isolation
+}
+
+fn Ledger.check_same_booking(self, name: Str, crew: Str, pipes: Set<Text>) {
+  booking = @bookings.get(name) else return
+  if booking.crew != crew { fail Refusal.other_crew(name, booking.crew) }
+  if booking.pipes != pipes { fail Refusal.booked_on_other_pipes(name, booking.pipes) }
+}
+
+// Fails if a job other than `name` is opening one of these valves.
+fn Ledger.check_not_opening(self, name: Str, valves: Set<Text>) {
+  claim succeeds == every other, job in @jobs {
+    other == name or every valve in valves { not job.is_opening(valve) }
+  }
+
+  for other, job in @jobs {
+    if other != name and valves.keys().first_where(it => job.is_opening(it)) is some(valve) {
+      fail Refusal.being_opened(valve, other)
+    }
+  }
+}
+
+// Whether the name is unused, or is that of this very job, open or booked.
+pub spec fn Ledger.is_free_for(self, name: Str, crew: Str, pipes: Set<Text>) -> Bool {
+  (not @jobs.has(name) or (@jobs[name].crew == crew and @jobs[name].pipes == pipes))
+    and (not @bookings.has(name)
+      or (@bookings[name].crew == crew and @bookings[name].pipes == pipes))
+}
+
+pub spec fn Ledger.is_other_opening(self, name: Str, valves: Set<Text>) -> Bool {
+  any other, job in @jobs {
+    other != name and any valve in valves { job.is_opening(valve) }
+  }
+}
