@@ -8,6 +8,8 @@ import ./times { Period, Time, all_time }
 part ledger/jobs
 part ledger/refusals
 part ledger/planning
+part ledger/ending
+part ledger/faults
 part ledger/protected
 part ledger/bookings
 part ledger/maps
@@ -233,60 +235,6 @@ fn Ledger.fresh_after_plan(self, name: Str, isolation: Set<Text>) -> Set<Text> {
   fresh.union(isolation.difference(@held_valves()))
 }
 
-// Ends a job's work, and returns the valves that its crew should open. They stay reserved until the
-// sign-off, so that no other crew starts to rely on one. It's safe to call this again.
-pub fn Ledger.finish(edit self, network: Network, name: Str, crew: Str) -> Set<Text> {
-  claim succeeds == ((old @jobs).get(name) is some(job) and job.crew == crew)
-  claim @keeps_others(old self, name)
-  claim if succeeds {
-    every valve in result { not @is_relied_on(valve) }
-  }
-
-  // Opening them lets no water into a job's pipes, whoever's valves were keeping it out.
-  claim if succeeds {
-    every other, job in old @jobs {
-      other == name or job.is_spared_by(network, (old self).closed_valves(), result)
-    }
-  }
-
-  claim if succeeds {
-    @jobs.get(name) is some(job) and every valve in result { job.is_opening(valve) }
-  }
-
-  // No valve is forgotten.
-  claim if succeeds {
-    (old @jobs).get(name) is some(job)
-      and every valve in job.held() { result.has(valve) or @is_relied_on(valve) }
-  }
-
-  // Nor is one that another crew was told to leave for this job.
-  claim if succeeds {
-    every other, job in old @jobs {
-      other != name or every valve in (old self).recalled_for(network, job) {
-        result.has(valve) or @is_relied_on(valve)
-      }
-    }
-  }
-
-  // Nor can a cancel forget one that this crew leaves closed.
-  claim if succeeds {
-    (old @jobs).get(name) is some(job) and every valve in job.held() {
-      @jobs[name].is_opening(valve) or not @fresh_valves.has(valve)
-    }
-  }
-
-  spec was = self
-  _ = @job_of(name, crew)
-  held = @offer_valves(network, name)
-  spec handed = self
-  @stop_work(name)
-
-  listed = held.filter(valve => not @is_relied_on(valve))
-  prove every valve in held { listed.has(valve) or @is_relied_on(valve) }
-  proof was.list_spares_others(handed, self, network, name, was.closed_valves(), held, listed)
-  listed
-}
-
 // Returns the valves that a finishing job answers for, once exposed jobs have claimed what they
 // need of them.
 fn Ledger.offer_valves(edit self, network: Network, name: Str) -> Set<Text> {
@@ -320,109 +268,6 @@ fn Ledger.offer_valves(edit self, network: Network, name: Str) -> Set<Text> {
   held
 }
 
-// Reserves the job's valves for opening, apart from those that another job relies on.
-fn Ledger.stop_work(edit self, name: Str) {
-  require @jobs.has(name)
-  claim @keeps_others(old self, name) and @jobs.has(name)
-  claim every valve in (old @jobs)[name].held() {
-    @jobs[name].is_opening(valve) or @is_relied_on(valve)
-  }
-
-  claim every valve in (old @jobs)[name].held() {
-    @jobs[name].is_opening(valve) or not @fresh_valves.has(valve)
-  }
-
-  if @jobs[name].stage is :reopening(_) { return }
-  to_open = @jobs[name].claims.filter(valve => {
-    not @jobs.any((other, job) => other != name and job.relies_on(valve))
-  })
-
-  @fresh_valves.remove_all(@jobs[name].claims.difference(to_open))
-  @jobs[name].stage = :reopening(to_open)
-}
-
-// Ends a job and any booking for it, once its crew has opened the valves on its list. Returns the
-// claims that it had.
-pub fn Ledger.sign_off(edit self, network: Network, name: Str, crew: Str) -> ignorable Set<Text> {
-  claim succeeds
-    == ((old @jobs).get(name) is some(job) and job.crew == crew and job.stage is :reopening(_))
-  claim if succeeds { not @jobs.has(name) } else { identical(self, old self) }
-  claim if succeeds { (old @jobs).get(name) is some(job) and result == job.claims }
-  claim if succeeds {
-    not @bookings.has(name) and @keeps_other_bookings(old self, name)
-  }
-
-  claim @keeps_others(old self, name)
-  claim if succeeds {
-    every other, job in old @jobs {
-      other == name or @jobs[other].claims.has_all((old self).recalled_for(network, job))
-    }
-  }
-
-  claim if succeeds {
-    (old @jobs).get(name) is some(job) and not @fresh_valves.has_any(job.held())
-  }
-
-  ended = @job_of(name, crew)
-  if ended.stage is :working(_) { fail Refusal.not_finished(name) }
-  @end_job(network, name)
-
-  // Each valve on its list is now open, or was left closed because a warning took it back.
-  @fresh_valves.remove_all(ended.held())
-  ended.claims
-}
-
-// Ends a job and any booking for it, on its crew's word that it has turned no valve. Returns the
-// claims that it had. An exposed job takes over none of them, since they keep no water out.
-pub fn Ledger.cancel(edit self, network: Network, name: Str, crew: Str) -> ignorable Set<Text> {
-  claim if succeeds {
-    (old @jobs).get(name) is some(job)
-      and job.crew == crew
-      and job.stage is :working(_)
-      and result == job.claims
-  }
-
-  claim if succeeds { not @jobs.has(name) } else { identical(self, old self) }
-  claim if succeeds {
-    not @bookings.has(name) and @keeps_other_bookings(old self, name)
-  }
-
-  claim @keeps_others(old self, name)
-  claim if succeeds {
-    every other, job in old @jobs {
-      if (old self).recalled_for(network, job) returns needed {
-        other == name or @jobs[other].claims.has_all(needed)
-      }
-    }
-  }
-
-  // No valve is forgotten: one that may have been left closed is still with a job at work.
-  claim if succeeds and (old @jobs).get(name) is some(job) {
-    every valve in job.claims.union((old self).recalled_for(network, job)) {
-      not (old self).may_be_left_closed(valve) or @is_relied_on(valve)
-    }
-  }
-
-  // That's the only reason to refuse a crew its own job, before it has finished.
-  claim if fails
-      and @jobs.get(name) is some(job)
-      and job.crew == crew
-      and job.stage is :working(_) {
-    @would_strand(name, job.claims.union(@recalled_for(network, job)))
-  }
-
-  ended = @job_of(name, crew)
-  if ended.stage is :reopening(_) { fail Refusal.already_finished(name) }
-  valves = ended.claims.union(@recalled_for(network, ended))
-  @check_none_stranded(name, valves)
-
-  spec was = self
-  @end_job(network, name)
-  @fresh_valves.retain_all(@held_valves())
-  proof was.others_keep_them(self, name, valves)
-  ended.claims
-}
-
 // Of a valve that a job holds. Whoever reported a broken one was told to keep it closed, and one
 // that's on a list to open may not have been opened.
 pub spec fn Ledger.may_be_left_closed(self, valve: Text) -> Bool {
@@ -450,19 +295,6 @@ fn Ledger.check_none_stranded(self, name: Str, valves: Set<Text>) {
   })
 
   if not stranded.is_empty() { fail Refusal.left_closed(name, stranded) }
-}
-
-// Removes a job and any booking for it, once exposed jobs have claimed what's recalled for them.
-fn Ledger.end_job(edit self, network: Network, name: Str) {
-  claim not @jobs.has(name) and @keeps_others(old self, name)
-  claim not @bookings.has(name) and @keeps_other_bookings(old self, name)
-  claim every other, job in old @jobs {
-    other == name or @jobs[other].claims.has_all((old self).recalled_for(network, job))
-  }
-
-  @claim_recalled(network)
-  @jobs.retain((other, _) => other != name)
-  @bookings.retain((other, _) => other != name)
 }
 
 // Has each exposed job claim the valves that other crews are to be told not to open.
@@ -507,115 +339,6 @@ fn Job.take_over(edit self, network: Network, closed: Set<Text>, valves: Set<Tex
   }
 
   @claims.add_all(@last_defense(network, closed).intersection(valves))
-}
-
-// The valve stops isolating any job, even after a repair, until that job's crew is told to close it
-// again.
-pub fn Ledger.mark_broken(edit self, network: Network, valve: Str) {
-  claim succeeds == network.valves.has(valve)
-  claim if fails { identical(self, old self) }
-  claim if succeeds {
-    every other: Text {
-      @broken.has(other) == (other == valve or (old @broken).has(other))
-    }
-  }
-
-  // Every crew at work stays at work, behind the rest of its valves.
-  claim every name, job in old @jobs {
-    if job.stage is :working(was) {
-      @jobs.get(name) is some(now)
-        and now.stage is :working(isolation)
-        and every other in was { other == valve or isolation.has(other) }
-    }
-  }
-
-  if not network.valves.has(valve) { fail Refusal.unknown_valve(valve) }
-  for _, edit job in @jobs { job.distrust(valve) }
-  @broken.add(valve)
-}
-
-// Records a valve as broken, and as one that no water passes.
-pub fn Ledger.mark_stuck_shut(edit self, network: Network, valve: Str) {
-  claim succeeds == network.valves.has(valve)
-  claim if fails { identical(self, old self) }
-  claim if succeeds {
-    every other: Text {
-      @stuck_shut.has(other) == (other == valve or (old @stuck_shut).has(other))
-        and @broken.has(other) == (other == valve or (old @broken).has(other))
-    }
-  }
-
-  @mark_broken(network, valve)
-  @stuck_shut.add(valve)
-}
-
-fn Job.distrust(edit self, valve: Str) {
-  claim identical(self, Job { ..old self, stage: @stage })
-  claim match old @stage {
-    :working(was) => {
-      @stage is :working(now)
-        and every other: Text { now.has(other) == (was.has(other) and other != valve) }
-    }
-    :reopening(_) => identical(@stage, old @stage)
-  }
-
-  if edit @stage is :working(isolation) { isolation.retain(it => it != valve) }
-}
-
-// A valve that was stuck shut passes to each exposed job that needed it, unless no job holds it and
-// a protected building needs it open.
-pub fn Ledger.mark_repaired(edit self, network: Network, valve: Str) {
-  claim succeeds == (network.valves.has(valve) or (old @broken).has(valve))
-  claim every other: Text {
-    @broken.has(other) == (other != valve and (old @broken).has(other))
-  }
-
-  claim if fails {
-    identical(self, old self)
-  } else {
-    every other: Text {
-      @stuck_shut.has(other) == (other != valve and (old @stuck_shut).has(other))
-    }
-  }
-
-  // Only this valve can stop counting as closed, and none comes to.
-  claim (old self).closed_valves().has_all(@closed_valves())
-  claim every other in (old self).closed_valves() { other == valve or @closed_valves().has(other) }
-
-  // If it does, it can be opened without flooding a job, unless a protected building needs it.
-  claim if (old self).closed_valves().has(valve)
-      and not @closed_valves().has(valve)
-      and not (old self).withholds_from_protected(network, valve) {
-    every _, job in old @jobs {
-      job.is_spared_by(network, (old self).closed_valves(), Set.of([Text(valve)]))
-    }
-  }
-
-  // Each job that needed a stuck valve gains it, and that's all. So one that it exposed is still
-  // warned, and still takes over its neighbors' valves.
-  claim if succeeds {
-    if (old @stuck_shut).has(valve) and not (old self).withholds_from_protected(network, valve) {
-      (every name, _ in @jobs { (old @jobs).has(name) }) and every name, job in old @jobs {
-        if job.last_defense(network, (old self).closed_valves()) returns needed {
-          @jobs[name].gains_if_needed(job, needed, valve)
-        }
-      }
-    } else {
-      identical(@jobs, old @jobs)
-    }
-  }
-
-  if not network.valves.has(valve) and not @broken.has(valve) { fail Refusal.unknown_valve(valve) }
-  spec was = self
-  if @stuck_shut.has(valve) and not @withholds_from_protected(network, valve) {
-    @pass_on(network, @closed_valves(), valve)
-  }
-
-  @stuck_shut.retain(it => it != valve)
-  @broken.retain(it => it != valve)
-  @fresh_valves.retain(it => it != valve)  // If a job needs it, the reply says to keep it closed.
-  prove every _, job in @jobs { was.closes_all_but(job.held(), Set()) }
-  prove was.holds_within(self)
 }
 
 // Has each exposed job that needs a valve that's stuck shut claim it.
