@@ -1,4 +1,6 @@
-// The open jobs, their claims on valves and the bookings, with the rules for changing them.
+// The record that the crews share: the open jobs, the faulty valves and the bookings. This file has
+// the rules that every change keeps, and the questions that they all ask. Each part has one
+// subject.
 import json { Json }
 import ./forecast { Booking, Forecast, Shutoff }
 import ./names { Name }
@@ -10,6 +12,8 @@ part ledger/refusals
 part ledger/planning
 part ledger/ending
 part ledger/faults
+part ledger/takeovers
+part ledger/left_closed
 part ledger/protected
 part ledger/bookings
 part ledger/maps
@@ -175,28 +179,15 @@ pub fn Ledger.opening_valves(self) -> Set<Text> {
   opening
 }
 
-// Returns the valves that an exposed job needs, and that another crew has been given to open. The
-// warning says to stop that crew, so they may stay closed. The job has to claim them before
-// anything ends its need, or that crew's sign-off would leave them closed and on nobody's list.
-pub fn Ledger.recalled_for(self, network: Network, job: Job) -> Set<Text> {
-  claim every valve: Text {
-    result.has(valve)
-      == (job.last_defense(network, @closed_valves()).has(valve) and @opening_valves().has(valve))
+pub fn Ledger.is_relied_on(self, valve: Str) -> Bool { @jobs.any((_, job) => job.relies_on(valve)) }
+
+pub fn Ledger.names_where(self, is_wanted: fn(Str, Job) -> Bool) -> List<Text> {
+  var found = List<Text>()
+  for name, job in @jobs {
+    if is_wanted(name, job) { found.push(name) }
   }
 
-  job.last_defense(network, @closed_valves()).intersection(@opening_valves())
-}
-
-// Returns the valves that are recalled for any job.
-pub fn Ledger.recalled_valves(self, network: Network) -> Set<Text> {
-  claim every _, job in @jobs { result.has_all(@recalled_for(network, job)) }
-
-  (closed, opening) = (@closed_valves(), @opening_valves())
-  if opening.is_empty() { return Set() }
-
-  var needed = Set<Text>()
-  for _, job in @jobs { needed.add_all(job.last_defense(network, closed)) }
-  needed.intersection(opening)
+  found
 }
 
 pub spec fn Ledger.holds_within(self, was: Ledger) -> Bool {
@@ -207,166 +198,6 @@ pub spec fn Ledger.holds_within(self, was: Ledger) -> Bool {
   }
 }
 
-// Whether every job but `name` is as it was, apart from any claims that it has gained.
-pub spec fn Ledger.keeps_others(self, was: Ledger, name: Str) -> Bool {
-  every other, job in was.jobs {
-    other == name or (@jobs.get(other) is some(now) and now.carries_on(job))
-  }
-}
-
-// Whether the job is as it was, apart from having claimed this valve if it's one of those `needed`.
-pub spec fn Job.gains_if_needed(self, was: Job, needed: Set<Text>, valve: Text) -> Bool {
-  @carries_on(was) and (@claims.has(valve) or not needed.has(valve)) and every other in @claims {
-    was.claims.has(other) or (other == valve and needed.has(valve))
-  }
-}
-
-// A job that goes back to work ends its list to open, and those valves may still be closed.
-fn Ledger.fresh_after_plan(self, name: Str, isolation: Set<Text>) -> Set<Text> {
-  claim every valve in result {
-    @fresh_valves.has(valve) or every _, job in @jobs { not job.held().has(valve) }
-  }
-
-  claim every valve in isolation { result.has(valve) or @held_valves().has(valve) }
-  claim every valve in result { not (@jobs.get(name) is some(job) and job.is_opening(valve)) }
-
-  var fresh = copy @fresh_valves
-  if @jobs.get(name) is some(job) and job.stage is :reopening(to_open) { fresh.remove_all(to_open) }
-  fresh.union(isolation.difference(@held_valves()))
-}
-
-// Returns the valves that a finishing job answers for, once exposed jobs have claimed what they
-// need of them.
-fn Ledger.offer_valves(edit self, network: Network, name: Str) -> Set<Text> {
-  require @jobs.has(name)
-  claim every other, job in old @jobs {
-    @jobs.get(other) is some(now)
-      and now.has_taken_over(job, network, (old self).closed_valves(), result)
-  }
-
-  claim result.has_all((old @jobs)[name].held())
-  claim every other, job in old @jobs {
-    other != name or result.has_all((old self).recalled_for(network, job))
-  }
-
-  claim @jobs[name].held().has_all(result)
-
-  recalled = @recalled_for(network, @jobs[name])
-  held = @jobs[name].held().union(recalled)
-  closed = @closed_valves()
-  spec was = @jobs[name]
-  spec defense = was.last_defense(network, closed)
-  prove defense.has_all(recalled) and held.has_all(recalled)
-  prove every valve in recalled {
-    any _, job in @jobs { job.held().has(valve) }
-  }
-
-  @hand_over(network, closed, held)
-  prove @jobs[name].carries_on(was)
-  prove every valve in defense { @jobs[name].claims.has(valve) or not held.has(valve) }
-  prove @jobs[name].claims.has_all(recalled)
-  held
-}
-
-// Of a valve that a job holds. Whoever reported a broken one was told to keep it closed, and one
-// that's on a list to open may not have been opened.
-pub spec fn Ledger.may_be_left_closed(self, valve: Text) -> Bool {
-  not @fresh_valves.has(valve)
-    or @broken.has(valve)
-    or any _, job in @jobs { job.is_opening(valve) }
-}
-
-// Whether one of a job's valves may have been left closed, with no other job at work to see it
-// opened.
-pub spec fn Ledger.would_strand(self, name: Str, valves: Set<Text>) -> Bool {
-  any valve in valves {
-    @may_be_left_closed(valve)
-      and every other, job in @jobs { other == name or not job.relies_on(valve) }
-  }
-}
-
-fn Ledger.check_none_stranded(self, name: Str, valves: Set<Text>) {
-  claim fails == @would_strand(name, valves)
-
-  opening = @opening_valves()
-  stranded = valves.filter(valve => {
-    (not @fresh_valves.has(valve) or @broken.has(valve) or opening.has(valve))
-      and not @jobs.any((other, job) => other != name and job.relies_on(valve))
-  })
-
-  if not stranded.is_empty() { fail Refusal.left_closed(name, stranded) }
-}
-
-// Has each exposed job claim the valves that other crews are to be told not to open.
-pub fn Ledger.claim_recalled(edit self, network: Network) {
-  claim every name, job in old @jobs {
-    @jobs.get(name) is some(now)
-      and now.carries_on(job)
-      and now.claims.has_all((old self).recalled_for(network, job))
-  }
-
-  @hand_over(network, @closed_valves(), @opening_valves())
-}
-
-// An exposed job may be dry only thanks to a neighbor's valves. Before the neighbor gives those up,
-// the exposed job takes them on, so that they stay closed and are on its own list later.
-fn Ledger.hand_over(edit self, network: Network, closed: Set<Text>, valves: Set<Text>) {
-  proved require every valve in valves {
-    any _, job in @jobs { job.held().has(valve) }
-  }
-
-  claim every name, job in old @jobs {
-    @jobs.get(name) is some(now) and now.has_taken_over(job, network, closed, valves)
-  }
-
-  claim every name, job in old @jobs {
-    if job.last_defense(network, closed) returns defense {
-      every valve in defense { @jobs[name].claims.has(valve) or not valves.has(valve) }
-    }
-  }
-
-  for _, edit job in @jobs { job.take_over(network, closed, valves) }
-}
-
-fn Job.take_over(edit self, network: Network, closed: Set<Text>, valves: Set<Text>) {
-  claim @has_taken_over(old self, network, closed, valves)
-  claim every valve in (old self).last_defense(network, closed) {
-    @claims.has(valve) or not valves.has(valve)
-  }
-
-  claim every valve in @claims {
-    (old @claims).has(valve) or (old self).last_defense(network, closed).has(valve)
-  }
-
-  @claims.add_all(@last_defense(network, closed).intersection(valves))
-}
-
-// Has each exposed job that needs a valve that's stuck shut claim it.
-fn Ledger.pass_on(edit self, network: Network, closed: Set<Text>, valve: Text) {
-  proved require @stuck_shut.has(valve)
-  claim identical(self, Ledger { ..old self, jobs: @jobs })
-  claim every name, _ in @jobs { (old @jobs).has(name) }
-  claim every name, job in old @jobs {
-    if job.last_defense(network, closed) returns needed {
-      @jobs[name].gains_if_needed(job, needed, valve)
-    }
-  }
-
-  claim every _, job in @jobs { (old self).closes_all_but(job.held(), Set()) }
-  claim (any _, job in @jobs { job.held().has(valve) })
-    or every _, job in old @jobs { job.is_spared_by(network, closed, Set.of([valve])) }
-
-  spec was = self
-  valves = Set.of([valve])
-  for _, edit job in @jobs { job.take_over(network, closed, valves) }
-  prove every name, job in was.jobs { @jobs[name].has_taken_over(job, network, closed, valves) }
-  prove every name, job in was.jobs {
-    @jobs[name].held().has(valve) or job.is_spared_by(network, closed, valves)
-  }
-}
-
-pub fn Ledger.is_relied_on(self, valve: Str) -> Bool { @jobs.any((_, job) => job.relies_on(valve)) }
-
 // Whether each of `valves` counts as closed, or is one of `extra`.
 pub spec fn Ledger.closes_all_but(self, valves: Set<Text>, extra: Set<Text>) -> Bool {
   every valve in valves {
@@ -374,11 +205,9 @@ pub spec fn Ledger.closes_all_but(self, valves: Set<Text>, extra: Set<Text>) -> 
   }
 }
 
-pub fn Ledger.names_where(self, is_wanted: fn(Str, Job) -> Bool) -> List<Text> {
-  var found = List<Text>()
-  for name, job in @jobs {
-    if is_wanted(name, job) { found.push(name) }
+// Whether every job but `name` is as it was, apart from any claims that it has gained.
+pub spec fn Ledger.keeps_others(self, was: Ledger, name: Str) -> Bool {
+  every other, job in was.jobs {
+    other == name or (@jobs.get(other) is some(now) and now.carries_on(job))
   }
-
-  found
 }
