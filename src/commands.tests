@@ -409,7 +409,7 @@ test "the same holds when valves stick shut, and are repaired" {
     }
 
     // A site does this with every save. It matters here, since a repair can end a job's need.
-    day.ledger.claim_recalled(day.network)
+    day.ledger.take_over_recalled(day.network)
     day.ledger = json.decode_saved<Ledger>(json.encode(day.ledger))
     day.inspect()
   }
@@ -446,7 +446,7 @@ test "the same holds when crews cancel jobs that they haven't started" {
       else => day.advance(at, rng.below(pipe_count))
     }
 
-    day.ledger.claim_recalled(day.network)
+    day.ledger.take_over_recalled(day.network)
     day.ledger = json.decode_saved<Ledger>(json.encode(day.ledger))
     day.inspect()
   }

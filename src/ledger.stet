@@ -97,7 +97,9 @@ pub type Ledger {
   }
   // Only a plan, which checks the protected buildings, adds to the valves that jobs hold. A repair
   // may too, but only one that already counted as closed.
-  claim every method except [plan, mark_repaired, pass_on] { @holds_within(old self) }
+  claim every method except [plan, mark_repaired, take_over_repaired, take_over_needed] {
+    @holds_within(old self)
+  }
   // A valve stays recorded as broken until a repair, and only a report records it so.
   claim every method except [mark_broken, mark_stuck_shut, mark_repaired] {
     identical(@broken, old @broken)

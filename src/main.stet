@@ -76,7 +76,7 @@ claim before Site.save_map(_, map) {
 // The valves that a new map takes back from a list are saved as claimed before the map is.
 claim before Site.save_map(_, map) {
   any map_file.parse(text) returned network {
-    text == map and any Site.save_ledger(_, used, _) returned _ { identical(used, network) }
+    text == map and any Site.save_with_takeovers(_, used, _) returned _ { identical(used, network) }
   }
 }
 
@@ -87,7 +87,7 @@ claim before Site.load_map(_) { locks.lock_map returned _ }
 claim never uses Site.load_map except [Site.read, Site.change, Site.adopt_old_map]
 
 // No command saves the ledger without a lock that keeps the others out.
-claim before Site.save_ledger(_, _, _) {
+claim before Site.save_with_takeovers(_, _, _) {
   locks.Locks.lock_ledger returned _ or locks.lock_map(_, :exclusive, _) returned _
 }
 
@@ -97,7 +97,7 @@ claim never uses files except [
   io.make_folders,
   io.open_to_write,
   Disk.lock,
-  Site.save_ledger,
+  Site.save_with_takeovers,
   Site.save_map,
 ]
 

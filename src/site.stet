@@ -38,7 +38,7 @@ pub fn Site.create(self, map: [u8]) -> (Network, Ledger) {
   // The map comes last, so a site that has a map and no ledger has lost its claims.
   if not @has_ledger() {
     var empty = Ledger.new()
-    @save_ledger(network, edit empty)
+    @save_with_takeovers(network, edit empty)
   }
 
   var ledger = @load_ledger()
@@ -64,7 +64,7 @@ pub fn Site.replace_map(self, map: [u8]) -> (Network, Ledger) {
 fn Site.adopt_old_map(self, edit ledger: Ledger) {
   found = @load_map() catch SiteError(_) { return }
   ledger.expect_only_map(found.checksum)
-  ledger.claim_recalled(found.network)
+  ledger.take_over_recalled(found.network)
 }
 
 // The two files can't be replaced at once, so the ledger accepts both the old map and the new until
@@ -72,10 +72,10 @@ fn Site.adopt_old_map(self, edit ledger: Ledger) {
 fn Site.install_map(self, map: [u8], network: Network, edit ledger: Ledger) {
   checksum = checksum_of(map)
   ledger.expect_map(checksum)
-  @save_ledger(network, edit ledger)
+  @save_with_takeovers(network, edit ledger)
   @save_map(map)
   ledger.expect_only_map(checksum)
-  @save_ledger(network, edit ledger)
+  @save_with_takeovers(network, edit ledger)
 }
 
 // This needs only permission to read, and doesn't wait for crews' commands.
@@ -95,18 +95,20 @@ pub fn Site.read(self) -> (Network, Ledger) {
 // Changes the ledger, and then prints the reply. `decide` may be called more than once.
 pub fn Site.change<E>(self, decide: readonly fn(Network, edit Ledger) -> Reply fails E) {
   // A crew is told nothing until it's on the disk.
-  claim before io.write_stdout(_) { Site.save_ledger returned _ }
-  claim if succeeds { Site.save_ledger returned _ and io.write_stdout returned _ }
+  claim before io.write_stdout(_) { Site.save_with_takeovers returned _ }
+  claim if succeeds {
+    Site.save_with_takeovers returned _ and io.write_stdout returned _
+  }
 
   // No other command can come between reading the ledger and saving it.
-  claim before Site.save_ledger(_, _, _) {
+  claim before Site.save_with_takeovers(_, _, _) {
     last Locks.lock_ledger returned _
       and Locks.unlock_ledger never called
       and after Locks.lock_ledger(_, _) returned _ { Site.load_ledger_for returned _ }
   }
 
   // Nothing is saved, and so nothing is printed, unless the ledger accepts the map that was used.
-  claim before Site.save_ledger(_, used, _) {
+  claim before Site.save_with_takeovers(_, used, _) {
     any Site.load_map(_) returned found {
       identical(used, found.network) and last Site.load_ledger_for(_, found.checksum) returned _
     }
@@ -131,7 +133,7 @@ pub fn Site.change<E>(self, decide: readonly fn(Network, edit Ledger) -> Reply f
     reply = decide(map.network, edit ledger)
     if valves.has_all(reply.valves) {
       // It's saved even if nothing changed, since an earlier try may have died before its sync.
-      @save_ledger(map.network, edit ledger)
+      @save_with_takeovers(map.network, edit ledger)
       held.unlock_ledger()
       tell(reply)
       return
@@ -217,11 +219,11 @@ fn Site.load_ledger_for(self, checksum: Text) -> Ledger {
   ledger
 }
 
-// A crew may be told not to open a valve as soon as this returns, and the map that shows why could
-// be lost. So the job that needs the valve claims it first.
-fn Site.save_ledger(self, network: Network, edit ledger: Ledger) {
+// Saves the ledger. A crew may be told not to open a valve as soon as this returns, and the map
+// that shows why could be lost. So the job that needs the valve takes it over first.
+fn Site.save_with_takeovers(self, network: Network, edit ledger: Ledger) {
   claim if succeeds { io.save(_, _, true) returned _ }
 
-  if not ledger.opening_valves().is_empty() { ledger.claim_recalled(network) }
+  ledger.take_over_recalled(network)
   io.save("{@folder}/ledger.json", json.pretty(json.encode(ledger)) + "\n")
 }

@@ -45,7 +45,7 @@ pub fn Ledger.finish(edit self, network: Network, name: Str, crew: Str) -> Set<T
 
   spec was = self
   _ = @job_of(name, crew)
-  held = @offer_valves(network, name)
+  held = @take_over_from_finishing(network, name)
   spec handed = self
   @stop_work(name)
 
@@ -158,7 +158,7 @@ pub fn Ledger.cancel(edit self, network: Network, name: Str, crew: Str) -> ignor
   ended.claims
 }
 
-// Removes a job and any booking for it, once exposed jobs have claimed what's recalled for them.
+// Removes a job and any booking for it, once exposed jobs have taken over what's recalled for them.
 fn Ledger.end_job(edit self, network: Network, name: Str) {
   claim not @jobs.has(name) and @keeps_others(old self, name)
   claim not @bookings.has(name) and @keeps_other_bookings(old self, name)
@@ -166,7 +166,7 @@ fn Ledger.end_job(edit self, network: Network, name: Str) {
     other == name or @jobs[other].claims.has_all((old self).recalled_for(network, job))
   }
 
-  @claim_recalled(network)
+  @take_over_recalled(network)
   @jobs.retain((other, _) => other != name)
   @bookings.retain((other, _) => other != name)
 }

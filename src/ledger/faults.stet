@@ -89,7 +89,7 @@ pub fn Ledger.mark_repaired(edit self, network: Network, valve: Str) {
     if (old @stuck_shut).has(valve) and not (old self).withholds_from_protected(network, valve) {
       (every name, _ in @jobs { (old @jobs).has(name) }) and every name, job in old @jobs {
         if job.last_defense(network, (old self).closed_valves()) returns needed {
-          @jobs[name].gains_if_needed(job, needed, valve)
+          @jobs[name].gains_just(job, needed, Set.of([Text(valve)]))
         }
       }
     } else {
@@ -99,10 +99,7 @@ pub fn Ledger.mark_repaired(edit self, network: Network, valve: Str) {
 
   if not network.valves.has(valve) and not @broken.has(valve) { fail Refusal.unknown_valve(valve) }
   spec was = self
-  if @stuck_shut.has(valve) and not @withholds_from_protected(network, valve) {
-    @pass_on(network, @closed_valves(), valve)
-  }
-
+  @take_over_repaired(network, valve)
   @stuck_shut.retain(it => it != valve)
   @broken.retain(it => it != valve)
   @fresh_valves.retain(it => it != valve)  // If a job needs it, the reply says to keep it closed.

@@ -62,21 +62,14 @@ pub fn Ledger.plan(
   @check_same_job(name, crew, pipes)
   @check_same_booking(name, crew, pipes)
 
-  var own = Set<Text>(), needed = Set<Text>()
-  if @jobs.get(name) is some(earlier) {
-    // A job that had finished doesn't take back the valves that it left for others to open.
-    own = earlier.held()
-
-    // These keep an exposed job dry until its crew gets to the new valves.
-    needed = earlier.last_defense(network, @closed_valves())
-  }
-
   working = network.valves.difference(@broken)
   if not network.isolates(working, pipes) { fail Refusal.no_enclosure }
   isolation = network.boundary(pipes, working)
   @check_not_opening(name, isolation)
-  own.add_all(isolation)
-  claims = own.union(needed)
+
+  // A job that had finished doesn't take back the valves that it left for others to open.
+  own = (@jobs.get(name)?.held() else Set<Text>()).union(isolation)
+  claims = own.union(@taken_over_by_new_plan(network, name))
   prove if @jobs.get(name) is some(earlier) {
     earlier.is_defended_by(network, @closed_valves(), claims)
   }

@@ -1,25 +1,6 @@
 // Lemmas about the ledger.
 part of ledger
 
-// Whether a job now has all that it needs of these valves.
-spec fn Job.has_taken_over(
-  self,
-  was: Job,
-  network: Network,
-  closed: Set<Text>,
-  valves: Set<Text>,
-) -> Bool {
-  @carries_on(was)
-    and (every valve in @claims { was.claims.has(valve) or valves.has(valve) })
-    and every opened: Set<Text> {
-      if every valve in opened {
-        valves.has(valve) and not @claims.has(valve) and not was.isolates_with(valve)
-      } {
-        was.is_spared_by(network, closed, opened)
-      }
-    }
-}
-
 proof fn Ledger.list_spares_others(
   self,
   handed: Ledger,
