@@ -32,10 +32,7 @@ pub type Ledger {
   // replaced, and none if an earlier release saved the ledger.
   pub readonly map_checksums: Set<Text> = Set(),
   pub readonly bookings: Map<Text, Booking> = Map(),  // by the name of their job
-  // A valve is fresh from when a plan claims it while no job holds it, until a crew leaves it
-  // closed or it's repaired. So unless it's broken or on a list to open, only a crew that's at work
-  // behind it can have closed it. The releases before `cancel` kept no such record, so none of the
-  // valves that were held then is fresh.
+  // The saved form of the record of valves left closed. See ledger/left_closed.stet.
   pub readonly fresh_valves: Set<Text> = Set(),
 }
   claim every _, job in @jobs {
@@ -121,11 +118,17 @@ pub type Ledger {
   claim every method except [book, unbook, sign_off, cancel, end_job] {
     identical(@bookings, old @bookings)
   }
-  // Only a plan makes a valve fresh, and only one that no job holds.
-  claim every method except [plan] { (old @fresh_valves).has_all(@fresh_valves) }
+  // Only a plan takes a valve off the record of those left closed, and only one that no job holds.
+  claim every method except [plan, record_left_closed_for_plan] {
+    every valve: Text {
+      if (old self).is_recorded_left_closed(valve) { @is_recorded_left_closed(valve) }
+    }
+  }
   claim every method {
-    every valve in @fresh_valves {
-      (old @fresh_valves).has(valve) or every _, job in old @jobs { not job.held().has(valve) }
+    every _, job in old @jobs {
+      every valve in job.held() {
+        if (old self).is_recorded_left_closed(valve) { @is_recorded_left_closed(valve) }
+      }
     }
   }
   // Once a valve that's held may have been left closed, no change loses that.

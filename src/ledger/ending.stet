@@ -39,7 +39,7 @@ pub fn Ledger.finish(edit self, network: Network, name: Str, crew: Str) -> Set<T
   // Nor can a cancel forget one that this crew leaves closed.
   claim if succeeds {
     (old @jobs).get(name) is some(job) and every valve in job.held() {
-      @jobs[name].is_opening(valve) or not @fresh_valves.has(valve)
+      @jobs[name].is_opening(valve) or @is_recorded_left_closed(valve)
     }
   }
 
@@ -64,7 +64,7 @@ fn Ledger.stop_work(edit self, name: Str) {
   }
 
   claim every valve in (old @jobs)[name].held() {
-    @jobs[name].is_opening(valve) or not @fresh_valves.has(valve)
+    @jobs[name].is_opening(valve) or @is_recorded_left_closed(valve)
   }
 
   if @jobs[name].stage is :reopening(_) { return }
@@ -72,7 +72,7 @@ fn Ledger.stop_work(edit self, name: Str) {
     not @jobs.any((other, job) => other != name and job.relies_on(valve))
   })
 
-  @fresh_valves.remove_all(@jobs[name].claims.difference(to_open))
+  @record_left_closed(@jobs[name].claims.difference(to_open))
   @jobs[name].stage = :reopening(to_open)
 }
 
@@ -95,7 +95,8 @@ pub fn Ledger.sign_off(edit self, network: Network, name: Str, crew: Str) -> ign
   }
 
   claim if succeeds {
-    (old @jobs).get(name) is some(job) and not @fresh_valves.has_any(job.held())
+    (old @jobs).get(name) is some(job)
+      and every valve in job.held() { @is_recorded_left_closed(valve) }
   }
 
   ended = @job_of(name, crew)
@@ -103,7 +104,7 @@ pub fn Ledger.sign_off(edit self, network: Network, name: Str, crew: Str) -> ign
   @end_job(network, name)
 
   // Each valve on its list is now open, or was left closed because a warning took it back.
-  @fresh_valves.remove_all(ended.held())
+  @record_left_closed(ended.held())
   ended.claims
 }
 
@@ -153,7 +154,7 @@ pub fn Ledger.cancel(edit self, network: Network, name: Str, crew: Str) -> ignor
 
   spec was = self
   @end_job(network, name)
-  @fresh_valves.retain_all(@held_valves())
+  @forget_unheld_valves()
   proof was.others_keep_them(self, name, valves)
   ended.claims
 }

@@ -23,7 +23,7 @@ pub fn Ledger.mark_broken(edit self, network: Network, valve: Str) {
 
   if not network.valves.has(valve) { fail Refusal.unknown_valve(valve) }
   for _, edit job in @jobs { job.distrust(valve) }
-  @broken.add(valve)
+  @broken.add(valve)  // It counts as left closed while it's broken, so that needs no record yet.
 }
 
 fn Job.distrust(edit self, valve: Str) {
@@ -100,9 +100,11 @@ pub fn Ledger.mark_repaired(edit self, network: Network, valve: Str) {
   if not network.valves.has(valve) and not @broken.has(valve) { fail Refusal.unknown_valve(valve) }
   spec was = self
   @take_over_repaired(network, valve)
+
+  // If a job needs it, the reply says to keep it closed, and being broken will no longer show that.
+  @record_left_closed(Set.of([Text(valve)]))
   @stuck_shut.retain(it => it != valve)
   @broken.retain(it => it != valve)
-  @fresh_valves.retain(it => it != valve)  // If a job needs it, the reply says to keep it closed.
   prove every _, job in @jobs { was.closes_all_but(job.held(), Set()) }
   prove was.holds_within(self)
 }

@@ -43,7 +43,7 @@ pub fn Ledger.plan(
 
   claim if succeeds {
     every valve in result {
-      @fresh_valves.has(valve) or (old self).held_valves().has(valve)
+      not @is_recorded_left_closed(valve) or any _, job in old @jobs { job.held().has(valve) }
     }
   }
 
@@ -77,11 +77,11 @@ pub fn Ledger.plan(
   prove @closes_all_but(claims, isolation)
 
   var next = copy self
+  next.record_left_closed_for_plan(name, isolation)
   next.jobs[name] = Job { crew, pipes, claims, stage: :working(isolation) }
   prove every _, job in next.jobs { @closes_all_but(job.held(), isolation) }
   proof @endangers_by(next, network, isolation)
   @check_plan(next, network, name, own)
-  next.fresh_valves = @fresh_after_plan(name, isolation)
   proof @left_closed_stays(next, name)
   self = next
   isolation

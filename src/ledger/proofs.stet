@@ -41,11 +41,15 @@ proof fn Ledger.others_keep_them(self, next: Ledger, name: Str, valves: Set<Text
 proof fn Ledger.left_closed_stays(self, next: Ledger, name: Str) {
   require next.keeps_others(self, name) and identical(@broken, next.broken)
   require every _, job in @jobs {
-    every valve in job.held() { @fresh_valves.has(valve) or not next.fresh_valves.has(valve) }
+    every valve in job.held() {
+      if @is_recorded_left_closed(valve) { next.is_recorded_left_closed(valve) }
+    }
   }
 
-  require every valve in next.fresh_valves {
-    not (@jobs.get(name) is some(job) and job.is_opening(valve))
+  require every valve: Text {
+    if @jobs.get(name) is some(job) and job.is_opening(valve) {
+      next.is_recorded_left_closed(valve)
+    }
   }
 
   claim every _, job in @jobs {
