@@ -148,6 +148,9 @@ pub Ledger is Json { is_saved = true }
 
 pub fn Ledger.new() -> Ledger { Ledger { jobs: Map(), broken: Set() } }
 
+// Returns the valves that may count toward an isolation.
+fn Ledger.working_valves(self, network: Network) -> Set<Text> { network.valves.difference(@broken) }
+
 // Returns the valves that may be closed for any job.
 pub fn Ledger.held_valves(self) -> Set<Text> {
   claim every valve: Text {

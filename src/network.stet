@@ -168,18 +168,18 @@ pub fn Network.isolates(self, closed: Set<Text>, pipes: Set<Text>) -> Bool {
   not @sources.has_any(zone)
 }
 
-// Returns the nearest of the `working` valves in each direction from `pipes`. That includes one
-// that leads to a dead end, since the water behind it would drain into the work.
-pub fn Network.boundary(self, pipes: Set<Text>, working: Set<Text>) -> Set<Text> {
-  claim working.has_all(result)
-
-  // If any set of working valves would isolate the pipes, these do.
-  claim if @are_cut_off(pipes, working) { @are_cut_off(pipes, result) }
+// Returns the nearest of the `working` valves in each direction from `pipes`, or none if no set of
+// them keeps every source away. That includes one that leads to a dead end, since the water behind
+// it would drain into the work.
+pub fn Network.enclosure(self, pipes: Set<Text>, working: Set<Text>) -> Set<Text>? {
+  claim (result is not none) == @are_cut_off(pipes, working)
+  claim if result is some(valves) { working.has_all(valves) and @are_cut_off(pipes, valves) }
 
   zone = @spread(pipes, working)
   proof @zone_decides(pipes, working, zone)
+  if @sources.has_any(zone) { return none }
   valves = @valves_around(zone)
-  proof if not @sources.has_any(zone) { @sealed_keeps_out(valves, zone) }
+  proof @sealed_keeps_out(valves, zone)
   valves
 }
 

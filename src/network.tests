@@ -30,14 +30,20 @@ test "a building is dry only when all of its feeds are" {
   expect dry("V1 V3") == "hall clinic"
 }
 
-test "the boundary is the nearest working valve in each direction" {
-  expect ring().boundary(set_of("a"), set_of("V1 V2 V3")) == set_of("V1 V2")
-  expect ring().boundary(set_of("spur"), set_of("V1 V2 V3")) == set_of("V2 V3")
-  expect ring().boundary(set_of("a"), set_of("V1 V3")) == set_of("V1 V3")
+test "an enclosure is the nearest working valve in each direction" {
+  expect ring().enclosure(set_of("a"), set_of("V1 V2 V3")) == set_of("V1 V2")
+  expect ring().enclosure(set_of("spur"), set_of("V1 V2 V3")) == set_of("V2 V3")
+  expect ring().enclosure(set_of("a"), set_of("V1 V3")) == set_of("V1 V3")
+}
+
+test "there's no enclosure if a source can get past the working valves" {
+  expect ring().enclosure(set_of("a"), set_of("V1 V2")) is not none
+  expect ring().enclosure(set_of("a"), set_of("V1")) is none
+  expect ring().enclosure(set_of("main"), set_of("V1 V2 V3")) is none
 }
 
 test "a valve between two of the job's pipes isn't needed" {
-  expect ring().boundary(set_of("a b"), set_of("V1 V2 V3")) == set_of("V1 V3")
+  expect ring().enclosure(set_of("a b"), set_of("V1 V2 V3")) == set_of("V1 V3")
 }
 
 test "a pipe is isolated only if every way to a source is closed" {

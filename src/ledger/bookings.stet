@@ -25,8 +25,7 @@ pub fn Ledger.book(edit self, network: Network, name: Name, booking: Booking) {
   }
 
   @check_same_job(name, booking.crew, booking.pipes)
-  working = network.valves.difference(@broken)
-  if not network.isolates(working, booking.pipes) { fail Refusal.no_enclosure }
+  _ = @isolation_for(network, booking.pipes)  // The forecast leaves out a booking that has none.
 
   next = @with_booking(name, booking)
   next.check_forecast(network, name, booking.period)
@@ -105,15 +104,16 @@ pub fn Ledger.forecast(self, network: Network) -> Forecast {
   claim every name, shutoff in result.shutoffs {
     @bookings.get(name) is some(booking)
       and shutoff.period == booking.period
-      and shutoff.valves == network.boundary(booking.pipes, network.valves.difference(@broken))
+      and network.enclosure(booking.pipes, network.valves.difference(@broken)) == shutoff.valves
   }
 
-  working = network.valves.difference(@broken)
+  working = @working_valves(network)
   var shutoffs = Map<Text, Shutoff>()
   for name, booking in @bookings {
     pipes = booking.pipes
-    if pipes.all(pipe => network.has_pipe(pipe)) and network.isolates(working, pipes) {
-      shutoffs[name] = Shutoff { valves: network.boundary(pipes, working), period: booking.period }
+    if pipes.all(pipe => network.has_pipe(pipe))
+        and network.enclosure(pipes, working) is some(valves) {
+      shutoffs[name] = Shutoff { valves, period: booking.period }
     }
   }
 

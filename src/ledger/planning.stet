@@ -52,26 +52,23 @@ pub fn Ledger.plan(
       and @is_free_for(name, crew, pipes)
       and every pipe in pipes { network.has_pipe(pipe) } {
     usable = network.valves.difference(@broken)
-    nearest = network.boundary(pipes, usable)
     not network.are_cut_off(pipes, usable)
-      or @is_other_opening(name, nearest)
-      or @would_endanger(network, nearest)
+      or (network.enclosure(pipes, usable) is some(nearest)
+        and (@is_other_opening(name, nearest) or @would_endanger(network, nearest)))
   }
 
   check_pipes(network, pipes)
   @check_same_job(name, crew, pipes)
   @check_same_booking(name, crew, pipes)
-
-  working = network.valves.difference(@broken)
-  if not network.isolates(working, pipes) { fail Refusal.no_enclosure }
-  isolation = network.boundary(pipes, working)
+  isolation = @isolation_for(network, pipes)
   @check_not_opening(name, isolation)
 
   // A job that had finished doesn't take back the valves that it left for others to open.
   own = (@jobs.get(name)?.held() else Set<Text>()).union(isolation)
-  claims = own.union(@taken_over_by_new_plan(network, name))
-  prove if @jobs.get(name) is some(earlier) {
-    earlier.is_defended_by(network, @closed_valves(), claims)
+  taken_over = @taken_over_by_new_plan(network, name)
+  claims = own.union(taken_over)
+  proof if @jobs.get(name) is some(earlier) {
+    earlier.more_defends(network, @closed_valves(), taken_over, claims)
   }
 
   prove @closes_all_but(claims, isolation)
@@ -85,6 +82,11 @@ pub fn Ledger.plan(
   proof @left_closed_stays(next, name)
   self = next
   isolation
+}
+
+// Returns the valves that a crew would be told to close for these pipes.
+fn Ledger.isolation_for(self, network: Network, pipes: Set<Text>) -> Set<Text> {
+  network.enclosure(pipes, @working_valves(network)) else fail Refusal.no_enclosure
 }
 
 fn Ledger.check_same_booking(self, name: Str, crew: Str, pipes: Set<Text>) {

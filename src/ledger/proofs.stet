@@ -58,3 +58,14 @@ proof fn Ledger.left_closed_stays(self, next: Ledger, name: Str) {
     }
   }
 }
+
+proof fn Job.more_defends(
+  self,
+  network: Network,
+  closed: Set<Text>,
+  kept: Set<Text>,
+  more: Set<Text>,
+) {
+  require @is_defended_by(network, closed, kept) and more.has_all(kept)
+  claim @is_defended_by(network, closed, more)
+}

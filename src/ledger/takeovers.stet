@@ -14,10 +14,10 @@ part of ledger
 // Returns the valves that a job takes over if it's planned again. They keep it dry until its crew
 // gets to the new ones. They count toward the plan's check, so `plan` records them itself.
 fn Ledger.taken_over_by_new_plan(self, network: Network, name: Str) -> Set<Text> {
+  claim @closes_all_but(result, Set())
   claim if @jobs.get(name) is some(job) {
     result == job.last_defense(network, @closed_valves())
-  } else {
-    result.is_empty()
+      and job.is_defended_by(network, @closed_valves(), result)
   }
 
   job = @jobs.get(name) else return Set()
