@@ -4,7 +4,7 @@
 import json { Json }
 import ./forecast { Booking, Forecast, Shutoff }
 import ./names { Name }
-import ./network { Network }
+import ./network { Building, Network }
 import ./times { Period, Time, all_time }
 
 part ledger/jobs

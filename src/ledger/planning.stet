@@ -78,7 +78,7 @@ pub fn Ledger.plan(
   next.jobs[name] = Job { crew, pipes, claims, stage: :working(isolation) }
   prove every _, job in next.jobs { @closes_all_but(job.held(), isolation) }
   proof @endangers_by(next, network, isolation)
-  @check_plan(next, network, name, own)
+  @check_spares_protected(next, network, name, own)
   proof @left_closed_stays(next, name)
   self = next
   isolation

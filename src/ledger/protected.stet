@@ -15,9 +15,15 @@ pub spec fn Ledger.spares_protected(self, network: Network) -> Bool {
   }
 }
 
-// Fails if a protected building is dry in `next`, which has the job's plan, and says so if one was
-// dry already. That takes another search, so it's only asked of a plan that's refused.
-fn Ledger.check_plan(self, next: Ledger, network: Network, name: Str, own: Set<Text>) {
+// Fails if a protected building is dry in `next`, which has the plan of the job that's asking. That
+// job's `own` valves leave out any that it's taking over.
+fn Ledger.check_spares_protected(
+  self,
+  next: Ledger,
+  network: Network,
+  asking: Str,
+  own: Set<Text>,
+) {
   proved require @holds_within(next) and identical(@stuck_shut, next.stuck_shut)
   claim succeeds == next.spares_protected(network)
   claim if succeeds {
@@ -26,31 +32,31 @@ fn Ledger.check_plan(self, next: Ledger, network: Network, name: Str, own: Set<T
     next.would_endanger(network, Set())
   }
 
+  closed = next.closed_valves()
   spec was = @closed_valves()
-  spec now = next.closed_valves()
-  proof network.closing_adds_no_water(was, now)
-  next.check_protected(network, name, own) catch reason {
-    if @dry_protected(network).first() is some(building) { fail Refusal.already_dry(building) }
-    fail reason
-  }
-}
-
-// Fails if the jobs together leave a protected building dry, and names the others that have a part
-// in it, unless the job that's asking would do it with just its `own` valves. Those leave out any
-// that it's taking over.
-fn Ledger.check_protected(self, network: Network, asking: Str, own: Set<Text>) {
-  claim succeeds == @spares_protected(network)
-  claim if fails { @would_endanger(network, Set()) }
-
-  closed = @closed_valves()
+  proof network.closing_adds_no_water(was, closed)
   dry = network.dry_buildings(closed)
   building = dry.first_where(it => it.is_protected) else return
-  feeds = Set.of(building.feeds)
-  if network.isolates(own.union(@stuck_shut), feeds) { fail Refusal.cuts_off(building.name, []) }
 
-  around = network.valves_around(network.spread(feeds, closed)).difference(@stuck_shut)
-  others = @names_where((other, job) => other != asking and job.held().has_any(around))
-  fail Refusal.cuts_off(building.name, others)
+  // This takes another search, so it's only asked of a plan that's refused.
+  if @dry_protected(network).first() is some(first) { fail Refusal.already_dry(first) }
+  fail Refusal.cuts_off(building.name, next.others_cutting_off(network, building, asking, own))
+}
+
+// Returns the other jobs that have a part in a building's being dry. There are none if the job
+// that's asking would do it with just its `own` valves, and those that are stuck shut.
+fn Ledger.others_cutting_off(
+  self,
+  network: Network,
+  building: Building,
+  asking: Str,
+  own: Set<Text>,
+) -> List<Text> {
+  feeds = Set.of(building.feeds)
+  if network.isolates(own.union(@stuck_shut), feeds) { return [] }
+
+  around = network.valves_around(network.spread(feeds, @closed_valves())).difference(@stuck_shut)
+  @names_where((other, job) => other != asking and job.held().has_any(around))
 }
 
 // Whether closing these valves, as well as the jobs' own and those that are stuck shut, could leave
