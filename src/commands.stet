@@ -24,7 +24,7 @@ pub fn plan(network: Network, edit ledger: Ledger, job: Name, crew: Name, pipes:
 
   // With more valves closed, an exposed job may come to need one that's already on a list to open.
   recalled = ledger.recalled_valves(network)
-  if not recalled.is_empty() { text.add(report.job_warnings(network, ledger)) }
+  if not recalled.is_empty() { text.add(report.exposure_warnings(network, ledger)) }
   Reply { text, valves: ledger.jobs[job].claims.union(recalled) }
 }
 
@@ -70,7 +70,7 @@ pub fn book(
 
 pub fn unbook(edit ledger: Ledger, job: Name, crew: Name) -> Reply {
   ledger.unbook(job, crew)
-  Reply { text: "Job {job} is no longer booked.\n", valves: Set() }
+  Reply { text: report.unbooking(job), valves: Set() }
 }
 
 fn pipe_set(pipes: [Name]) -> Set<Text> { Set.of(pipes.map(pipe => Text(pipe))) }

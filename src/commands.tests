@@ -703,9 +703,9 @@ fn Week.inspect(self) {
 
   lost = @diary.broken.difference(@diary.world.valves()).keys().sorted()
   faults = lost.map(valve => lost_fault_warning(valve)).join("")
-  schedule.add(
-    @diary.outage_lines("Outages", _ => false) + report.job_warnings(@network, @unbooked)
-  )
+  schedule.add(@diary.outage_lines("Outages", _ => false))
+  schedule.add(report.exposure_warnings(@network, @unbooked))
+  schedule.add(report.protected_warnings(@network, @unbooked))
   expect report.schedule(@network, @ledger) == schedule + warnings + faults
   expect report.status(@network, @ledger)
     == report.status(@network, @unbooked).trim_suffix(faults) + warnings + faults

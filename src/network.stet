@@ -6,6 +6,8 @@ pub data Exit { to: Text, valve: Text? }
 
 pub data Building { name: Text, feeds: List<Text>, is_protected: Bool }
 
+pub fn Building.is_fed_by(self, pipes: Set<Text>) -> Bool { @feeds.any(feed => pipes.has(feed)) }
+
 pub type Network {
   exits: Map<Text, List<Exit>> = Map(),
   pub readonly valves: Set<Text> = Set(),
@@ -155,7 +157,7 @@ pub fn Network.dry_buildings(self, closed: Set<Text>) -> List<Building> {
   claim result == @buildings.filter(building => @is_dry(building, closed))
 
   supplied = @spread(@sources, closed)
-  @buildings.filter(building => not building.feeds.any(feed => supplied.has(feed)))
+  @buildings.filter(building => not building.is_fed_by(supplied))
 }
 
 // Whether closing these valves keeps every source's water out of `pipes`. It searches from the

@@ -74,8 +74,6 @@ pub fn Network.narrow(
   (dry, Unsettled { pipes, buildings })
 }
 
-pub fn Building.is_fed_by(self, pipes: Set<Text>) -> Bool { @feeds.any(feed => pipes.has(feed)) }
-
 // Returns those of `pipes` that have water, and looks at no others.
 fn Network.supplied_among(self, pipes: Set<Text>, closed: Set<Text>) -> Set<Text> {
   proved require @leads_to_water(pipes, closed, closed)

@@ -83,6 +83,8 @@ pub fn booking(network: Network, ledger: Ledger, name: Str) -> Text {
   "Job {name} is booked.\n" + outage_lines("Outages that it adds", added)
 }
 
+pub fn unbooking(name: Str) -> Text { "Job {name} is no longer booked.\n" }
+
 pub fn schedule(network: Network, ledger: Ledger) -> Text {
   ready = ledger.ready_bookings(network)
   var text = "Bookings: {ledger.bookings.size}\n"
@@ -124,7 +126,7 @@ fn condition_of(ledger: Ledger, valve: Str) -> Str {
 }
 
 fn warnings(network: Network, ledger: Ledger) -> Text {
-  var text = job_warnings(network, ledger)
+  var text = exposure_warnings(network, ledger) + protected_warnings(network, ledger)
   for name in ledger.failing_bookings(network) {
     text.add("WARNING: booking {name} (crew {ledger.bookings[name].crew}) would now be refused.\n")
   }
@@ -137,7 +139,8 @@ fn warnings(network: Network, ledger: Ledger) -> Text {
   text
 }
 
-pub fn job_warnings(network: Network, ledger: Ledger) -> Text {
+// Warns of each job that's NOT ISOLATED, and of the valves that it needs kept closed.
+pub fn exposure_warnings(network: Network, ledger: Ledger) -> Text {
   closed = ledger.closed_valves()
   var text = ""
   for name, job in ledger.jobs {
@@ -152,11 +155,11 @@ pub fn job_warnings(network: Network, ledger: Ledger) -> Text {
     }
   }
 
-  for building in ledger.dry_protected(network) {
-    text.add("WARNING: protected building {building} is dry.\n")
-  }
-
   text
+}
+
+pub fn protected_warnings(network: Network, ledger: Ledger) -> Text {
+  ledger.dry_protected(network).map(name => "WARNING: protected building {name} is dry.\n").join("")
 }
 
 pub fn refusal(reason: Refusal) -> Text {
