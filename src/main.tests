@@ -9,19 +9,41 @@ import server/scenarios {
 }
 import ./samples { campus_map, hour, lost_fault_warning }
 
-fn with_machine(scene: fn()) {
+// Runs the scene on a machine that has no site yet. Its file first.map holds `map`, and halls.map
+// is the campus with the halls protected.
+fn with_machine(map: [u8] = campus_map, scene: fn()) {
   halls_map = campus_map.replace("building halls", "protected halls")
-  files: [(Str, [u8])] = [("campus.map", campus_map), ("halls.map", halls_map)]
+  files: [(Str, [u8])] = [("first.map", map), ("halls.map", halls_map)]
   scenarios.run(main, autostart: false, settings: ["VALVES_SITE=site"], files: files, scene)
 }
 
-// Runs each of `commands` on a new site, and then the scene.
-fn with_site(commands: [Str], scene: fn()) {
-  with_machine(() => {
-    _ = output("init campus.map")
-    for command in commands { _ = output(command) }
+// Sets up a site with first.map, plays each of the scripts on it, and then runs the scene.
+fn with_site(scripts: [Str], map: [u8] = campus_map, scene: fn()) {
+  with_machine(map: map, () => {
+    play("init first.map")
+    for script in scripts { play(script) }
     scene()
   })
+}
+
+// Runs a script such as "lose the map; init new.map", and returns what each of its steps printed.
+fn play(script: Str) -> ignorable List<Text> {
+  script.split_text("; ").map(step => take_step(step))
+}
+
+fn last_reply(script: Str) -> Text { play(script).last() else panic("a script has a step") }
+
+// Damages the site, or runs a command that has to succeed.
+fn take_step(step: Str) -> Text {
+  match step {
+    "lose the map" => remove_file("site/map")
+    "damage the map" => write_file("site/map", "valve")
+    "edit the map" => write_file("site/map", campus_map.replace("protected clinic south\n", ""))
+    "use an old ledger" => write_old_ledger()
+    else => return output(step)
+  }
+
+  ""
 }
 
 // Returns what a command prints, less its last newline. The command has to succeed.
@@ -37,11 +59,11 @@ fn failure(exit_code: Int, message: Str) -> CommandResult {
 
 test "a new site has no jobs, and can't be set up again" with scenarios {
   with_machine(() => {
-    expect output("init campus.map")
+    expect output("init first.map")
       == "The map has 7 pipes, 6 valves and 5 buildings (1 protected)."
     expect output("status")
       == "Open jobs: 0\nClosed valves: 0\nDry buildings, for all jobs together: 0 of 5"
-    expect run_command("init campus.map") == failure(1, "refused: that folder is already set up")
+    expect run_command("init first.map") == failure(1, "refused: that folder is already set up")
   })
 }
 
@@ -60,13 +82,13 @@ test "a bad map or a wrong folder is reported" with scenarios {
 }
 
 test "whatever fails, a site is set up fully or not at all" with scenarios {
-  with_machine(() => check_all_or_nothing("init campus.map", reads: ["status"]))
+  with_machine(() => check_all_or_nothing("init first.map", reads: ["status"]))
 }
 
 test "of two commands that set up one site, only one does" with scenarios {
   with_machine(() => {
     write_file("small.map", "source s\n")
-    check_concurrent("init campus.map", "init small.map", reads: ["status"])
+    check_concurrent("init first.map", "init small.map", reads: ["status"])
   })
 }
 
@@ -169,7 +191,7 @@ test "a lost file of locks is reported, and `init` doesn't make another" with sc
   with_site([plan_leak], () => {
     remove_file("site/locks")
     expect run_command(plan_meter) == failure(3, locks_lost)
-    expect run_command("init campus.map") == failure(3, locks_lost)
+    expect run_command("init first.map") == failure(3, locks_lost)
     expect read_file("site/locks") is none
 
     write_file("site/locks", "")
@@ -184,8 +206,8 @@ fn site_files() -> List<Text?> {
 test "whichever file a site has lost, a command that fails leaves it as it was" with scenarios {
   lost = each("locks", "map", "ledger.json")
   command = each(
-    "init campus.map",
-    "remap campus.map",
+    "init first.map",
+    "remap first.map",
     "status",
     plan_meter,
     finish_leak,
@@ -229,11 +251,9 @@ test "a ledger that contradicts itself gives no crew a list" with scenarios {
 }
 
 test "names that look like JSON are read back as they were saved" with scenarios {
-  with_machine(() => {
-    name = each(`a"b`, `a\`, `{[,:]}`, `\u0041`, "Hörsaal")
-    write_file("odd.map", "source s\npipe {name}\nvalve {name} s {name}\n")
-    _ = output("init odd.map")
-    _ = output("plan '{name}' '{name}' --crew '{name}'")
+  name = each(`a"b`, `a\`, `{[,:]}`, `\u0041`, "Hörsaal")
+  with_site([], map: "source s\npipe {name}\nvalve {name} s {name}\n", () => {
+    play("plan '{name}' '{name}' --crew '{name}'")
     expect output("status").contains("  {name}  needed by {name} (crew {name})\n")
     expect output("finish '{name}' --crew '{name}'").contains("  {name}  open")
   })
@@ -359,20 +379,12 @@ const line_map = """
   building labs d
   """
 
-// Ann is at work on a, and Bob on d.
-fn with_line(map: Str, scene: fn()) {
-  with_machine(() => {
-    write_file("line.map", map)
-    _ = output("init line.map")
-    _ = output("plan one a --crew ann")
-    _ = output("plan two d --crew bob")
-    scene()
-  })
-}
+// On line_map, Ann is at work on a, and Bob on d.
+const at_both_ends: [Str] = ["plan one a --crew ann", "plan two d --crew bob"]
 
 test "planning an exposed job again doesn't free the valves that keep it dry" with scenarios {
-  with_line(line_map, () => {
-    _ = output("broken V4")
+  with_site(at_both_ends, map: line_map, () => {
+    play("broken V4")
     expect output("plan two d --crew bob") == """
       Job two is approved.
       Close 1 valve before you start:
@@ -396,8 +408,8 @@ test "planning an exposed job again doesn't free the valves that keep it dry" wi
 }
 
 test "if that's refused, it names the neighbor whose valves it would have kept" with scenarios {
-  with_line(line_map + "\npipe e\nvalve V5 d e\nvalve V6 e city\nprotected clinic a e", () => {
-    for command in ["broken V4", "broken V5"] { _ = output(command) }
+  ring_map = line_map + "\npipe e\nvalve V5 d e\nvalve V6 e city\nprotected clinic a e"
+  with_site(at_both_ends + ["broken V4", "broken V5"], map: ring_map, () => {
     expect run_command("plan two d --crew bob")
       == failure(1, "refused: together with one, that would cut off protected building clinic")
   })
@@ -412,7 +424,7 @@ test "a valve comes off a list if a break makes another job need it" with scenar
     // Ann may be working from the first list, so V1 can't be trusted until she signs off.
     expect run_command(plan_meter)
       == failure(1, "refused: job leak is opening V1, so wait for its sign-off")
-    _ = output(sign_off_leak)
+    play(sign_off_leak)
     expect output(plan_meter).contains("Close 3 valves before you start:\n  V1  close")
   })
 }
@@ -437,20 +449,15 @@ const fork_map = """
   valve M n city
   """
 
-// Ann is at work on a, and Cy has been told to open C and D.
-fn with_list_out(scene: fn()) {
-  with_machine(() => {
-    write_file("fork.map", fork_map)
-    _ = output("init fork.map")
-    _ = output("plan leak a --crew ann")
-    _ = output("plan tap c --crew cy")
-    _ = output("finish tap --crew cy")
-    scene()
-  })
-}
+// On fork_map, Ann is at work on a, and Cy has been told to open C and D.
+const list_is_out: [Str] = [
+  "plan leak a --crew ann",
+  "plan tap c --crew cy",
+  "finish tap --crew cy",
+]
 
 test "a plan that makes an exposed job need a listed valve says whom to stop" with scenarios {
-  with_list_out(() => {
+  with_site(list_is_out, map: fork_map, () => {
     expect not output("broken B").contains("Tell")
     expect output("plan meter n --crew bob") == """
       Job meter is approved.
@@ -463,19 +470,6 @@ test "a plan that makes an exposed job need a listed valve says whom to stop" wi
       WARNING: leak now needs D. Tell tap (crew cy) not to open it.
       """
   })
-}
-
-// Runs a command, or damages the site.
-fn happen(event: Str) -> Text {
-  match event {
-    "lose the map" => remove_file("site/map")
-    "damage the map" => write_file("site/map", "valve")
-    "edit the map" => write_file("site/map", campus_map.replace("protected clinic south\n", ""))
-    "use an old ledger" => write_old_ledger()
-    else => return output(event)
-  }
-
-  ""
 }
 
 // The ways that Cy comes to be told not to open C, and then the ways that Ann stops needing it.
@@ -500,14 +494,13 @@ const reliefs: [Str] = [
 
 test "a valve that any warning takes back ends up on a list, whatever comes next" with scenarios {
   (recall, relief) = (each(recalls), each(reliefs))
-  with_list_out(() => {
+  with_site(list_is_out, map: fork_map, () => {
     write_file("bypass.map", fork_map + "\nvalve X a b")
     write_file("apart.map", fork_map.replace("B a b", "B a city") + "\nvalve X a city")
-    replies = recall.split_text("; ").map(event => happen(event))
-    expect replies[replies.size - 1].contains("needs C. Tell tap (crew cy) not to open it.")
+    expect last_reply(recall).contains("needs C. Tell tap (crew cy) not to open it.")
 
-    for event in relief.split_text("; ") { _ = happen(event) }
-    _ = output("signoff tap --crew cy")
+    play(relief)
+    play("signoff tap --crew cy")
     expect output("finish leak --crew ann").contains("  C  open")
   })
 }
@@ -523,7 +516,7 @@ fn with_recalled_valve(scene: fn()) {
 test "a valve that a crew was told to leave isn't forgotten under a new map" with scenarios {
   with_recalled_valve(() => {
     expect not output("remap moved.map").contains("WARNING")
-    _ = output(sign_off_leak)
+    play(sign_off_leak)
     expect output(finish_meter).contains("V1  open")
   })
 }
@@ -531,8 +524,8 @@ test "a valve that a crew was told to leave isn't forgotten under a new map" wit
 test "nor is it forgotten if the old map was lost" with scenarios {
   with_recalled_valve(() => {
     remove_file("site/map")
-    _ = output("init moved.map")
-    _ = output(sign_off_leak)
+    play("init moved.map")
+    play(sign_off_leak)
     expect output(finish_meter).contains("V1  open")
   })
 }
@@ -549,8 +542,8 @@ test "nor is it forgotten if an earlier release gave the warning" with scenarios
             "stage": \{"working": ["V3", "V6"]}}}}
         """,
     )
-    _ = output("remap moved.map")
-    _ = output(sign_off_leak)
+    play("remap moved.map")
+    play(sign_off_leak)
     expect output(finish_meter).contains("V1  open")
   })
 }
@@ -563,9 +556,9 @@ test "nor is it forgotten if the new map is cut short" with scenarios {
 test "an older site's damaged map is reported, and can be replaced" with scenarios {
   with_site([], () => {
     write_old_ledger()
-    _ = happen("damage the map")
+    play("damage the map")
     expect run_command("status").stderr.starts_with("valves: the site's map is damaged")
-    _ = output("remap campus.map")
+    play("remap first.map")
     expect output("status").contains("V6  being opened by tap")
   })
 }
@@ -574,7 +567,7 @@ test "a damaged map can be replaced while a list is out" with scenarios {
   with_site([plan_leak, finish_leak], () => {
     write_file("site/map", "valve")
     expect run_command("status").exit_code == 3
-    _ = output("remap campus.map")
+    play("remap first.map")
     expect output("status").contains("V1  being opened by leak")
   })
 }
@@ -589,7 +582,7 @@ test "a new map can't drop what a job uses" with scenarios {
       expect run_command("remap new.map") == failure(1, "refused: {reason}")
     }
 
-    expect read_file("site/map") == read_file("campus.map")
+    expect read_file("site/map") == read_file("first.map")
   })
 }
 
@@ -628,7 +621,7 @@ test "whatever fails, and whatever became of the old map, a new one leaves the s
   )
   with_site(busy_day, () => {
     write_file("new.map", concat([campus_map, "building gym south\n"]))
-    _ = happen(event)
+    play(event)
     check_all_or_nothing(command, reads: ["status", "repaired V3", "status"])
   })
 }
@@ -640,7 +633,7 @@ test "a site that has lost its map takes only one that suits its jobs" with scen
     expect run_command("init new.map")
       == failure(1, "refused: the new map has no V2, which job leak is using")
 
-    _ = output("init campus.map")
+    play("init first.map")
     expect output("status").contains("V1  needed by leak")
   })
 }
@@ -680,7 +673,7 @@ test "whichever faulty valves a map lacks, each report ends with them until they
     for valve in renamed { map = map.replace("valve {valve}", "valve {valve}a") }
     write_file("new.map", map)
 
-    for events in [
+    for script in [
       arrival,
       "status",
       "schedule",
@@ -689,9 +682,8 @@ test "whichever faulty valves a map lacks, each report ends with them until they
       "repaired V4",
       "status",
     ] {
-      if events == "repaired V4" { lost.retain(valve => valve != "V4") }
-      replies = events.split_text("; ").map(event => happen(event))
-      reply = replies[replies.size - 1] + "\n"
+      if script == "repaired V4" { lost.retain(valve => valve != "V4") }
+      reply = last_reply(script) + "\n"
       expect reply.ends_with(lost.map(valve => lost_fault_warning(valve)).join(""))
       expect reply.count("WARNING") == lost.size
     }
@@ -717,8 +709,8 @@ test "a valve that won't reopen isn't trusted to supply the clinic" with scenari
 test "a valve stays stuck shut until its own repair, and then counts as open" with scenarios {
   with_site(["broken V6", "broken V6 --shut", "broken V1 --shut", "broken V5"], () => {
     expect output("broken V6") == "Valve V6 is recorded as stuck shut."
-    _ = output("repaired V5")
-    _ = output("remap campus.map")
+    play("repaired V5")
+    play("remap first.map")
     expect output("status") == """
       Open jobs: 0
       Closed valves: 0
@@ -740,7 +732,7 @@ test "a job's own valve that sticks shut exposes it, and is still held after the
       Keep it closed if you can: it's needed by leak (crew ann).
       WARNING: leak (crew ann) is NOT ISOLATED. Stop work, and plan it again.
       """
-    _ = output("repaired V2")
+    play("repaired V2")
     expect output("status").contains("together: 1 of 5 (library)")
   })
 }
@@ -791,7 +783,7 @@ test "it's still taken over if the clinic would stay dry without it" with scenar
 test "or if another job holds it, though it would give a protected building water" with scenarios {
   with_site([plan_meter, "plan tap field --crew di", "broken V3 --shut", "broken V6"], () => {
     write_file("new.map", campus_map.replace("building labs", "protected labs"))
-    _ = output("remap new.map")
+    play("remap new.map")
     expect output("repaired V3").contains("it's needed by meter (crew bob), tap (crew di).")
   })
 }
@@ -844,7 +836,7 @@ test "whichever buildings a new map protects, each report names those that are d
     write_file("new.map", map)
 
     // The bypass feeds the labs, until it sticks shut.
-    for (events, dry) in [
+    for (script, dry) in [
       (arrival, "library pavilion"),
       ("broken V7 --shut", "labs library pavilion"),
       ("broken V4", "labs library pavilion"),
@@ -852,8 +844,7 @@ test "whichever buildings a new map protects, each report names those that are d
       ("repaired V7", "library pavilion"),
     ] {
       names = protected.filter(name => dry.contains(name))
-      replies = events.split_text("; ").map(event => happen(event))
-      (_, after) = replies[replies.size - 1].cut_text("meter (crew bob) is NOT ISOLATED.")
+      (_, after) = last_reply(script).cut_text("meter (crew bob) is NOT ISOLATED.")
       expect after
         == " Stop work, and plan it again."
           + names.map(name => "\nWARNING: protected building {name} is dry.").join("")
@@ -891,8 +882,8 @@ test "valves that are stuck shut are recorded even if they cut off the clinic" w
 
 test "a plan's other refusals come before a building that's already dry" with scenarios {
   with_corrected_map(() => {
-    _ = output("remap corrected.map")
-    _ = output(finish_leak)
+    play("remap corrected.map")
+    play(finish_leak)
     for (command, reason) in [
       ("plan j moon --crew c", "the map has no pipe moon"),
       ("plan j city --crew c", "no set of working valves keeps every source away from that work"),
@@ -912,7 +903,7 @@ test "ending a job, a repair or a corrected map lets plans be approved again" wi
     write_file("fed.map", campus_map.replace("clinic south", "clinic south west"))
     plan_tap = "plan tap field --crew cy"
     expect run_command(plan_tap) == failure(1, "refused: protected building clinic is already dry")
-    for command in way_out.split_text("; ") { expect not output(command).contains("WARNING") }
+    expect not play(way_out).any(reply => reply.contains("WARNING"))
     expect output(plan_tap).starts_with("Job tap is approved.")
   })
 }
@@ -929,7 +920,7 @@ test "a map that has lost its last line isn't trusted" with scenarios {
 
 test "nor is a corrected map that has lost its bypass" with scenarios {
   with_corrected_map(() => {
-    _ = output("remap corrected.map")
+    play("remap corrected.map")
     write_file("site/map", contents_of("corrected.map").trim_suffix("valve V7 city east\n"))
     expect run_command(finish_leak) == failure(3, map_changed)
   })
@@ -960,7 +951,7 @@ fn expect_every_command_to_stop() {
     if not command.starts_with("remap") { expect run_command(command) == failure(3, map_changed) }
   }
 
-  expect run_command("init campus.map") == failure(1, "refused: that folder is already set up")
+  expect run_command("init first.map") == failure(1, "refused: that folder is already set up")
   expect site_files() == before
 }
 
@@ -980,7 +971,7 @@ test "any edit to the map stops every command, until it's undone or remapped" (
     write_file("site/map", edited)
     expect_every_command_to_stop()
 
-    if is_put_back { write_file("site/map", campus_map) } else { _ = output("remap campus.map") }
+    if is_put_back { write_file("site/map", campus_map) } else { play("remap first.map") }
     expect output("status") == status
   })
 }
@@ -988,7 +979,7 @@ test "any edit to the map stops every command, until it's undone or remapped" (
 test "after a remap, neither the old map nor a harmless edit is trusted" with scenarios {
   arrival = each("remap halls.map", "lose the map; init halls.map")
   with_site(busy_day, () => {
-    for event in arrival.split_text("; ") { _ = happen(event) }
+    play(arrival)
     write_file("site/map", each(copy campus_map, concat([contents_of("halls.map"), "\n"]), []))
     expect_every_command_to_stop()
   })
@@ -1009,7 +1000,7 @@ test "an older site's map is accepted, and is guarded once any change is saved" 
     write_file("site/map", concat([campus_map, "# Checked in May.\n"]))
     expect output("status").contains("V1  needed by leak")
 
-    _ = output(change)
+    play(change)
     write_file("site/map", campus_map)
     expect_every_command_to_stop()
   })
@@ -1017,7 +1008,7 @@ test "an older site's map is accepted, and is guarded once any change is saved" 
 
 test "after a remap that was cut short, the next change guards the map that it finds"
     with scenarios {
-  (found, other) = each(("campus.map", "halls.map"), ("halls.map", "campus.map"))
+  (found, other) = each(("first.map", "halls.map"), ("halls.map", "first.map"))
   with_site([], () => {
     checksums = [found, other].map(file => "\"{codec.hex(sha256.sha256(contents_of(file)))}\"")
     write_file(
@@ -1025,7 +1016,7 @@ test "after a remap that was cut short, the next change guards the map that it f
       `{"jobs":{},"broken":[],"map_checksums":[` + checksums.join(",") + "]}",
     )
     write_file("site/map", contents_of(found))
-    _ = output(plan_leak)
+    play(plan_leak)
     write_file("site/map", contents_of(other))
     expect_every_command_to_stop()
   })
@@ -1095,23 +1086,21 @@ test "each refusal about a booking says why, and changes nothing" with scenarios
 
 test "booking again replaces the pipes, until the job is open" with scenarios {
   with_site([book("leak field", "ann", 8, 12), book("leak north east", "ann", 8, 12)], () => {
-    _ = output("plan leak east north east --crew ann")
+    play("plan leak east north east --crew ann")
     expect run_command(book("leak field", "ann", 8, 12))
       == failure(1, "refused: job leak is already open, on east, north")
-    _ = output(book("leak east north", "ann", 8, 14))
+    play(book("leak east north", "ann", 8, 14))
   })
 }
 
 test "a sign-off ends its job's booking, and an unbook leaves the job open" with scenarios {
   with_site([plan_leak, book("leak north", "ann", 8, 12), book("tap field", "cy", 8, 12)], () => {
     status = output("status")
-    _ = output(unbook_leak)
+    play(unbook_leak)
     expect output("status") == status
 
-    for command in [book("leak north", "ann", 8, 12), finish_leak, sign_off_leak] {
-      _ = output(command)
-    }
-
+    play(book("leak north", "ann", 8, 12))
+    play("{finish_leak}; {sign_off_leak}")
     expect run_command(unbook_leak) == failure(1, "refused: job leak isn't booked")
     expect output("unbook tap --crew cy") == "Job tap is no longer booked."
   })
@@ -1159,17 +1148,8 @@ const mains_map = """
   protected clinic core
   """
 
-fn with_mains(commands: [Text], scene: fn()) {
-  with_machine(() => {
-    write_file("mains.map", mains_map)
-    _ = output("init mains.map")
-    for command in commands { _ = output(command) }
-    scene()
-  })
-}
-
 test "a booking lists the outages that it adds, whatever jobs are open" with scenarios {
-  with_mains([plan_leak, "plan burst east --crew di"], () => {
+  with_site([plan_leak, "plan burst east --crew di"], map: mains_map, () => {
     expect output(book("leak north", "ann", 8, 12)) == """
       Job leak is booked.
       Outages that it adds: 1
@@ -1201,7 +1181,8 @@ test "a booking lists the outages that it adds, whatever jobs are open" with sce
 const book_tap = "book tap lane --crew bob --from 2027-03-01T14:00 --to 2027-03-02T09:00"
 
 test "an outage is added only where the building would otherwise have water" with scenarios {
-  with_mains([book("meter east", "bob", 10, 12), book("tap lane", "cy", 9, 11)], () => {
+  bookings = [book("meter east", "bob", 10, 12), book("tap lane", "cy", 9, 11)]
+  with_site(bookings, map: mains_map, () => {
     expect output(book("tap lane", "cy", 8, 14)) == """
       Job tap is booked.
       Outages that it adds: 2
@@ -1215,24 +1196,26 @@ test "an outage is added only where the building would otherwise have water" wit
 
 test "a booking that's moved doesn't clash with itself, and stands if the move is refused"
     with scenarios {
-  with_mains([book("leak north east", "ann", 8, 12), book("drain west", "cy", 12, 16)], () => {
+  bookings = [book("leak north east", "ann", 8, 12), book("drain west", "cy", 12, 16)]
+  with_site(bookings, map: mains_map, () => {
     before = site_files()
     expect run_command(book("leak north east", "ann", 8, 13)) == failure(
       1,
       "refused: together with drain, protected building clinic would be dry at 2027-03-01T12:00",
     )
     expect site_files() == before
-    _ = output(book("leak west", "ann", 8, 13))
+    play(book("leak west", "ann", 8, 13))
   })
 }
 
 test "a refusal gives the earliest moment, and the first building that's dry then" with scenarios {
-  with_mains([book("drain west", "cy", 10, 16), book("tap lane", "di", 7, 8)], () => {
+  bookings = [book("drain west", "cy", 10, 16), book("tap lane", "di", 7, 8)]
+  with_site(bookings, map: mains_map, () => {
     write_file(
       "new.map",
       mains_map.replace("building", "protected").replace("protected pav", "building pav"),
     )
-    _ = output("remap new.map")
+    play("remap new.map")
     expect run_command(book("leak north east", "ann", 8, 12))
       == failure(1, "refused: protected building labs would be dry at 2027-03-01T08:00")
   })
@@ -1260,16 +1243,15 @@ test "of many crews that book at once, those accepted leave the clinic its water
   })
 }
 
-// Job leak has started, and so has burst, which isn't booked.
-fn with_four_bookings(scene: fn()) {
-  bookings = [
-    book("leak north", "ann", 8, 12),
-    book("drain west", "cy", 10, 16),
-    book("meter east", "bob", 12, 14),
-    book_tap,
-  ]
-  with_mains([Text(plan_leak), "plan burst east --crew di"] + bookings, scene)
-}
+// On mains_map, job leak has started, and so has burst, which isn't booked.
+const four_bookings: [Str] = [
+  plan_leak,
+  "plan burst east --crew di",
+  "book leak north --crew ann --from 2027-03-01T08:00 --to 2027-03-01T12:00",
+  "book drain west --crew cy --from 2027-03-01T10:00 --to 2027-03-01T16:00",
+  "book meter east --crew bob --from 2027-03-01T12:00 --to 2027-03-01T14:00",
+  book_tap,
+]
 
 const warnings_for_v1 = """
   WARNING: leak (crew ann) is NOT ISOLATED. Stop work, and plan it again.
@@ -1279,14 +1261,14 @@ const warnings_for_v1 = """
   """
 
 test "each report warns of the bookings that would now be refused, until a repair" with scenarios {
-  with_four_bookings(() => {
+  with_site(four_bookings, map: mains_map, () => {
     expect output("broken V1 --shut") == """
       Valve V1 is recorded as stuck shut.
       Keep it closed if you can: it's needed by leak (crew ann).
       {warnings_for_v1}
       """
-    _ = happen("lose the map")
-    for command in ["init mains.map", "remap mains.map", "repaired V7", "status"] {
+    play("lose the map")
+    for command in ["init first.map", "remap first.map", "repaired V7", "status"] {
       expect output(command).ends_with(warnings_for_v1)
     }
 
@@ -1297,14 +1279,14 @@ test "each report warns of the bookings that would now be refused, until a repai
 }
 
 test "a map may drop a booking's pipe, and the booking then closes nothing" with scenarios {
-  with_mains([book("leak north east", "ann", 8, 12)], () => {
+  with_site([book("leak north east", "ann", 8, 12)], map: mains_map, () => {
     write_file("new.map", mains_map.replace("north", "top"))
     expect output("remap new.map") == """
       The map has 6 pipes, 7 valves and 5 buildings (1 protected).
       WARNING: booking leak (crew ann) would now be refused.
       """
     expect output(book("drain west", "cy", 8, 9)).ends_with("Outages that it adds: 0")
-    expect output("remap mains.map").ends_with("""
+    expect output("remap first.map").ends_with("""
       WARNING: booking drain (crew cy) would now be refused.
       WARNING: booking leak (crew ann) would now be refused.
       """)
@@ -1323,9 +1305,9 @@ test "while stuck valves leave the clinic dry, every booking is refused" with sc
 }
 
 test "a plan's warnings leave out the bookings" with scenarios {
-  with_list_out(() => {
-    _ = output(book("spare c", "di", 8, 12))
-    _ = output("broken B")
+  with_site(list_is_out, map: fork_map, () => {
+    play(book("spare c", "di", 8, 12))
+    play("broken B")
     expect output("broken D").contains("booking spare")
     expect output("plan meter n --crew bob").ends_with("Tell tap (crew cy) not to open it.")
   })
@@ -1340,7 +1322,7 @@ test "the schedule lists the bookings and all of their outages, and changes noth
       meter (crew bob)  2027-03-01T12:00 to 2027-03-01T14:00  on east  ready
       tap (crew bob)  2027-03-01T14:00 to 2027-03-02T09:00  on lane  ready
     """
-  with_four_bookings(() => {
+  with_site(four_bookings, map: mains_map, () => {
     before = site_files()
     expect output("schedule") == """
       {bookings}
@@ -1352,7 +1334,7 @@ test "the schedule lists the bookings and all of their outages, and changes noth
       """
     expect site_files() == before
 
-    _ = output("broken V1 --shut")
+    play("broken V1 --shut")
     expect output("schedule") == """
       {bookings}
       Outages: 5
@@ -1376,19 +1358,18 @@ test "an older site has no bookings" with scenarios {
 test "the schedule breaks ties by name, and leaves out what stuck valves alone leave dry"
     with scenarios {
   for_ever = "book b lane east --crew cy --from 0000-01-01T00:00 --to 9999-12-31T23:59"
-  with_mains(
-    [book("z lane", "ann", 8, 9), book("a lane", "bob", 8, 12), for_ever, "broken V7 --shut"],
-    () => {
-      expect output("schedule") == """
-        Bookings: 3
-          b (crew cy)  0000-01-01T00:00 to 9999-12-31T23:59  on east, lane  ready
-          a (crew bob)  2027-03-01T08:00 to 2027-03-01T12:00  on lane  ready
-          z (crew ann)  2027-03-01T08:00 to 2027-03-01T09:00  on lane  ready
-        Outages: 1
-          labs  0000-01-01T00:00 to 9999-12-31T23:59
-        """
-    },
-  )
+  bookings = [book("z lane", "ann", 8, 9), book("a lane", "bob", 8, 12), for_ever]
+  with_site(bookings, map: mains_map, () => {
+    play("broken V7 --shut")
+    expect output("schedule") == """
+      Bookings: 3
+        b (crew cy)  0000-01-01T00:00 to 9999-12-31T23:59  on east, lane  ready
+        a (crew bob)  2027-03-01T08:00 to 2027-03-01T12:00  on lane  ready
+        z (crew ann)  2027-03-01T08:00 to 2027-03-01T09:00  on lane  ready
+      Outages: 1
+        labs  0000-01-01T00:00 to 9999-12-31T23:59
+      """
+  })
 }
 
 test "a booking is blocked while another crew is opening one of its valves" with scenarios {
@@ -1397,7 +1378,7 @@ test "a booking is blocked while another crew is opening one of its valves" with
     () => {
       expect output("schedule").contains("on north  started\n")
       expect output("schedule").contains("on east  blocked\n")
-      _ = output(sign_off_leak)
+      play(sign_off_leak)
       expect output("schedule").starts_with("Bookings: 1\n")
       expect output("schedule").contains("on east  ready\n")
     },
@@ -1422,7 +1403,7 @@ test "a sign-off and a change to its job's booking take turns" with scenarios {
 
 // The site is as the last release saved it, with two jobs at work and two bookings.
 fn with_older_mains(scene: fn()) {
-  with_mains([], () => {
+  with_site([], map: mains_map, () => {
     write_file(
       "site/ledger.json",
       """
@@ -1490,10 +1471,8 @@ test "a cancel ends the crew's own job and its booking, and nothing else" with s
 test "a cancelled job's name and valves are free at once" with scenarios {
   with_site([], () => {
     before = site_files()
-    for command in [book("leak north", "ann", 8, 12), plan_leak, cancel_leak] {
-      _ = output(command)
-    }
-
+    play(book("leak north", "ann", 8, 12))
+    play("{plan_leak}; {cancel_leak}")
     expect site_files() == before
     expect run_command(cancel_leak) == failure(1, "refused: there's no open job leak")
     expect output("plan leak east --crew bob").contains("  V2  close\n")
@@ -1534,9 +1513,9 @@ fn expect_left_closed(job: Str, crew: Str, valves: Str) {
 
 test "a valve that was left closed for a job isn't forgotten by a cancel" with scenarios {
   (first, second) = each((plan_leak, plan_meter), (plan_meter, plan_leak))
-  meanwhile = each("status", sign_off_leak, "{sign_off_leak}; {plan_meter}; remap campus.map")
+  meanwhile = each("status", sign_off_leak, "{sign_off_leak}; {plan_meter}; remap first.map")
   with_site([first, second, finish_leak], () => {
-    for command in meanwhile.split_text("; ") { _ = output(command) }
+    play(meanwhile)
     expect_left_closed("meter", "bob", "V2")
     expect output(finish_meter).contains("V2  open")
   })
@@ -1554,9 +1533,9 @@ test "only the last job to hold such a valve has to see it opened" with scenario
 
 test "a cancel doesn't forget a valve that any warning takes back" with scenarios {
   (recall, relief) = (each(recalls), each("status", "signoff tap --crew cy", "repaired B"))
-  with_list_out(() => {
+  with_site(list_is_out, map: fork_map, () => {
     write_file("bypass.map", fork_map + "\nvalve X a b")
-    for event in recall.split_text("; ") + [relief] { _ = happen(event) }
+    play("{recall}; {relief}")
     is_b_reported = recall.contains("broken B") or relief == "repaired B"
     expect_left_closed("leak", "ann", if is_b_reported { "B, C, D" } else { "C, D" })
   })
@@ -1616,7 +1595,7 @@ test "a valve that the last release said to keep closed counts as left closed" w
             "stage": \{"working": ["V2"]}}}}
         """,
     )
-    if each(false, true) { _ = output("repaired V1") }
+    if each(false, true) { play("repaired V1") }
     expect_left_closed("leak", "ann", "V1")
   })
 }
@@ -1624,11 +1603,11 @@ test "a valve that the last release said to keep closed counts as left closed" w
 test "any valve that was held under an earlier release may have been left closed" with scenarios {
   with_older_mains(() => {
     expect_left_closed("leak", "ann", "V1, V4")
-    _ = output(plan_meter)
+    play(plan_meter)
     expect output("cancel tap --crew di").starts_with("Job tap is cancelled.")
     expect_left_closed("meter", "bob", "V7")
 
-    for command in [finish_leak, sign_off_leak, plan_leak] { _ = output(command) }
+    play("{finish_leak}; {sign_off_leak}; {plan_leak}")
     expect output(cancel_leak).starts_with("Job leak is cancelled.")
   })
 }
