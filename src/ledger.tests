@@ -151,7 +151,7 @@ test "a crew that's told by phone to leave a valve can sign off, and it isn't fo
   expect ledger.finish(campus(), "east", "crew").has("V1")
 }
 
-test "nor is it forgotten if the job that needed it finishes, or is planned again, first" {
+test "a recalled valve isn't forgotten if the job that needed it finishes or plans again first" {
   var ledger = two_neighbors()
   _ = ledger.finish(campus(), "north", "crew")
   ledger.mark_broken(campus(), "V2")

@@ -39,7 +39,7 @@ fn take_step(step: Str) -> Text {
     "lose the map" => remove_file("site/map")
     "damage the map" => write_file("site/map", "valve")
     "edit the map" => write_file("site/map", campus_map.replace("protected clinic south\n", ""))
-    "use an old ledger" => write_old_ledger()
+    "use the first release's ledger" => write_file("site/ledger.json", first_release_ledger)
     else => return output(step)
   }
 
@@ -137,7 +137,7 @@ test "two crews share a valve, and the last to finish opens it" with scenarios {
   })
 }
 
-test "each refusal says why, and changes nothing" with scenarios {
+test "each refusal about a job or a valve says why, and changes nothing" with scenarios {
   with_site([plan_meter, "plan tap field --crew cy", plan_leak, finish_leak], () => {
     before = read_file("site/ledger.json")
     for (command, reason) in [
@@ -407,7 +407,8 @@ test "planning an exposed job again doesn't free the valves that keep it dry" wi
   })
 }
 
-test "if that's refused, it names the neighbor whose valves it would have kept" with scenarios {
+test "an exposed job's refused plan names the neighbor whose valves it would have kept"
+    with scenarios {
   ring_map = line_map + "\npipe e\nvalve V5 d e\nvalve V6 e city\nprotected clinic a e"
   with_site(at_both_ends + ["broken V4", "broken V5"], map: ring_map, () => {
     expect run_command("plan two d --crew bob")
@@ -513,7 +514,7 @@ fn with_recalled_valve(scene: fn()) {
   })
 }
 
-test "a valve that a crew was told to leave isn't forgotten under a new map" with scenarios {
+test "a valve that a warning took back isn't forgotten under a new map" with scenarios {
   with_recalled_valve(() => {
     expect not output("remap moved.map").contains("WARNING")
     play(sign_off_leak)
@@ -521,7 +522,7 @@ test "a valve that a crew was told to leave isn't forgotten under a new map" wit
   })
 }
 
-test "nor is it forgotten if the old map was lost" with scenarios {
+test "a valve that a warning took back isn't forgotten if the old map was lost" with scenarios {
   with_recalled_valve(() => {
     remove_file("site/map")
     play("init moved.map")
@@ -530,7 +531,8 @@ test "nor is it forgotten if the old map was lost" with scenarios {
   })
 }
 
-test "nor is it forgotten if an earlier release gave the warning" with scenarios {
+test "a valve that the first release's warning took back isn't forgotten under a new map"
+    with scenarios {
   with_recalled_valve(() => {
     write_file(
       "site/ledger.json",
@@ -548,14 +550,15 @@ test "nor is it forgotten if an earlier release gave the warning" with scenarios
   })
 }
 
-test "nor is it forgotten if the new map is cut short" with scenarios {
+test "whatever fails in a remap, a valve that a warning took back isn't forgotten" with scenarios {
   set_time_limit(120s)
   with_recalled_valve(() => check_all_or_nothing("remap moved.map", reads: [finish_leak]))
 }
 
-test "an older site's damaged map is reported, and can be replaced" with scenarios {
+test "a damaged map on a site from the first release is reported, and can be replaced"
+    with scenarios {
   with_site([], () => {
-    write_old_ledger()
+    write_file("site/ledger.json", first_release_ledger)
     play("damage the map")
     expect run_command("status").stderr.starts_with("valves: the site's map is damaged")
     play("remap first.map")
@@ -615,7 +618,7 @@ test "whatever fails, and whatever became of the old map, a new one leaves the s
   set_time_limit(120s)
   (event, command) = each(
     ("status", "remap new.map"),
-    ("use an old ledger", "remap new.map"),
+    ("use the first release's ledger", "remap new.map"),
     ("edit the map", "remap new.map"),
     ("lose the map", "init new.map"),
   )
@@ -762,14 +765,16 @@ test "repairing a stuck valve doesn't free the valves that keep an exposed job d
   })
 }
 
-test "but a repaired valve counts as open if that alone gives the clinic its water" with scenarios {
+test "a repaired stuck valve counts as open if that alone gives the clinic its water"
+    with scenarios {
   with_site(behind_v3 + ["broken V4 --shut"], () => {
     expect output("repaired V4") == "Valve V4 is recorded as working.\n{tap_is_exposed}"
     expect output("status").contains("Closed valves: 3\n")
   })
 }
 
-test "it's still taken over if the clinic would stay dry without it" with scenarios {
+test "a repaired stuck valve is taken over if opening it would leave the clinic dry"
+    with scenarios {
   with_site(behind_v3 + ["broken V4 --shut"], () => {
     expect output("repaired V3") == """
       Valve V3 is recorded as working.
@@ -780,7 +785,8 @@ test "it's still taken over if the clinic would stay dry without it" with scenar
   })
 }
 
-test "or if another job holds it, though it would give a protected building water" with scenarios {
+test "a repaired stuck valve that a job holds is taken over, even if a protected building needs it"
+    with scenarios {
   with_site([plan_meter, "plan tap field --crew di", "broken V3 --shut", "broken V6"], () => {
     write_file("new.map", campus_map.replace("building labs", "protected labs"))
     play("remap new.map")
@@ -918,7 +924,7 @@ test "a map that has lost its last line isn't trusted" with scenarios {
   })
 }
 
-test "nor is a corrected map that has lost its bypass" with scenarios {
+test "a corrected map that has lost its bypass isn't trusted" with scenarios {
   with_corrected_map(() => {
     play("remap corrected.map")
     write_file("site/map", contents_of("corrected.map").trim_suffix("valve V7 city east\n"))
@@ -926,19 +932,14 @@ test "nor is a corrected map that has lost its bypass" with scenarios {
   })
 }
 
-// Writes the ledger of `busy_day` as the last release saved it.
-fn write_old_ledger() {
-  write_file(
-    "site/ledger.json",
-    """
-      \{"broken": [], "jobs": \{
-        "leak": \{"crew": "ann", "pipes": ["north"], "claims": ["V1", "V2"],
-          "stage": \{"working": ["V1", "V2"]}},
-        "tap": \{"crew": "eve", "pipes": ["field"], "claims": ["V6"],
-          "stage": \{"reopening": ["V6"]}}}}
-      """,
-  )
-}
+// The ledger of `busy_day`, as the first release saved it, with no checksum of the map.
+const first_release_ledger = """
+  \{"broken": [], "jobs": \{
+    "leak": \{"crew": "ann", "pipes": ["north"], "claims": ["V1", "V2"],
+      "stage": \{"working": ["V1", "V2"]}},
+    "tap": \{"crew": "eve", "pipes": ["field"], "claims": ["V6"],
+      "stage": \{"reopening": ["V6"]}}}}
+  """
 
 fn contents_of(file: Str) -> Text {
   read_file(file) else panic("the test's machine has that file")
@@ -985,7 +986,8 @@ test "after a remap, neither the old map nor a harmless edit is trusted" with sc
   })
 }
 
-test "an older site's map is accepted, and is guarded once any change is saved" with scenarios {
+test "the map of a site from the first release is accepted, and guarded once any change is saved"
+    with scenarios {
   change = each(
     "plan joint north --crew cy",
     finish_leak,
@@ -996,7 +998,7 @@ test "an older site's map is accepted, and is guarded once any change is saved" 
     Change.book.arguments,
   )
   with_site([], () => {
-    write_old_ledger()
+    write_file("site/ledger.json", first_release_ledger)
     write_file("site/map", concat([campus_map, "# Checked in May.\n"]))
     expect output("status").contains("V1  needed by leak")
 
@@ -1348,9 +1350,9 @@ test "the schedule lists the bookings and all of their outages, and changes noth
   })
 }
 
-test "an older site has no bookings" with scenarios {
+test "a site from the first release has no bookings" with scenarios {
   with_site([], () => {
-    write_old_ledger()
+    write_file("site/ledger.json", first_release_ledger)
     expect output("schedule") == "Bookings: 0\nOutages: 0"
   })
 }
@@ -1401,8 +1403,8 @@ test "a sign-off and a change to its job's booking take turns" with scenarios {
   })
 }
 
-// The site is as the last release saved it, with two jobs at work and two bookings.
-fn with_older_mains(scene: fn()) {
+// The site is as the release that added `book` saved it, with two jobs at work and two bookings.
+fn with_site_from_book_release(scene: fn()) {
   with_site([], map: mains_map, () => {
     write_file(
       "site/ledger.json",
@@ -1426,7 +1428,7 @@ fn with_older_mains(scene: fn()) {
 }
 
 test "a cancel ends the crew's own job and its booking, and nothing else" with scenarios {
-  with_older_mains(() => {
+  with_site_from_book_release(() => {
     expect output(plan_meter) == """
       Job meter is approved.
       Close 3 valves before you start:
@@ -1521,7 +1523,7 @@ test "a valve that was left closed for a job isn't forgotten by a cancel" with s
   })
 }
 
-test "only the last job to hold such a valve has to see it opened" with scenarios {
+test "only the last job to hold a valve that was left closed has to see it opened" with scenarios {
   with_site(
     [plan_leak, plan_meter, finish_leak, sign_off_leak, "plan joint north --crew cy"],
     () => {
@@ -1585,7 +1587,8 @@ test "whatever reports are made, a cancel is refused just if one said to keep a 
   })
 }
 
-test "a valve that the last release said to keep closed counts as left closed" with scenarios {
+test "a valve that the release that added `cancel` said to keep closed counts as left closed"
+    with scenarios {
   with_site([], () => {
     write_file(
       "site/ledger.json",
@@ -1600,8 +1603,9 @@ test "a valve that the last release said to keep closed counts as left closed" w
   })
 }
 
-test "any valve that was held under an earlier release may have been left closed" with scenarios {
-  with_older_mains(() => {
+test "any valve that was held under the release that added `book` may have been left closed"
+    with scenarios {
+  with_site_from_book_release(() => {
     expect_left_closed("leak", "ann", "V1, V4")
     play(plan_meter)
     expect output("cancel tap --crew di").starts_with("Job tap is cancelled.")
