@@ -1,24 +1,26 @@
-// These tests run the real main on a simulated machine.
+// Runs the real main on a simulated machine, for the tests in end_to_end/.
 import codec
 import sha256
-import sim
-import tasks
-import server/scenarios {
-  CommandResult, check_all_or_nothing, check_concurrent, read_file, remove_file, run_command,
-  start_command, write_file,
+import server/scenarios { CommandResult, read_file, remove_file, run_command, write_file }
+import ./end_to_end/scenes {
+  Change, behind_v3, book, book_tap, busy_day, cancel_leak, cancel_meter,
+  expect_every_command_to_stop, expect_left_closed, finish_drain, finish_leak, finish_meter,
+  fork_map, list_is_out, mains_map, map_changed, plan_drain, plan_leak, plan_meter, recalls,
+  sign_off_drain, sign_off_leak, tap_is_exposed, unbook_leak, with_corrected_map,
+  with_recalled_valve, with_site_from_book_release,
 }
-import ./samples { campus_map, hour, lost_fault_warning }
+import ./samples { campus_map, lost_fault_warning }
 
 // Runs the scene on a machine that has no site yet. Its file first.map holds `map`, and halls.map
 // is the campus with the halls protected.
-fn with_machine(map: [u8] = campus_map, scene: fn()) {
+pub fn with_machine(map: [u8] = campus_map, scene: fn()) {
   halls_map = campus_map.replace("building halls", "protected halls")
   files: [(Str, [u8])] = [("first.map", map), ("halls.map", halls_map)]
   scenarios.run(main, autostart: false, settings: ["VALVES_SITE=site"], files: files, scene)
 }
 
 // Sets up a site with first.map, plays each of the scripts on it, and then runs the scene.
-fn with_site(scripts: [Str], map: [u8] = campus_map, scene: fn()) {
+pub fn with_site(scripts: [Str], map: [u8] = campus_map, scene: fn()) {
   with_machine(map: map, () => {
     play("init first.map")
     for script in scripts { play(script) }
@@ -27,11 +29,11 @@ fn with_site(scripts: [Str], map: [u8] = campus_map, scene: fn()) {
 }
 
 // Runs a script such as "lose the map; init new.map", and returns what each of its steps printed.
-fn play(script: Str) -> ignorable List<Text> {
+pub fn play(script: Str) -> ignorable List<Text> {
   script.split_text("; ").map(step => take_step(step))
 }
 
-fn last_reply(script: Str) -> Text { play(script).last() else panic("a script has a step") }
+pub fn last_reply(script: Str) -> Text { play(script).last() else panic("a script has a step") }
 
 // Damages the site, or runs a command that has to succeed.
 fn take_step(step: Str) -> Text {
@@ -47,15 +49,32 @@ fn take_step(step: Str) -> Text {
 }
 
 // Returns what a command prints, less its last newline. The command has to succeed.
-fn output(arguments: Str) -> Text {
+pub fn output(arguments: Str) -> Text {
   result = run_command(arguments)
   expect result.stderr == "" and result.exit_code == 0
   result.stdout.trim_suffix("\n")
 }
 
-fn failure(exit_code: Int, message: Str) -> CommandResult {
+pub fn failure(exit_code: Int, message: Str) -> CommandResult {
   CommandResult { exit_code, stderr: "valves: {message}\n" }
 }
+
+pub fn site_files() -> List<Text?> {
+  [read_file("site/locks"), read_file("site/map"), read_file("site/ledger.json")]
+}
+
+pub fn contents_of(file: Str) -> Text {
+  read_file(file) else panic("the test's machine has that file")
+}
+
+// The ledger of `busy_day`, as the first release saved it, with no checksum of the map.
+pub const first_release_ledger = """
+  \{"broken": [], "jobs": \{
+    "leak": \{"crew": "ann", "pipes": ["north"], "claims": ["V1", "V2"],
+      "stage": \{"working": ["V1", "V2"]}},
+    "tap": \{"crew": "eve", "pipes": ["field"], "claims": ["V6"],
+      "stage": \{"reopening": ["V6"]}}}}
+  """
 
 test "a new site has no jobs, and can't be set up again" with scenarios {
   with_machine(() => {
@@ -80,25 +99,6 @@ test "a bad map or a wrong folder is reported" with scenarios {
       == failure(2, "name the shared folder with --site or VALVES_SITE")
   })
 }
-
-test "whatever fails, a site is set up fully or not at all" with scenarios {
-  with_machine(() => check_all_or_nothing("init first.map", reads: ["status"]))
-}
-
-test "of two commands that set up one site, only one does" with scenarios {
-  with_machine(() => {
-    write_file("small.map", "source s\n")
-    check_concurrent("init first.map", "init small.map", reads: ["status"])
-  })
-}
-
-const plan_leak = "plan leak north --crew ann"
-const plan_meter = "plan meter east --crew bob"
-const finish_leak = "finish leak --crew ann"
-const finish_meter = "finish meter --crew bob"
-const sign_off_leak = "signoff leak --crew ann"
-const cancel_leak = "cancel leak --crew ann"
-const cancel_meter = "cancel meter --crew bob"
 
 test "two crews share a valve, and the last to finish opens it" with scenarios {
   with_site([plan_leak], () => {
@@ -199,10 +199,6 @@ test "a lost file of locks is reported, and `init` doesn't make another" with sc
   })
 }
 
-fn site_files() -> List<Text?> {
-  [read_file("site/locks"), read_file("site/map"), read_file("site/ledger.json")]
-}
-
 test "whichever file a site has lost, a command that fails leaves it as it was" with scenarios {
   lost = each("locks", "map", "ledger.json")
   command = each(
@@ -256,76 +252,6 @@ test "names that look like JSON are read back as they were saved" with scenarios
     play("plan '{name}' '{name}' --crew '{name}'")
     expect output("status").contains("  {name}  needed by {name} (crew {name})\n")
     expect output("finish '{name}' --crew '{name}'").contains("  {name}  open")
-  })
-}
-
-// These are run while job leak is working on north, and job tap has finished on field.
-table Change          | arguments: Str {
-  share_a_valve       | "plan joint north --crew cy"
-  need_an_opening     | "plan meter east --crew bob"
-  endanger_the_clinic | "plan drain west --crew dee"
-  plan_again          | "plan leak north --crew ann"
-  finish              | "finish leak --crew ann"
-  finish_again        | "finish tap --crew eve"
-  sign_off            | "signoff tap --crew eve"
-  cancel              | "cancel leak --crew ann"
-  break_a_valve       | "broken V2"
-  stick_a_valve       | "broken V4 --shut"
-  protect_the_halls   | "remap halls.map"
-  book                | "book meter west --crew bob --from 2027-03-01T08:00 --to 2027-03-01T12:00"
-}
-
-const busy_day: [Str] = [plan_leak, "plan tap field --crew eve", "finish tap --crew eve"]
-
-test "two commands at once act as if one ran after the other" with scenarios {
-  set_time_limit(120s)
-  (first, second) = (each(Change.all), each(Change.all))
-  with_site(busy_day, () => {
-    check_concurrent(first.arguments, second.arguments, reads: ["status", "schedule"])
-  })
-}
-
-test "two jobs with no valve in common can't both cut off the clinic" with scenarios {
-  with_site([], () => {
-    check_concurrent(plan_meter, "plan drain west --crew dee", reads: ["status"])
-  })
-}
-
-test "of many crews that ask at once, those approved leave the clinic its water" with scenarios {
-  with_site([], () => {
-    pipes: [Str] = ["north", "east", "west", "field"]
-    results = simulate(only: [], () => {
-      sim.set_max_delay(100ms)
-      tasks.map_index(4, at => run_command("plan job{at} {pipes[at]} --crew crew{at}"))
-    })
-
-    codes = results.map(result => result.exit_code)
-    expect codes == [0, 0, 1, 0] or codes == [1, 1, 0, 0]
-    status = output("status")
-    for at, code in codes {
-      expect status.contains("job{at} (crew crew{at})  working") == (code == 0)
-    }
-  })
-}
-
-test "whatever fails, a change is recorded fully or not at all" with scenarios {
-  set_time_limit(120s)
-  change = each(
-    Change.share_a_valve, Change.finish, Change.sign_off, Change.break_a_valve,
-    Change.stick_a_valve, Change.book,
-  )
-  with_site(busy_day, () => check_all_or_nothing(change.arguments, reads: ["status", "schedule"]))
-}
-
-test "a crew whose list was lost keeps its claims, and can ask again" with scenarios {
-  with_site([], () => {
-    process = start_command(plan_leak)
-    process.close_output()
-    expect process.wait_for_exit(1m) == 3
-    expect process.stderr().starts_with("valves: that was recorded, but its output was lost")
-
-    expect output("status").contains("V1  needed by leak")
-    expect output(plan_leak).contains("Close 2 valves")
   })
 }
 
@@ -438,25 +364,6 @@ test "a warning names every crew that has the valve on its list" with scenarios 
   })
 }
 
-// city -A- a -B- b -C- c -D- city, and b -N- n -M- city
-const fork_map = """
-  source city
-  pipe a b c n
-  valve A city a
-  valve B a b
-  valve C b c
-  valve D c city
-  valve N b n
-  valve M n city
-  """
-
-// On fork_map, Ann is at work on a, and Cy has been told to open C and D.
-const list_is_out: [Str] = [
-  "plan leak a --crew ann",
-  "plan tap c --crew cy",
-  "finish tap --crew cy",
-]
-
 test "a plan that makes an exposed job need a listed valve says whom to stop" with scenarios {
   with_site(list_is_out, map: fork_map, () => {
     expect not output("broken B").contains("Tell")
@@ -472,15 +379,6 @@ test "a plan that makes an exposed job need a listed valve says whom to stop" wi
       """
   })
 }
-
-// The ways that Cy comes to be told not to open C, and then the ways that Ann stops needing it.
-const recalls: [Str] = [
-  "plan meter n --crew bob; broken B",
-  "broken B; plan meter n --crew bob",
-  "broken B; broken N --shut",
-  "plan meter n --crew bob; remap bypass.map",
-  "plan meter n --crew bob; lose the map; init bypass.map",
-]
 
 const reliefs: [Str] = [
   "status",
@@ -503,14 +401,6 @@ test "a valve that any warning takes back ends up on a list, whatever comes next
     play(relief)
     play("signoff tap --crew cy")
     expect output("finish leak --crew ann").contains("  C  open")
-  })
-}
-
-// Ann is told not to open V1, and then moved.map shows that meter never needed it.
-fn with_recalled_valve(scene: fn()) {
-  with_site([plan_leak, plan_meter, finish_leak, "broken V2"], () => {
-    write_file("moved.map", campus_map.replace("V2 north east", "V2 north west"))
-    scene()
   })
 }
 
@@ -548,11 +438,6 @@ test "a valve that the first release's warning took back isn't forgotten under a
     play(sign_off_leak)
     expect output(finish_meter).contains("V1  open")
   })
-}
-
-test "whatever fails in a remap, a valve that a warning took back isn't forgotten" with scenarios {
-  set_time_limit(120s)
-  with_recalled_valve(() => check_all_or_nothing("remap moved.map", reads: [finish_leak]))
 }
 
 test "a damaged map on a site from the first release is reported, and can be replaced"
@@ -595,37 +480,6 @@ test "a link that's added to the map exposes a job, which then closes it" with s
     expect output("remap new.map").contains("WARNING: leak (crew ann) is NOT ISOLATED")
     expect output(plan_leak).contains("V7  close")
     expect not output("status").contains("WARNING")
-  })
-}
-
-test "a plan and a map that protects what it cuts off take turns" with scenarios {
-  with_site([], () => {
-    write_file("new.map", campus_map.replace("building library", "protected library"))
-    (first, second) = each((plan_leak, "remap new.map"), ("remap new.map", plan_leak))
-    check_concurrent(first, second, reads: ["status"])
-  })
-}
-
-test "whatever fails, the map is the old one or the new one" with scenarios {
-  // The ledger lists both maps meanwhile, so the next test looks at the jobs through `status`.
-  with_site([plan_leak], () => {
-    check_all_or_nothing("remap halls.map", ignored_files: ["site/ledger.json"])
-  })
-}
-
-test "whatever fails, and whatever became of the old map, a new one leaves the site no worse"
-    with scenarios {
-  set_time_limit(120s)
-  (event, command) = each(
-    ("status", "remap new.map"),
-    ("use the first release's ledger", "remap new.map"),
-    ("edit the map", "remap new.map"),
-    ("lose the map", "init new.map"),
-  )
-  with_site(busy_day, () => {
-    write_file("new.map", concat([campus_map, "building gym south\n"]))
-    play(event)
-    check_all_or_nothing(command, reads: ["status", "repaired V3", "status"])
   })
 }
 
@@ -695,10 +549,6 @@ test "whichever faulty valves a map lacks, each report ends with them until they
   })
 }
 
-const plan_drain = "plan drain west --crew cy"
-const finish_drain = "finish drain --crew cy"
-const sign_off_drain = "signoff drain --crew cy"
-
 test "a valve that won't reopen isn't trusted to supply the clinic" with scenarios {
   with_site([plan_drain, finish_drain], () => {
     expect output("broken V4 --shut") == "Valve V4 is recorded as stuck shut."
@@ -739,10 +589,6 @@ test "a job's own valve that sticks shut exposes it, and is still held after the
     expect output("status").contains("together: 1 of 5 (library)")
   })
 }
-
-// Only V2 and V3 keep the water from job tap.
-const behind_v3: [Str] = [plan_leak, "plan tap field --crew di", "broken V3 --shut", "broken V6"]
-const tap_is_exposed = "WARNING: tap (crew di) is NOT ISOLATED. Stop work, and plan it again."
 
 test "repairing a stuck valve doesn't free the valves that keep an exposed job dry" with scenarios {
   with_site(behind_v3, () => {
@@ -794,29 +640,7 @@ test "a repaired stuck valve that a job holds is taken over, even if a protected
   })
 }
 
-test "taking over a valve takes turns with a neighbor's finish or cancel" with scenarios {
-  set_time_limit(120s)
-  takeover = each("repaired V3", "plan tap field --crew di")
-  other = each(finish_leak, cancel_leak, "cancel tap --crew di")
-  with_site(behind_v3 + ["repaired V6"], () => check_concurrent(takeover, other, reads: ["status"]))
-}
-
-test "whatever fails, a valve is taken over with its repair or its job's new plan" with scenarios {
-  set_time_limit(120s)
-  takeover = each("repaired V3", "plan tap field --crew di")
-  with_site(behind_v3 + ["repaired V6"], () => check_all_or_nothing(takeover, reads: ["status"]))
-}
-
 const library_is_dry = "WARNING: protected building library is dry."
-
-// The corrected map shows that the library is protected, and that east has a bypass.
-fn with_corrected_map(scene: fn()) {
-  with_site([plan_leak, plan_meter], () => {
-    protected = campus_map.replace("building library", "protected library")
-    write_file("corrected.map", concat([protected, "valve V7 city east\n"]))
-    scene()
-  })
-}
 
 test "a map that shows a protected building dry is taken, and the crews are warned" with scenarios {
   with_corrected_map(() => {
@@ -914,9 +738,6 @@ test "ending a job, a repair or a corrected map lets plans be approved again" wi
   })
 }
 
-const map_changed =
-  "the map was changed by hand: run `remap` with the right one, or put back the exact file"
-
 test "a map that has lost its last line isn't trusted" with scenarios {
   with_site([plan_meter], () => {
     write_file("site/map", campus_map.replace("protected clinic south\n", ""))
@@ -930,30 +751,6 @@ test "a corrected map that has lost its bypass isn't trusted" with scenarios {
     write_file("site/map", contents_of("corrected.map").trim_suffix("valve V7 city east\n"))
     expect run_command(finish_leak) == failure(3, map_changed)
   })
-}
-
-// The ledger of `busy_day`, as the first release saved it, with no checksum of the map.
-const first_release_ledger = """
-  \{"broken": [], "jobs": \{
-    "leak": \{"crew": "ann", "pipes": ["north"], "claims": ["V1", "V2"],
-      "stage": \{"working": ["V1", "V2"]}},
-    "tap": \{"crew": "eve", "pipes": ["field"], "claims": ["V6"],
-      "stage": \{"reopening": ["V6"]}}}}
-  """
-
-fn contents_of(file: Str) -> Text {
-  read_file(file) else panic("the test's machine has that file")
-}
-
-fn expect_every_command_to_stop() {
-  before = site_files()
-  for command in Change.all.map(it => it.arguments)
-      + ["status", "schedule", "repaired V1", "finish j --crew c", "unbook j --crew c"] {
-    if not command.starts_with("remap") { expect run_command(command) == failure(3, map_changed) }
-  }
-
-  expect run_command("init first.map") == failure(1, "refused: that folder is already set up")
-  expect site_files() == before
 }
 
 test "any edit to the map stops every command, until it's undone or remapped" (
@@ -1023,13 +820,6 @@ test "after a remap that was cut short, the next change guards the map that it f
     expect_every_command_to_stop()
   })
 }
-
-// Returns the command that books a job between two hours of 1 March.
-fn book(job_and_pipes: Str, crew: Str, from: Int, to: Int) -> Text {
-  "book {job_and_pipes} --crew {crew} --from {hour(from)} --to {hour(to)}"
-}
-
-const unbook_leak = "unbook leak --crew ann"
 
 test "a booking claims no valve, and lasts until it's unbooked" with scenarios {
   with_site([], () => {
@@ -1132,24 +922,6 @@ test "a booking that's damaged, or contradicts its job, stops the commands" with
   })
 }
 
-// Three mains feed the core, and a lane runs off the east one.
-const mains_map = """
-  source city
-  pipe north east west core lane
-  valve V1 city north
-  valve V2 city east
-  valve V3 city west
-  valve V4 north core
-  valve V5 east core
-  valve V6 west core
-  valve V7 east lane
-  building library north
-  building labs east
-  building halls north west
-  building pavilion lane
-  protected clinic core
-  """
-
 test "a booking lists the outages that it adds, whatever jobs are open" with scenarios {
   with_site([plan_leak, "plan burst east --crew di"], map: mains_map, () => {
     expect output(book("leak north", "ann", 8, 12)) == """
@@ -1179,8 +951,6 @@ test "a booking lists the outages that it adds, whatever jobs are open" with sce
       """
   })
 }
-
-const book_tap = "book tap lane --crew bob --from 2027-03-01T14:00 --to 2027-03-02T09:00"
 
 test "an outage is added only where the building would otherwise have water" with scenarios {
   bookings = [book("meter east", "bob", 10, 12), book("tap lane", "cy", 9, 11)]
@@ -1220,28 +990,6 @@ test "a refusal gives the earliest moment, and the first building that's dry the
     play("remap new.map")
     expect run_command(book("leak north east", "ann", 8, 12))
       == failure(1, "refused: protected building labs would be dry at 2027-03-01T08:00")
-  })
-}
-
-test "two crews that book at once can't both cut off the clinic" with scenarios {
-  with_site([], () => {
-    check_concurrent(book("meter east", "bob", 8, 12), book("drain west", "cy", 11, 16))
-  })
-}
-
-test "of many crews that book at once, those accepted leave the clinic its water" with scenarios {
-  with_site([], () => {
-    (meter, drain) = (book("meter east", "bob", 8, 12), book("drain west", "cy", 11, 16))
-    results = simulate(only: [], () => {
-      sim.set_max_delay(100ms)
-      tasks.map([meter, drain, book("leak north", "ann", 9, 13)], command => run_command(command))
-    })
-
-    codes = results.map(result => result.exit_code)
-    expect codes == [0, 1, 0] or codes == [1, 0, 1]
-    for at, unbook in ["unbook meter --crew bob", "unbook drain --crew cy", unbook_leak] {
-      expect run_command(unbook).exit_code == codes[at]
-    }
   })
 }
 
@@ -1387,46 +1135,6 @@ test "a booking is blocked while another crew is opening one of its valves" with
   )
 }
 
-test "whatever fails, a booking is replaced or ended fully or not at all" with scenarios {
-  set_time_limit(120s)
-  command = each(book("leak north", "ann", 9, 14), unbook_leak, sign_off_leak, "remap halls.map")
-  with_site([book("leak north", "ann", 8, 12), plan_leak, finish_leak], () => {
-    check_all_or_nothing(command, reads: ["repaired V3", "status", "schedule"])
-  })
-}
-
-test "a sign-off and a change to its job's booking take turns" with scenarios {
-  other = each(book("leak north", "ann", 9, 14), book("leak field", "bob", 9, 14), unbook_leak)
-  with_site([book("leak north", "ann", 8, 12), plan_leak, finish_leak], () => {
-    (first, second) = each((Text(sign_off_leak), other), (other, Text(sign_off_leak)))
-    check_concurrent(first, second, reads: ["status", "schedule"])
-  })
-}
-
-// The site is as the release that added `book` saved it, with two jobs at work and two bookings.
-fn with_site_from_book_release(scene: fn()) {
-  with_site([], map: mains_map, () => {
-    write_file(
-      "site/ledger.json",
-      """
-        \{"broken": [], "stuck_shut": [],
-          "map_checksums": ["{codec.hex(sha256.sha256(mains_map))}"],
-          "jobs": \{
-            "leak": \{"crew": "ann", "pipes": ["north"], "claims": ["V1", "V4"],
-              "stage": \{"working": ["V1", "V4"]}},
-            "tap": \{"crew": "di", "pipes": ["lane"], "claims": ["V7"],
-              "stage": \{"working": ["V7"]}}},
-          "bookings": \{
-            "meter": \{"crew": "bob", "pipes": ["east"],
-              "period": \{"from": "2027-03-01T08:00", "to": "2027-03-01T12:00"}},
-            "drain": \{"crew": "cy", "pipes": ["west"],
-              "period": \{"from": "2027-03-01T12:00", "to": "2027-03-01T16:00"}}}}
-        """,
-    )
-    scene()
-  })
-}
-
 test "a cancel ends the crew's own job and its booking, and nothing else" with scenarios {
   with_site_from_book_release(() => {
     expect output(plan_meter) == """
@@ -1502,15 +1210,6 @@ test "an exposed job keeps its own valves, and takes none from a cancelled job" 
     expect output("status").contains("Closed valves: 2\n")
     expect output("status").contains("leak (crew ann) is NOT ISOLATED")
   })
-}
-
-fn expect_left_closed(job: Str, crew: Str, valves: Str) {
-  before = site_files()
-  expect run_command("cancel {job} --crew {crew}") == failure(
-    1,
-    "refused: {valves} may have been left closed for job {job}, so finish it and sign it off",
-  )
-  expect site_files() == before
 }
 
 test "a valve that was left closed for a job isn't forgotten by a cancel" with scenarios {
@@ -1613,22 +1312,6 @@ test "any valve that was held under the release that added `book` may have been 
 
     play("{finish_leak}; {sign_off_leak}; {plan_leak}")
     expect output(cancel_leak).starts_with("Job leak is cancelled.")
-  })
-}
-
-test "whatever fails, a cancelled job and its booking both stay or both go" with scenarios {
-  set_time_limit(120s)
-  with_site([book("leak north", "ann", 8, 12), plan_leak, plan_meter], () => {
-    check_all_or_nothing(cancel_leak, reads: ["status", "schedule"])
-  })
-}
-
-test "a cancel takes turns with a neighbor's finish or cancel, and with its booking"
-    with scenarios {
-  other = each(Text(finish_meter), cancel_meter, book("leak north", "ann", 9, 14), unbook_leak)
-  with_site([book("leak north", "ann", 8, 12), plan_leak, plan_meter], () => {
-    (first, second) = each((Text(cancel_leak), other), (other, Text(cancel_leak)))
-    check_concurrent(first, second, reads: ["status", "schedule"])
   })
 }
 
