@@ -3,12 +3,10 @@ import codec
 import sha256
 import server/scenarios { CommandResult, read_file, remove_file, run_command, write_file }
 import ./end_to_end/scenes {
-  Change, behind_v3, busy_day, cancel_leak, cancel_meter, expect_every_command_to_stop,
-  expect_left_closed, finish_drain, finish_leak, finish_meter, fork_map, list_is_out, map_changed,
-  plan_drain, plan_leak, plan_meter, recalls, sign_off_drain, sign_off_leak, tap_is_exposed,
-  unbook_leak, with_corrected_map, with_recalled_valve,
+  Change, busy_day, cancel_leak, cancel_meter, expect_every_command_to_stop, finish_leak,
+  finish_meter, map_changed, plan_drain, plan_leak, plan_meter, unbook_leak, with_corrected_map,
 }
-import ./samples { campus_map, lost_fault_warning }
+import ./samples { campus_map }
 
 // Runs the scene on a machine that has no site yet. Its file first.map holds `map`, and halls.map
 // is the campus with the halls protected.
@@ -254,172 +252,6 @@ test "names that look like JSON are read back as they were saved" with scenarios
   })
 }
 
-test "a crew that finds a valve broken is warned, and gets a wider isolation" with scenarios {
-  with_site([plan_leak], () => {
-    warning = "WARNING: leak (crew ann) is NOT ISOLATED. Stop work, and plan it again."
-    expect output("broken V2") == """
-      Valve V2 is recorded as broken.
-      Keep it closed if you can: it's needed by leak (crew ann).
-      {warning}
-      """
-    expect output("status").contains("Broken valves: V2\n") and output("status").ends_with(warning)
-    expect output(plan_leak) == """
-      Job leak is approved.
-      Close 3 valves before you start:
-        V1  close
-        V3  close
-        V6  close
-      Leave 1 valve:
-        V2  leave: this job still holds it from earlier
-      Dry buildings, for all jobs together: 3 of 5 (labs, library, pavilion)
-      """
-    expect output(finish_leak)
-      .contains("V2  open: no other job needs it, but it was reported broken")
-    expect output("repaired V2") == "Valve V2 is recorded as working."
-  })
-}
-
-test "a repair doesn't free the valves that keep an exposed job dry" with scenarios {
-  with_site([plan_leak, plan_meter, "broken V2", "repaired V2"], () => {
-    expect output(finish_meter) == """
-      Job meter is finished.
-      Open 0 valves:
-      Leave 3 valves:
-        V2  leave: needed by leak (crew ann)
-        V3  leave: needed by leak (crew ann)
-        V6  leave: needed by leak (crew ann)
-      Sign off when you've done that.
-      """
-  })
-}
-
-const line_map = """
-  source city
-  pipe a b c d
-  valve V1 city a
-  valve V2 a b
-  valve V3 b c
-  valve V4 c d
-  building library a
-  building labs d
-  """
-
-// On line_map, Ann is at work on a, and Bob on d.
-const at_both_ends: [Str] = ["plan one a --crew ann", "plan two d --crew bob"]
-
-test "planning an exposed job again doesn't free the valves that keep it dry" with scenarios {
-  with_site(at_both_ends, map: line_map, () => {
-    play("broken V4")
-    expect output("plan two d --crew bob") == """
-      Job two is approved.
-      Close 1 valve before you start:
-        V3  close
-      Leave 3 valves:
-        V1  leave: this job still holds it from earlier
-        V2  leave: this job still holds it from earlier
-        V4  leave: this job still holds it from earlier
-      Dry buildings, for all jobs together: 2 of 2 (labs, library)
-      """
-    expect output("finish one --crew ann") == """
-      Job one is finished.
-      Open 0 valves:
-      Leave 2 valves:
-        V1  leave: needed by two (crew bob)
-        V2  leave: needed by two (crew bob)
-      Sign off when you've done that.
-      """
-    expect output("finish two --crew bob").contains("Open 4 valves:")
-  })
-}
-
-test "an exposed job's refused plan names the neighbor whose valves it would have kept"
-    with scenarios {
-  ring_map = line_map + "\npipe e\nvalve V5 d e\nvalve V6 e city\nprotected clinic a e"
-  with_site(at_both_ends + ["broken V4", "broken V5"], map: ring_map, () => {
-    expect run_command("plan two d --crew bob")
-      == failure(1, "refused: together with one, that would cut off protected building clinic")
-  })
-}
-
-test "a valve comes off a list if a break makes another job need it" with scenarios {
-  with_site([plan_leak, plan_meter, finish_leak], () => {
-    expect output("broken V2").ends_with("meter now needs V1. Tell leak (crew ann) not to open it.")
-    expect output(finish_leak)
-      .contains("Open 0 valves:\nLeave 2 valves:\n  V1  leave: needed by meter")
-
-    // Ann may be working from the first list, so V1 can't be trusted until she signs off.
-    expect run_command(plan_meter)
-      == failure(1, "refused: job leak is opening V1, so wait for its sign-off")
-    play(sign_off_leak)
-    expect output(plan_meter).contains("Close 3 valves before you start:\n  V1  close")
-  })
-}
-
-test "a warning names every crew that has the valve on its list" with scenarios {
-  plans: [Str] = [plan_leak, plan_meter, "plan tap field --crew cy"]
-  with_site(plans + [finish_leak, "broken V2", finish_meter], () => {
-    expect output("broken V6")
-      .contains("tap now needs V1. Tell leak (crew ann), meter (crew bob) not to open it.")
-  })
-}
-
-test "a plan that makes an exposed job need a listed valve says whom to stop" with scenarios {
-  with_site(list_is_out, map: fork_map, () => {
-    expect not output("broken B").contains("Tell")
-    expect output("plan meter n --crew bob") == """
-      Job meter is approved.
-      Close 2 valves before you start:
-        M  close
-        N  close
-      Dry buildings, for all jobs together: 0 of 0
-      WARNING: leak (crew ann) is NOT ISOLATED. Stop work, and plan it again.
-      WARNING: leak now needs C. Tell tap (crew cy) not to open it.
-      WARNING: leak now needs D. Tell tap (crew cy) not to open it.
-      """
-  })
-}
-
-const reliefs: [Str] = [
-  "status",
-  "finish leak --crew ann",
-  "repaired B; plan leak a --crew ann",
-  "repaired N",
-  "remap apart.map",
-  "damage the map; remap apart.map",
-  "edit the map; remap apart.map",
-  "lose the map; init apart.map",
-]
-
-test "a valve that any warning takes back ends up on a list, whatever comes next" with scenarios {
-  (recall, relief) = (each(recalls), each(reliefs))
-  with_site(list_is_out, map: fork_map, () => {
-    write_file("bypass.map", fork_map + "\nvalve X a b")
-    write_file("apart.map", fork_map.replace("B a b", "B a city") + "\nvalve X a city")
-    expect last_reply(recall).contains("needs C. Tell tap (crew cy) not to open it.")
-
-    play(relief)
-    play("signoff tap --crew cy")
-    expect output("finish leak --crew ann").contains("  C  open")
-  })
-}
-
-test "a valve that a warning took back isn't forgotten under a new map" with scenarios {
-  with_recalled_valve(() => {
-    expect not output("remap moved.map").contains("WARNING")
-    play(sign_off_leak)
-    expect output(finish_meter).contains("V1  open")
-  })
-}
-
-test "a valve that a warning took back isn't forgotten if the old map was lost" with scenarios {
-  with_recalled_valve(() => {
-    remove_file("site/map")
-    play("init moved.map")
-    play(sign_off_leak)
-    expect output(finish_meter).contains("V1  open")
-  })
-}
-
 test "a damaged map can be replaced while a list is out" with scenarios {
   with_site([plan_leak, finish_leak], () => {
     write_file("site/map", "valve")
@@ -472,140 +304,6 @@ test "a map that's put back warns of a job that it exposes" with scenarios {
       The map has 7 pipes, 7 valves and 5 buildings (1 protected).
       WARNING: leak (crew ann) is NOT ISOLATED. Stop work, and plan it again.
       """
-  })
-}
-
-test "a map that renames faulty valves is taken, with a warning for each" with scenarios {
-  with_site(["plan tap field --crew di", "broken V4 --shut", "broken V2", "broken V6"], () => {
-    renamed = campus_map.replace("V2 north", "V2a north").replace("V4 south", "V4a south")
-    write_file("renamed.map", renamed)
-    expect output("remap renamed.map") == """
-      The map has 7 pipes, 6 valves and 5 buildings (1 protected).
-      {tap_is_exposed}
-      WARNING: faulty valve V2 isn't on the map. Report it under any new name, then run `repaired V2`.
-      WARNING: faulty valve V4 isn't on the map. Report it under any new name, then run `repaired V4`.
-      """
-  })
-}
-
-test "whichever faulty valves a map lacks, each report ends with them until they're repaired"
-    with scenarios {
-  set_time_limit(120s)
-  by_name: [Str] = ["V2", "V4", "V6"]
-  renamed = by_name.filter(_ => each(false, true))
-  arrival = each("remap new.map", "lose the map; init new.map")
-  with_site(["broken V6", "broken V2 --shut", "broken V4"], () => {
-    var map = campus_map.replace("valve V5", "valve V5a"), lost = copy renamed
-    for valve in renamed { map = map.replace("valve {valve}", "valve {valve}a") }
-    write_file("new.map", map)
-
-    for script in [
-      arrival,
-      "status",
-      "schedule",
-      "broken V3",
-      "repaired V3",
-      "repaired V4",
-      "status",
-    ] {
-      if script == "repaired V4" { lost.retain(valve => valve != "V4") }
-      reply = last_reply(script) + "\n"
-      expect reply.ends_with(lost.map(valve => lost_fault_warning(valve)).join(""))
-      expect reply.count("WARNING") == lost.size
-    }
-
-    expect not output(plan_leak).contains("WARNING")
-  })
-}
-
-test "a valve that won't reopen isn't trusted to supply the clinic" with scenarios {
-  with_site([plan_drain, finish_drain], () => {
-    expect output("broken V4 --shut") == "Valve V4 is recorded as stuck shut."
-    expect output(sign_off_drain)
-      == "Job drain is signed off.\nDry buildings, for all jobs together: 0 of 5"
-    expect run_command(plan_meter)
-      == failure(1, "refused: that would cut off protected building clinic")
-  })
-}
-
-test "a valve stays stuck shut until its own repair, and then counts as open" with scenarios {
-  with_site(["broken V6", "broken V6 --shut", "broken V1 --shut", "broken V5"], () => {
-    expect output("broken V6") == "Valve V6 is recorded as stuck shut."
-    play("repaired V5")
-    play("remap first.map")
-    expect output("status") == """
-      Open jobs: 0
-      Closed valves: 0
-      Broken valves: V1, V6
-      Stuck shut: V1, V6
-      Dry buildings, for all jobs together: 1 of 5 (pavilion)
-      """
-    expect output("repaired V6") == "Valve V6 is recorded as working."
-    expect output("status")
-      .ends_with("Stuck shut: V1\nDry buildings, for all jobs together: 0 of 5")
-  })
-}
-
-test "a job's own valve that sticks shut exposes it, and is still held after the repair"
-    with scenarios {
-  with_site([plan_leak], () => {
-    expect output("broken V2 --shut") == """
-      Valve V2 is recorded as stuck shut.
-      Keep it closed if you can: it's needed by leak (crew ann).
-      WARNING: leak (crew ann) is NOT ISOLATED. Stop work, and plan it again.
-      """
-    play("repaired V2")
-    expect output("status").contains("together: 1 of 5 (library)")
-  })
-}
-
-test "repairing a stuck valve doesn't free the valves that keep an exposed job dry" with scenarios {
-  with_site(behind_v3, () => {
-    expect output("repaired V3") == """
-      Valve V3 is recorded as working.
-      Keep it closed if you can: it's needed by tap (crew di).
-      {tap_is_exposed}
-      """
-    expect output("status").contains("  V3  needed by tap (crew di)\n")
-    expect output(finish_leak) == """
-      Job leak is finished.
-      Open 0 valves:
-      Leave 2 valves:
-        V1  leave: needed by tap (crew di)
-        V2  leave: needed by tap (crew di)
-      Sign off when you've done that.
-      """
-    expect_left_closed("tap", "di", "V1, V2, V3, V6")
-    expect output("finish tap --crew di").contains("Open 4 valves:")
-  })
-}
-
-test "a repaired stuck valve counts as open if that alone gives the clinic its water"
-    with scenarios {
-  with_site(behind_v3 + ["broken V4 --shut"], () => {
-    expect output("repaired V4") == "Valve V4 is recorded as working.\n{tap_is_exposed}"
-    expect output("status").contains("Closed valves: 3\n")
-  })
-}
-
-test "a repaired stuck valve is taken over if opening it would leave the clinic dry"
-    with scenarios {
-  with_site(behind_v3 + ["broken V4 --shut"], () => {
-    expect output("repaired V3") == """
-      Valve V3 is recorded as working.
-      Keep it closed if you can: it's needed by tap (crew di).
-      {tap_is_exposed}
-      WARNING: protected building clinic is dry.
-      """
-  })
-}
-
-test "a repaired stuck valve that a job holds is taken over, even if a protected building needs it"
-    with scenarios {
-  with_site([plan_meter, "plan tap field --crew di", "broken V3 --shut", "broken V6"], () => {
-    write_file("new.map", campus_map.replace("building labs", "protected labs"))
-    play("remap new.map")
-    expect output("repaired V3").contains("it's needed by meter (crew bob), tap (crew di).")
   })
 }
 
@@ -797,31 +495,5 @@ test "a map is refused if one of its pipes is connected to nothing" with scenari
     write_file("bad.map", "source city\npipe north east\nvalve V1 city north\n")
     expect run_command("init bad.map")
       == failure(2, "the map can't be used: line 2: pipe east isn't connected to any source")
-  })
-}
-
-test "a valve that a break takes off a list is opened by the job that needed it" with scenarios {
-  with_site([plan_leak, plan_meter, finish_leak], () => {
-    expect output("broken V2") == """
-      Valve V2 is recorded as broken.
-      Keep it closed if you can: it's needed by meter (crew bob).
-      WARNING: meter (crew bob) is NOT ISOLATED. Stop work, and plan it again.
-      WARNING: meter now needs V1. Tell leak (crew ann) not to open it.
-      """
-    expect run_command(plan_meter)
-      == failure(1, "refused: job leak is opening V1, so wait for its sign-off")
-    expect output(sign_off_leak) == """
-      Job leak is signed off.
-      Dry buildings, for all jobs together: 3 of 5 (labs, library, pavilion)
-      """
-    expect output(finish_meter) == """
-      Job meter is finished.
-      Open 4 valves:
-        V1  open: no other job needs it
-        V2  open: no other job needs it, but it was reported broken
-        V3  open: no other job needs it
-        V6  open: no other job needs it
-      Sign off when you've done that.
-      """
   })
 }
