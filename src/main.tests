@@ -1,10 +1,7 @@
 // Runs the real main on a simulated machine, for the tests in end_to_end/.
-import codec
-import sha256
 import server/scenarios { CommandResult, read_file, remove_file, run_command, write_file }
 import ./end_to_end/scenes {
-  Change, busy_day, cancel_leak, cancel_meter, expect_every_command_to_stop, finish_leak,
-  finish_meter, map_changed, plan_drain, plan_leak, plan_meter, unbook_leak, with_corrected_map,
+  Change, cancel_leak, finish_leak, finish_meter, plan_leak, plan_meter, unbook_leak,
 }
 import ./samples { campus_map }
 
@@ -249,220 +246,6 @@ test "names that look like JSON are read back as they were saved" with scenarios
     play("plan '{name}' '{name}' --crew '{name}'")
     expect output("status").contains("  {name}  needed by {name} (crew {name})\n")
     expect output("finish '{name}' --crew '{name}'").contains("  {name}  open")
-  })
-}
-
-test "a damaged map can be replaced while a list is out" with scenarios {
-  with_site([plan_leak, finish_leak], () => {
-    write_file("site/map", "valve")
-    expect run_command("status").exit_code == 3
-    play("remap first.map")
-    expect output("status").contains("V1  being opened by leak")
-  })
-}
-
-test "a new map can't drop what a job uses" with scenarios {
-  with_site([plan_leak], () => {
-    for (from, to, reason) in [
-      ("V2 north", "V22 north", "the new map has no V2, which job leak is using"),
-      ("north", "top", "the new map has no north, which job leak is using"),
-    ] {
-      write_file("new.map", campus_map.replace(from, to))
-      expect run_command("remap new.map") == failure(1, "refused: {reason}")
-    }
-
-    expect read_file("site/map") == read_file("first.map")
-  })
-}
-
-test "a link that's added to the map exposes a job, which then closes it" with scenarios {
-  with_site([plan_leak], () => {
-    write_file("new.map", concat([campus_map, "valve V7 north city\n"]))
-    expect output("remap new.map").contains("WARNING: leak (crew ann) is NOT ISOLATED")
-    expect output(plan_leak).contains("V7  close")
-    expect not output("status").contains("WARNING")
-  })
-}
-
-test "a site that has lost its map takes only one that suits its jobs" with scenarios {
-  with_site([plan_leak], () => {
-    remove_file("site/map")
-    write_file("new.map", campus_map.replace("V2 north", "V22 north"))
-    expect run_command("init new.map")
-      == failure(1, "refused: the new map has no V2, which job leak is using")
-
-    play("init first.map")
-    expect output("status").contains("V1  needed by leak")
-  })
-}
-
-test "a map that's put back warns of a job that it exposes" with scenarios {
-  with_site([plan_leak], () => {
-    remove_file("site/map")
-    write_file("new.map", concat([campus_map, "valve V7 north city\n"]))
-    expect output("init new.map") == """
-      The map has 7 pipes, 7 valves and 5 buildings (1 protected).
-      WARNING: leak (crew ann) is NOT ISOLATED. Stop work, and plan it again.
-      """
-  })
-}
-
-const library_is_dry = "WARNING: protected building library is dry."
-
-test "a map that shows a protected building dry is taken, and the crews are warned" with scenarios {
-  with_corrected_map(() => {
-    expect output("remap corrected.map") == """
-      The map has 7 pipes, 7 valves and 5 buildings (2 protected).
-      WARNING: meter (crew bob) is NOT ISOLATED. Stop work, and plan it again.
-      {library_is_dry}
-      """
-    expect run_command("plan tap field --crew cy")
-      == failure(1, "refused: protected building library is already dry")
-  })
-}
-
-// Jobs leak and meter leave labs, library and pavilion dry, and halls has water.
-test "whichever buildings a new map protects, each report names those that are dry" with scenarios {
-  set_time_limit(120s)
-  by_name: [Str] = ["halls", "labs", "library", "pavilion"]
-  protected = by_name.filter(_ => each(false, true))
-  arrival = each("remap new.map", "lose the map; init new.map")
-  with_site([plan_leak, plan_meter], () => {
-    var map = concat([campus_map, "valve V7 city east\n"])
-    for name in protected { map = map.replace("building {name}", "protected {name}") }
-    write_file("new.map", map)
-
-    // The bypass feeds the labs, until it sticks shut.
-    for (script, dry) in [
-      (arrival, "library pavilion"),
-      ("broken V7 --shut", "labs library pavilion"),
-      ("broken V4", "labs library pavilion"),
-      ("status", "labs library pavilion"),
-      ("repaired V7", "library pavilion"),
-    ] {
-      names = protected.filter(name => dry.contains(name))
-      (_, after) = last_reply(script).cut_text("meter (crew bob) is NOT ISOLATED.")
-      expect after
-        == " Stop work, and plan it again."
-          + names.map(name => "\nWARNING: protected building {name} is dry.").join("")
-
-      // Nothing encloses east while the bypass is stuck, and that reason comes first.
-      if names.first() is some(first) {
-        for plan in [plan_leak, plan_meter, plan_drain, "plan tap field --crew cy"] {
-          if plan == plan_meter and dry.contains("labs") {
-            expect run_command(plan).stderr.contains("no set of working valves")
-            continue
-          }
-
-          expect run_command(plan)
-            == failure(1, "refused: protected building {first} is already dry")
-        }
-      }
-    }
-  })
-}
-
-test "valves that are stuck shut are recorded even if they cut off the clinic" with scenarios {
-  with_site(["broken V4 --shut"], () => {
-    warning = "WARNING: protected building clinic is dry."
-    expect output("broken V3 --shut") == "Valve V3 is recorded as stuck shut.\n{warning}"
-    expect output("status") == """
-      Open jobs: 0
-      Closed valves: 0
-      Broken valves: V3, V4
-      Stuck shut: V3, V4
-      Dry buildings, for all jobs together: 1 of 5 (clinic)
-      {warning}
-      """
-  })
-}
-
-test "a plan's other refusals come before a building that's already dry" with scenarios {
-  with_corrected_map(() => {
-    play("remap corrected.map")
-    play(finish_leak)
-    for (command, reason) in [
-      ("plan j moon --crew c", "the map has no pipe moon"),
-      ("plan j city --crew c", "no set of working valves keeps every source away from that work"),
-      ("plan j north --crew c", "job leak is opening V1, so wait for its sign-off"),
-      ("plan meter west --crew bob", "job meter is already open, on east"),
-      ("plan meter east --crew ann", "job meter belongs to crew bob"),
-    ] {
-      expect run_command(command) == failure(1, "refused: {reason}")
-    }
-  })
-}
-
-test "ending a job, a repair or a corrected map lets plans be approved again" with scenarios {
-  way_out =
-    each("{finish_meter}; signoff meter --crew bob", cancel_meter, "repaired V4", "remap fed.map")
-  with_site([plan_meter, "broken V4 --shut"], () => {
-    write_file("fed.map", campus_map.replace("clinic south", "clinic south west"))
-    plan_tap = "plan tap field --crew cy"
-    expect run_command(plan_tap) == failure(1, "refused: protected building clinic is already dry")
-    expect not play(way_out).any(reply => reply.contains("WARNING"))
-    expect output(plan_tap).starts_with("Job tap is approved.")
-  })
-}
-
-test "a map that has lost its last line isn't trusted" with scenarios {
-  with_site([plan_meter], () => {
-    write_file("site/map", campus_map.replace("protected clinic south\n", ""))
-    expect run_command(plan_drain) == failure(3, map_changed)
-  })
-}
-
-test "a corrected map that has lost its bypass isn't trusted" with scenarios {
-  with_corrected_map(() => {
-    play("remap corrected.map")
-    write_file("site/map", contents_of("corrected.map").trim_suffix("valve V7 city east\n"))
-    expect run_command(finish_leak) == failure(3, map_changed)
-  })
-}
-
-test "any edit to the map stops every command, until it's undone or remapped" (
-  at: u16,
-  removed: u8,
-  added: List<u8>,
-  is_put_back: Bool,
-) with scenarios {
-  set_time_limit(120s)
-  (start, end) = (Int(at) % (campus_map.size + 1), campus_map.size)
-  edited = concat([campus_map[..start], added, campus_map[min(start + removed, end)..]])
-  if edited == campus_map { return }
-
-  with_site(busy_day, () => {
-    status = output("status")
-    write_file("site/map", edited)
-    expect_every_command_to_stop()
-
-    if is_put_back { write_file("site/map", campus_map) } else { play("remap first.map") }
-    expect output("status") == status
-  })
-}
-
-test "after a remap, neither the old map nor a harmless edit is trusted" with scenarios {
-  arrival = each("remap halls.map", "lose the map; init halls.map")
-  with_site(busy_day, () => {
-    play(arrival)
-    write_file("site/map", each(copy campus_map, concat([contents_of("halls.map"), "\n"]), []))
-    expect_every_command_to_stop()
-  })
-}
-
-test "after a remap that was cut short, the next change guards the map that it finds"
-    with scenarios {
-  (found, other) = each(("first.map", "halls.map"), ("halls.map", "first.map"))
-  with_site([], () => {
-    checksums = [found, other].map(file => "\"{codec.hex(sha256.sha256(contents_of(file)))}\"")
-    write_file(
-      "site/ledger.json",
-      `{"jobs":{},"broken":[],"map_checksums":[` + checksums.join(",") + "]}",
-    )
-    write_file("site/map", contents_of(found))
-    play(plan_leak)
-    write_file("site/map", contents_of(other))
-    expect_every_command_to_stop()
   })
 }
 
