@@ -26,7 +26,7 @@ pub const book_tap = "book tap lane --crew bob --from 2027-03-01T14:00 --to 2027
 
 pub const busy_day: [Str] = [plan_leak, "plan tap field --crew eve", "finish tap --crew eve"]
 
-// These are run while job leak is working on north, and job tap has finished on field.
+// These are run after `busy_day`, while job leak is working on north and job tap has finished.
 pub table Change      | arguments: Str {
   share_a_valve       | "plan joint north --crew cy"
   need_an_opening     | "plan meter east --crew bob"
@@ -71,7 +71,7 @@ pub const list_is_out: [Str] = [
   "finish tap --crew cy",
 ]
 
-// The ways that Cy comes to be told not to open C, and then the ways that Ann stops needing it.
+// The ways that Cy comes to be told not to open C, after `list_is_out`.
 pub const recalls: [Str] = [
   "plan meter n --crew bob; broken B",
   "broken B; plan meter n --crew bob",

@@ -183,6 +183,7 @@ test "a plan that makes an exposed job need a listed valve says whom to stop" wi
   })
 }
 
+// What may come after one of the `recalls`, including the ways that Ann stops needing C.
 const reliefs: [Str] = [
   "status",
   "finish leak --crew ann",
