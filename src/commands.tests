@@ -329,137 +329,159 @@ fn Day.end(edit self) {
   expect @turned_off.is_empty() and @kept_shut.is_empty() and @ledger.jobs.is_empty()
 }
 
-test "crews that follow their lists flood nobody, and leave every valve open" {
-  set_time_limit(120s)
-  var rng = random.new(each(0..400))
-  world = random_world(edit rng)
-  var day = Day { world, network: map_file.parse(world.map()) }
-  may_break_claimed = rng.below(2) == 0
+// What may happen in one step of a day. All but a fault and a repair happen to a random crew.
+type Event =
+  | advance  // The crew does whatever comes next.
+  | plan_again
+  | finish_out_of_turn  // It finishes before it has closed its valves, or a second time.
+  | cancel
+  | fault(Among)  // A valve sticks shut or breaks, or else is repaired if it's already broken.
+  | repair
 
-  for _ in 0..80 {
-    at = rng.below(4)
-    match rng.below(12) {
-      0 => if rng.choice(world.valves().keys()) is some(valve) {
-        if may_break_claimed or not day.all_lists().has(valve) {
-          day.break_or_repair(valve, rng.below(2) == 0)
-        }
-      }
-      1 => if day.crews[at].phase is not :idle { day.plan(at, day.crews[at].pipe) }
-      else => day.advance(at, rng.below(pipe_count))
-    }
+// Which valves a fault picks from. The more that are broken, the likelier the last two are to pick
+// one of those, so that repairs keep up.
+type Among = all | all_or_broken | claimed_or_broken
 
-    day.ledger = json.decode_saved<Ledger>(json.encode(day.ledger))
-    day.inspect()
-  }
+// All that differs between one kind of day and another.
+data Mix {
+  steps: Int,
+  events: List<(Event, Int)>,  // each with its weight
+  claimed_valves_may_fail: Bool,
+  sticks_shut_one_time_in: Int? = none,  // of the faults
 
-  day.end()
+  // A site takes over recalled valves whenever it saves. A day with stuck valves needs that, since
+  // a repair can end a job's need. The others go without, to show that the ledger's own rules
+  // forget no valve there, even with no help from the site.
+  takes_over_when_saved: Bool,
 }
 
-test "the same holds when claimed valves keep breaking, and crews change their minds" {
-  set_time_limit(120s)
-  var rng = random.new(each(0..400))
-  world = random_world(edit rng)
-  var day = Day { world, network: map_file.parse(world.map()) }
+fn one_in(count: Int, edit rng: random.Rng) -> Bool { rng.below(count) == 0 }
 
-  for _ in 0..120 {
-    at = rng.below(4)
-    phase = day.crews[at].phase
-    match rng.below(12) {
-      0 | 1 => {
-        valves = if rng.below(day.broken.size + 1) == 0 { day.all_lists() } else { day.broken }
-        if rng.choice(valves.keys()) is some(valve) {
-          day.break_or_repair(valve, rng.below(2) == 0)
-        }
-      }
-      2 => if phase is not :idle { day.plan(at, day.crews[at].pipe) }
-      3 => if phase is :told_to_close | :told_to_open { day.finish(at) }
-      else => day.advance(at, rng.below(pipe_count))
-    }
-
-    day.inspect()
-  }
-
-  day.end()
+fn Mix.draw_event(self, edit rng: random.Rng) -> Event {
+  events = @events.flat_map(((event, weight)) => List.filled(weight, event))
+  events[rng.below(events.size)]
 }
 
-test "the same holds when valves stick shut, and are repaired" {
-  set_time_limit(120s)
-  var rng = random.new(each(0..400))
+fn random_day(edit rng: random.Rng) -> Day {
   world = random_world(edit rng)
-  var day = Day { world, network: map_file.parse(world.map()) }
-  may_break_claimed = rng.below(4) > 0
-
-  for _ in 0..120 {
-    at = rng.below(4)
-    match rng.below(12) {
-      0 | 1 => if rng.choice(world.valves().keys()) is some(valve) {
-        if may_break_claimed or not day.all_lists().has(valve) {
-          if rng.below(2) == 0 {
-            day.stick(valve)
-          } else {
-            day.break_or_repair(valve, rng.below(2) == 0)
-          }
-        }
-      }
-      2 => if rng.choice(day.broken.keys()) is some(valve) {
-        day.break_or_repair(valve, rng.below(2) == 0)
-      }
-      3 => if day.crews[at].phase is not :idle { day.plan(at, day.crews[at].pipe) }
-      else => day.advance(at, rng.below(pipe_count))
-    }
-
-    // A site does this with every save. It matters here, since a repair can end a job's need.
-    day.ledger.take_over_recalled(day.network)
-    day.ledger = json.decode_saved<Ledger>(json.encode(day.ledger))
-    day.inspect()
-  }
-
-  day.end()
+  Day { world, network: map_file.parse(world.map()) }
 }
 
-test "the same holds when crews cancel jobs that they haven't started" {
-  set_time_limit(120s)
-  var rng = random.new(each(0..400))
-  world = random_world(edit rng)
-  var day = Day { world, network: map_file.parse(world.map()) }
-  may_break_claimed = rng.below(2) == 0
-
-  for _ in 0..120 {
+fn Day.run(edit self, edit rng: random.Rng, mix: Mix) {
+  for _ in 0..mix.steps {
     at = rng.below(4)
-    phase = day.crews[at].phase
-    match rng.below(16) {
-      0 | 1 => {
-        valves = if rng.below(day.broken.size + 1) == 0 { world.valves() } else { day.broken }
-        if rng.choice(valves.keys()) is some(valve) {
-          if may_break_claimed or not day.all_lists().has(valve) {
-            if rng.below(4) == 0 {
-              day.stick(valve)
-            } else {
-              day.break_or_repair(valve, rng.below(2) == 0)
-            }
-          }
-        }
+    phase = @crews[at].phase
+    match mix.draw_event(edit rng) {
+      :advance => @advance(at, rng.below(pipe_count))
+      :plan_again => if phase is not :idle { @plan(at, @crews[at].pipe) }
+      :finish_out_of_turn => if phase is :told_to_close | :told_to_open { @finish(at) }
+      :cancel => @cancel(at)
+      :fault(among) => @random_fault(edit rng, mix, among)
+      :repair => if rng.choice(@broken.keys()) is some(valve) {
+        @break_or_repair(valve, one_in(2, edit rng))
       }
-      2 => if phase is not :idle { day.plan(at, day.crews[at].pipe) }
-      3 => if phase is :told_to_close | :told_to_open { day.finish(at) }
-      4..=7 => day.cancel(at)
-      else => day.advance(at, rng.below(pipe_count))
     }
 
-    day.ledger.take_over_recalled(day.network)
-    day.ledger = json.decode_saved<Ledger>(json.encode(day.ledger))
-    day.inspect()
+    if mix.takes_over_when_saved { @ledger.take_over_recalled(@network) }
+    @ledger = json.decode_saved<Ledger>(json.encode(@ledger))
+    @inspect()
   }
 
-  day.end()
+  @end()
+}
+
+fn Day.random_fault(edit self, edit rng: random.Rng, mix: Mix, among: Among) {
+  valves = match among {
+    :all => @world.valves()
+    :all_or_broken => if one_in(@broken.size + 1, edit rng) { @world.valves() } else { @broken }
+    :claimed_or_broken => if one_in(@broken.size + 1, edit rng) { @all_lists() } else { @broken }
+  }
+
+  names = valves.keys()
+  valve = rng.choice(names) else return
+  if @all_lists().has(valve) and not mix.claimed_valves_may_fail { return }
+  if mix.sticks_shut_one_time_in is some(count) and one_in(count, edit rng) {
+    @stick(valve)
+  } else {
+    @break_or_repair(valve, one_in(2, edit rng))
+  }
+}
+
+test "crews flood nobody and leave every valve open, when a valve breaks now and then" {
+  set_time_limit(120s)
+  var rng = random.new(each(0..400))
+  var day = random_day(edit rng)
+  mix = Mix {
+    steps: 80,
+    events: [(:fault(:all), 1), (:plan_again, 1), (:advance, 10)],
+    claimed_valves_may_fail: one_in(2, edit rng),
+    takes_over_when_saved: false,
+  }
+
+  day.run(edit rng, mix)
+}
+
+test "crews flood nobody and leave every valve open, when claimed valves break and minds change" {
+  set_time_limit(120s)
+  var rng = random.new(each(0..400))
+  var day = random_day(edit rng)
+  mix = Mix {
+    steps: 120,
+    events: [
+      (:fault(:claimed_or_broken), 2),
+      (:plan_again, 1),
+      (:finish_out_of_turn, 1),
+      (:advance, 8),
+    ],
+    claimed_valves_may_fail: true,
+    takes_over_when_saved: false,
+  }
+
+  day.run(edit rng, mix)
+}
+
+test "crews flood nobody and leave every valve open, when valves stick shut and are repaired" {
+  set_time_limit(120s)
+  var rng = random.new(each(0..400))
+  var day = random_day(edit rng)
+  mix = Mix {
+    steps: 120,
+    events: [(:fault(:all), 2), (:repair, 1), (:plan_again, 1), (:advance, 8)],
+    claimed_valves_may_fail: not one_in(4, edit rng),
+    sticks_shut_one_time_in: 2,
+    takes_over_when_saved: true,
+  }
+
+  day.run(edit rng, mix)
+}
+
+test "crews flood nobody and leave every valve open, when they cancel jobs before starting" {
+  set_time_limit(120s)
+  var rng = random.new(each(0..400))
+  var day = random_day(edit rng)
+  mix = Mix {
+    steps: 120,
+    events: [
+      (:fault(:all_or_broken), 2),
+      (:plan_again, 1),
+      (:finish_out_of_turn, 1),
+      (:cancel, 4),
+      (:advance, 8),
+    ],
+    claimed_valves_may_fail: one_in(2, edit rng),
+    sticks_shut_one_time_in: 4,
+    takes_over_when_saved: true,
+  }
+
+  day.run(edit rng, mix)
   expect day.ledger.fresh_valves.is_empty()
 }
 
 test "a crew whose valves fail isn't flooded by its neighbors, even if it closes no others" {
   set_time_limit(120s)
   var rng = random.new(each(0..1000))
-  world = random_world(edit rng)
-  var day = Day { world, network: map_file.parse(world.map()) }
+  var day = random_day(edit rng)
+  world = copy day.world
 
   // The last crew gets to work first, and stays in its trench until the others have signed off.
   for at in reverse 0..4 {
