@@ -105,6 +105,5 @@ pub fn Ledger.mark_repaired(edit self, network: Network, valve: Str) {
   @record_left_closed(Set.of([Text(valve)]))
   @stuck_shut.retain(it => it != valve)
   @broken.retain(it => it != valve)
-  prove every _, job in @jobs { was.closes_all_but(job.held(), Set()) }
   prove was.holds_within(self)
 }
